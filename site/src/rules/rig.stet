@@ -1,0 +1,161 @@
+// What the player chooses: how each awning is set, and where each bucket hangs.
+import json { Json }
+import ./scene { Scene }
+import ./solid { Part, Slope, Solid, steepest }
+import ./street { Stall, Street, columns }
+
+pub const bucket_depth = 30
+
+// How many columns from its post a bucket can hang.
+pub const cord_length = 14
+
+// Heights are in centimeters, and the reach is in columns.
+pub data Setting {
+  height: Int,
+  reach: Int,
+  // How the canvas rises from its post toward its tip. Below zero, the tip is the low end.
+  slope: Slope,
+  bucket_column: Int,
+  bucket_height: Int,
+}
+
+pub Setting is Json
+
+pub table Dial  | step: Int {
+  height        | 10
+  reach         | 1
+  slope         | 1
+  bucket_column | 1
+  bucket_height | 10
+}
+
+pub data Limits { least: Int, most: Int }
+
+pub fn Dial.limits(self, stall: Stall) -> Limits {
+  match self {
+    :height => Limits { least: 170, most: stall.post_height }
+    :reach => Limits { least: 5, most: stall.longest_reach }
+    :slope => Limits { least: -steepest, most: steepest }
+    :bucket_column => Limits {
+      least: max(stall.post - cord_length, 1),
+      most: min(stall.post + cord_length, columns - 2),
+    }
+    :bucket_height => Limits { least: 50, most: 430 }
+  }
+}
+
+pub fn Setting.get(self, dial: Dial) -> Int {
+  match dial {
+    :height => @height
+    :reach => @reach
+    :slope => @slope
+    :bucket_column => @bucket_column
+    :bucket_height => @bucket_height
+  }
+}
+
+// Returns this setting with one dial as near to `wanted` as its steps and its limits allow.
+pub fn Setting.turned(self, dial: Dial, wanted: Int, stall: Stall) -> Setting {
+  limits = dial.limits(stall)
+  value =
+    ((wanted + dial.step / 2).floor_div(dial.step) * dial.step).clamp(limits.least, limits.most)
+  match dial {
+    :height => Setting { ..self, height: value }
+    :reach => Setting { ..self, reach: value }
+    :slope => Setting { ..self, slope: value }
+    :bucket_column => Setting { ..self, bucket_column: value }
+    :bucket_height => Setting { ..self, bucket_height: value }
+  }
+}
+
+fn Setting.suits(self, stall: Stall) -> Bool {
+  Dial.all.all(dial => dial.limits(stall).least <= @get(dial) <= dial.limits(stall).most)
+}
+
+// The awning of the stall at `index`, when it has unrolled over `length` columns.
+pub fn Setting.canvas(self, stall: Stall, index: Int, length: Int) -> Solid {
+  claim result.width() == length and result.top(stall.post) == @height
+  claim stall.post == if stall.opens == :right { result.left } else { result.right }
+
+  run = length - 1
+  part = Part.awning(index)
+  match stall.opens {
+    :right => Solid {
+      part,
+      left: stall.post,
+      right: stall.post + run,
+      left_top: @height,
+      slope: @slope,
+    }
+    :left => Solid {
+      part,
+      left: stall.post - run,
+      right: stall.post,
+      left_top: @height + @slope * run,
+      slope: -@slope,
+      leans: :left,
+    }
+  }
+}
+
+fn Setting.bucket(self, index: Int) -> Solid {
+  Solid {
+    part: :bucket(index),
+    left: @bucket_column - 1,
+    right: @bucket_column + 1,
+    left_top: @bucket_height,
+    depth: bucket_depth,
+  }
+}
+
+// A street with a setting for each stall, in which everything fits before the storm.
+pub type Rig {
+  pub readonly street: Street,
+  pub readonly settings: List<Setting>,
+  // The scene with every awning rolled up. The awnings come first, in the order of their stalls.
+  pub readonly furled: Scene,
+}
+  claim @settings.size == @street.stalls.size
+
+// Returns none if a setting is past its limits, or if a bucket or a roll is inside something.
+pub fn Rig.of(street: Street, settings: List<Setting>) -> Rig? {
+  if settings.size != street.stalls.size { return none }
+  for index, setting in settings {
+    if not setting.suits(street.stalls[index]) { return none }
+  }
+
+  Rig { street, settings, furled: try Scene.of(solids_of(street, settings, _ => 1)) }
+}
+
+fn solids_of(street: Street, settings: [Setting], length: fn(Setting) -> Int) -> List<Solid> {
+  var solids = List<Solid>()
+  for index, setting in settings {
+    solids.push(setting.canvas(street.stalls[index], index, length(setting)))
+  }
+
+  for index, setting in settings { solids.push(setting.bucket(index)) }
+  solids + street.solids()
+}
+
+// Where everything would be if each awning opened fully. These may overlap.
+pub fn Rig.planned(self) -> List<Solid> { solids_of(@street, @settings, setting => setting.reach) }
+
+pub fn Rig.with_setting(self, index: Int, setting: Setting) -> Rig? {
+  var settings = copy @settings
+  settings[index] = setting
+  Rig.of(@street, settings)
+}
+
+// Turns one dial. If that would put a bucket or a roll inside something, the dial goes on to the
+// far side of it, so that the arrow keys never get stuck at a gutter.
+pub fn Rig.turned(self, index: Int, dial: Dial, wanted: Int) -> Rig? {
+  stall = @street.stalls[index]
+  step = if wanted < @settings[index].get(dial) { -dial.step } else { dial.step }
+  var setting = @settings[index].turned(dial, wanted, stall)
+  loop {
+    if @with_setting(index, setting) is some(rig) { return rig }
+    further = setting.turned(dial, setting.get(dial) + step, stall)
+    if further == setting { return none }
+    setting = further
+  }
+}
