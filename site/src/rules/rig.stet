@@ -137,6 +137,10 @@ fn solids_of(street: Street, settings: [Setting], length: fn(Setting) -> Int) ->
   solids + street.solids()
 }
 
+pub fn Rig.canvas(self, index: Int, length: Int) -> Solid {
+  @settings[index].canvas(@street.stalls[index], index, length)
+}
+
 // Where everything would be if each awning opened fully. These may overlap.
 pub fn Rig.planned(self) -> List<Solid> { solids_of(@street, @settings, setting => setting.reach) }
 

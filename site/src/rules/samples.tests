@@ -1,5 +1,6 @@
 // A small street for the rules' tests, whose numbers are easy to work out by hand.
 import ./rig { Rig, Setting }
+import ./storm { Storm }
 import ./street { Stall, Street }
 
 pub const first_stall = Stall {
@@ -43,4 +44,11 @@ pub fn rig_of(street: Street, settings: List<Setting>) -> Rig {
 
 pub fn pair(first: Setting = first_setting, second: Setting = second_setting) -> Rig {
   rig_of(Street { stalls: [first_stall, second_stall] }, [first, second])
+}
+
+// The street after the whole storm has passed.
+pub fn weathered(rig: Rig) -> Storm {
+  var storm = Storm(rig)
+  while not storm.is_over() { storm.advance() }
+  storm
 }

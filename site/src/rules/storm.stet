@@ -1,0 +1,153 @@
+// A storm passing over a rigged street, one tick at a time. Nothing is random, so the same rig
+// always meets the same rain.
+import ./awning { Awning }
+import ./bucket { Bucket }
+import ./drop { Drop }
+import ./rig { Rig, bucket_depth }
+import ./scene { Scene }
+import ./solid { Part, Solid }
+import ./street { columns, sky_height }
+
+pub const ticks_per_second = 40
+
+// Each column behind the front gets one drop in this many ticks.
+const rain_period = 16
+
+// How long it rains on after the front has reached the end of the street.
+const last_downpour = 80
+const ticks_to_unroll_a_column = 2
+
+// A drop that landed on a stall's goods.
+pub data Hit { tick: Int, stall: Int, column: Int, source: Part? }
+
+pub type Storm {
+  pub readonly rig: Rig,
+  pub readonly scene: Scene,
+  pub readonly awnings: List<Awning>,
+  pub readonly buckets: List<Bucket>,
+  pub readonly tick: Int = 0,
+  // The drops that are in the air or running along something.
+  pub readonly drops: List<Drop> = [],
+  pub readonly hits: List<Hit> = [],
+  pub readonly fallen: Int = 0,
+  pub readonly drained: Int = 0,
+}
+  // No drop is ever lost or counted twice.
+  claim @fallen == @drops.size + @buckets.sum(bucket => bucket.water()) + @hits.size + @drained
+  // An awning stays rolled up until its own catch is released.
+  claim @awnings.size == @buckets.size
+  claim every i in 0..@awnings.size { @buckets[i].is_released() or @awnings[i].length == 1 }
+
+pub fn Storm.new(rig: Rig) -> Storm {
+  claim every stall: Int { result.wetness(stall) == 0 }
+
+  stalls = rig.street.stalls
+  Storm {
+    rig,
+    scene: rig.furled,
+    awnings: stalls.map(_ => Awning()),
+    buckets: stalls.map(stall => Bucket(stall.mark)),
+  }
+}
+
+pub fn Storm.wetness(self, stall: Int) -> Int { @hits.count(hit => hit.stall == stall) }
+
+// The last tick in which rain leaves the cloud.
+pub fn Storm.rain_ends(self) -> Int { columns * @rig.street.pace + last_downpour }
+
+pub fn Storm.is_over(self) -> Bool {
+  @tick >= @rain_ends()
+    and @drops.is_empty()
+    and @awnings.count(awning => awning.stop is not none)
+      == @buckets.count(bucket => bucket.is_released())
+}
+
+spec fn keeps_releases(before: [Bucket], after: [Bucket]) -> Bool {
+  before.size == after.size and every i in 0..before.size {
+    if before[i].is_released() { after[i].released_at == before[i].released_at }
+  }
+}
+
+spec fn hits_among(drops: [Drop], solids: [Solid], stall: Int) -> Int {
+  drops.count(drop => drop.fate(solids) == :wets(stall))
+}
+
+pub fn Storm.advance(edit self) {
+  // A stall's wetness grows by exactly the number of drops that land on its goods.
+  claim every stall: Int {
+    @wetness(stall) == old @wetness(stall) + hits_among(old @drops, old @scene.solids, stall)
+  }
+
+  // A catch that has been released is never set or released again.
+  claim keeps_releases(old @buckets, @buckets)
+
+  @tick += 1
+  @move_drops()
+  @pour_buckets()
+  @unroll_awnings()
+  @rain()
+}
+
+fn Storm.move_drops(edit self) {
+  moving = replace(edit @drops, [])
+  for at, drop in moving {
+    invariant @fallen
+      == moving.size
+        - at
+        + @drops.size
+        + @buckets.sum(bucket => bucket.water())
+        + @hits.size
+        + @drained
+    invariant keeps_releases(old @buckets, @buckets)
+    invariant every stall: Int {
+      @hits.count(hit => hit.stall == stall)
+        == old @wetness(stall) + hits_among(moving[..at], @scene.solids, stall)
+    }
+
+    match drop.fate(@scene.solids) {
+      :falls(next) | :runs(next) => @drops.push(next)
+      :fills(stall) => @buckets[stall].catch_drop(@tick)
+      :wets(stall) =>
+        @hits.push(Hit { tick: @tick, stall, column: drop.column, source: drop.source })
+      :drains => @drained += 1
+    }
+  }
+}
+
+fn Storm.pour_buckets(edit self) {
+  for index in 0..@buckets.size {
+    invariant keeps_releases(old @buckets, @buckets)
+
+    setting = @rig.settings[index]
+    drop = Drop {
+      column: setting.bucket_column,
+      height: setting.bucket_height - bucket_depth,
+      source: :bucket(index),
+    }
+
+    @drops.grow_by(@buckets[index].pour(), drop)
+  }
+}
+
+fn Storm.unroll_awnings(edit self) {
+  if @tick % ticks_to_unroll_a_column != 0 { return }
+
+  // If two awnings want the same column in the same tick, the earlier stall gets it.
+  for index in 0..@awnings.size {
+    if @buckets[index].is_released() { @awnings[index].unroll(edit @scene, @rig, index, @tick) }
+  }
+}
+
+fn Storm.rain(edit self) {
+  if @tick > @rain_ends() { return }
+
+  for column in 0..min(@tick / @rig.street.pace, columns) {
+    if @tick % rain_period == beat(column) {
+      @drops.push(Drop { column, height: sky_height })
+      @fallen += 1
+    }
+  }
+}
+
+// When in each period a column gets its drop. It's scattered, so that rain doesn't fall in rows.
+fn beat(column: Int) -> Int { (column * column * 31 + column * 17) % 97 % rain_period }
