@@ -6,9 +6,6 @@ import ./street { Stall, Street, columns }
 
 pub const bucket_depth = 30
 
-// How many columns from its post a bucket can hang.
-pub const cord_length = 14
-
 // Heights are in centimeters, and the reach is in columns.
 pub data Setting {
   height: Int,
@@ -37,8 +34,8 @@ pub fn Dial.limits(self, stall: Stall) -> Limits {
     :reach => Limits { least: 5, most: stall.longest_reach }
     :slope => Limits { least: -steepest, most: steepest }
     :bucket_column => Limits {
-      least: max(stall.post - cord_length, 1),
-      most: min(stall.post + cord_length, columns - 2),
+      least: max(stall.post - stall.cord, 1),
+      most: min(stall.post + stall.cord, columns - 2),
     }
     :bucket_height => Limits { least: 50, most: 430 }
   }

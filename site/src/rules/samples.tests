@@ -1,5 +1,5 @@
 // A small street for the rules' tests, whose numbers are easy to work out by hand.
-import ./rig { Rig, Setting }
+import ./rig { Dial, Rig, Setting }
 import ./storm { Storm }
 import ./street { Stall, Street }
 
@@ -51,4 +51,18 @@ pub fn weathered(rig: Rig) -> Storm {
   var storm = Storm(rig)
   while not storm.is_over() { storm.advance() }
   storm
+}
+
+// A turn of one dial, for tests that generate rigs.
+pub data Turn { stall: u8, dial: Dial, steps: i8 }
+
+pub fn tinkered(start: Rig, turns: [Turn]) -> Rig {
+  var rig = start
+  for turn in turns {
+    index = Int(turn.stall) % rig.settings.size
+    wanted = rig.settings[index].get(turn.dial) + turn.dial.step * (Int(turn.steps) % 12)
+    if rig.turned(index, turn.dial, wanted) is some(next) { rig = next }
+  }
+
+  rig
 }

@@ -26,6 +26,8 @@ pub data Stall {
   opens: Side = :right,
   post_height: Int = 340,
   longest_reach: Int = 30,
+  // How many columns from the post its bucket can hang.
+  cord: Int = 14,
   mark: Mark,
 }
 
