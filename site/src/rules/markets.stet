@@ -60,7 +60,15 @@ const sani_abacha = Puzzle {
   street: Street {
     stalls: [
       Stall { trader: "Fatmata", wares: :peppers, left: 35, right: 51, post: 32, mark: 40 },
-      Stall { trader: "Sorie", wares: :gara, left: 71, right: 87, post: 68, mark: 45 },
+      Stall {
+        trader: "Sorie",
+        wears_cap: true,
+        wares: :gara,
+        left: 71,
+        right: 87,
+        post: 68,
+        mark: 45,
+      },
       Stall { trader: "Isatu", wares: :rice, left: 107, right: 123, post: 104, mark: 45 },
     ],
     fixtures: [roof(13), gutter(12, 27, 360)],
@@ -74,9 +82,25 @@ const kroo_town = Puzzle {
   street: Street {
     stalls: [
       Stall { trader: "Kadiatu", wares: :bonga, left: 20, right: 34, post: 17, mark: 15 },
-      Stall { trader: "Alusine", wares: :rice, left: 50, right: 64, post: 47, mark: 55 },
+      Stall {
+        trader: "Alusine",
+        wears_cap: true,
+        wares: :rice,
+        left: 50,
+        right: 64,
+        post: 47,
+        mark: 55,
+      },
       Stall { trader: "Hawa", wares: :peppers, left: 80, right: 94, post: 77, mark: 50 },
-      Stall { trader: "Chernor", wares: :bread, left: 110, right: 124, post: 107, mark: 70 },
+      Stall {
+        trader: "Chernor",
+        wears_cap: true,
+        wares: :bread,
+        left: 110,
+        right: 124,
+        post: 107,
+        mark: 70,
+      },
     ],
     fixtures: [roof(12), sign("COOKERY", 59, 70, 320)],
   },
@@ -95,7 +119,15 @@ const big_market = Puzzle {
   street: Street {
     stalls: [
       Stall { trader: "Mariama", wares: :gara, left: 17, right: 31, post: 14, mark: 10 },
-      Stall { trader: "Santigie", wares: :gari, left: 80, right: 94, post: 77, mark: 260 },
+      Stall {
+        trader: "Santigie",
+        wears_cap: true,
+        wares: :gari,
+        left: 80,
+        right: 94,
+        post: 77,
+        mark: 260,
+      },
       Stall {
         trader: "Yeabu",
         wares: :rice,
@@ -128,6 +160,7 @@ const dove_cot = Puzzle {
       },
       Stall {
         trader: "Momoh",
+        wears_cap: true,
         wares: :rice,
         left: 43,
         right: 58,
@@ -152,6 +185,7 @@ const bombay = Puzzle {
       Stall { trader: "Zainab", wares: :gari, left: 21, right: 32, post: 18, mark: 15 },
       Stall {
         trader: "Brima",
+        wears_cap: true,
         wares: :bread,
         left: 38,
         right: 53,
@@ -164,6 +198,7 @@ const bombay = Puzzle {
       Stall { trader: "Sia", wares: :gara, left: 83, right: 95, post: 80, mark: 190 },
       Stall {
         trader: "Tamba",
+        wears_cap: true,
         wares: :rice,
         left: 116,
         right: 129,
@@ -197,7 +232,15 @@ const king_jimmy = Puzzle {
         post_height: 400,
         mark: 5,
       },
-      Stall { trader: "Foday", wares: :peppers, left: 37, right: 48, post: 34, mark: 30 },
+      Stall {
+        trader: "Foday",
+        wears_cap: true,
+        wares: :peppers,
+        left: 37,
+        right: 48,
+        post: 34,
+        mark: 30,
+      },
       Stall {
         trader: "Memuna",
         wares: :gari,
@@ -207,7 +250,15 @@ const king_jimmy = Puzzle {
         post_height: 400,
         mark: 95,
       },
-      Stall { trader: "Lamin", wares: :bread, left: 97, right: 108, post: 94, mark: 35 },
+      Stall {
+        trader: "Lamin",
+        wears_cap: true,
+        wares: :bread,
+        left: 97,
+        right: 108,
+        post: 94,
+        mark: 35,
+      },
       Stall {
         trader: "Mabinty",
         wares: :rice,

@@ -17,6 +17,7 @@ pub table Wares | label: Str {
 
 pub data Stall {
   trader: Text,
+  wears_cap: Bool = false,
   wares: Wares,
   // The first and last columns of its goods.
   left: Int,
