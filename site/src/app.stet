@@ -1,9 +1,19 @@
+import icons { Icon }
 import widgets/tabs
+import ./playback
 import ./rules/markets { Market }
-import ./rules/storm { Storm }
 import ./stage { Stage }
+import ./transport { Transport }
+import ./workshop
 
-var market = Market.sani_abacha
+fn go_to(market: Market) {
+  playback.stop_watching()
+  workshop.open(market)
+}
+
+fn switch_mode() {
+  if playback.is_watching { playback.stop_watching() } else { playback.begin(workshop.rig) }
+}
 
 view Page() {
   <main class="dark">
@@ -13,15 +23,32 @@ view Page() {
         id="markets"
         aria-label="Streets"
         items={Market.all}
-        selected={@market}
-        on.select={@market = value}
+        selected={workshop.market}
+        on.select={go_to(value)}
       >
         view label(market) { {market.title} }
       </tabs.Tabs>
     </header>
     <tabs.Panel id="markets" class="market">
-      <p class="story">{@market.puzzle().story}</p>
-      <Stage storm={Storm(@market.puzzle().first_rig())}/>
+      <div class="lead">
+        <p class="story">{workshop.puzzle.story}</p>
+        <ModeButton/>
+      </div>
+      <Stage/>
+      if playback.is_watching { <div class="panel"><Transport/></div> }
     </tabs.Panel>
   </main>
+}
+
+// It's one button in both modes, so that it keeps the focus.
+view ModeButton() {
+  <button class="primary" on.click={switch_mode()}>
+    if playback.is_watching {
+      <Icon name={icons.wrench}/>
+      "Back to the rigging"
+    } else {
+      <Icon name={icons.cloud_rain}/>
+      "Let the rain come"
+    }
+  </button>
 }

@@ -3,43 +3,73 @@ import ./picture/backdrop { Backdrop, Bunting }
 import ./picture/fixtures { FixtureArt }
 import ./picture/frame
 import ./picture/rigging { AwningArt, BucketArt, PostAndCord }
-import ./picture/stalls { StallArt }
+import ./picture/stalls { Nameplate, StallArt }
+import ./picture/weather { Cloud, Shadow, Water, front_x }
+import ./playback
 import ./rules/storm { Storm }
+import ./workshop
 
-pub view Stage(storm: Storm) {
-  street = storm.rig.street
+// In a narrower window the street scrolls sideways, so that a bucket is big enough to pick up.
+const least_pixels = 860
 
+live storm = playback.moment else Storm(workshop.rig)
+live street = @storm.rig.street
+live settings = @storm.rig.settings
+
+task follow_the_front {
+  run while playback.is_watching
+  restart on playback.tick
+
+  (window_width, _) = Window.size()
+  Window.scroll("stage", front_x(@storm) * least_pixels / frame.width - window_width / 2, 0)
+}
+
+pub view Stage() {
   <div class="stage" id="stage">
     <svg
       viewBox="0 {frame.top} {frame.width} {frame.height}"
-      role="img"
+      style.min-width="{least_pixels}px"
+      role="group"
       aria-label="The market street"
     >
       <Backdrop/>
       <Bunting/>
-      for index, fixture in street.fixtures key index {
+      <Shadow storm={@storm}/>
+      for index, fixture in @street.fixtures key index {
         <FixtureArt fixture={fixture} index={index}/>
       }
-      for index, stall in street.stalls key index {
-        <g class="stall-{index}">
-          <PostAndCord
-            stall={stall}
-            setting={storm.rig.settings[index]}
-            is_released={storm.buckets[index].is_released()}
-          />
-          <StallArt stall={stall} is_wet={storm.wetness(index) > 0}/>
-        </g>
-      }
-      for index, setting in storm.rig.settings key index {
-        <g class="stall-{index}">
-          <AwningArt
-            canvas={storm.scene.solids[index]}
-            post={street.stalls[index].post}
-            reach={setting.reach}
-          />
-          <BucketArt bucket={storm.buckets[index]} setting={setting}/>
-        </g>
-      }
+      <Stalls/>
+      <Water storm={@storm}/>
+      <AwningsAndBuckets/>
+      <Cloud storm={@storm}/>
     </svg>
   </div>
+}
+
+view Stalls() {
+  for index, stall in @street.stalls key index {
+    wetness = @storm.wetness(index)
+    <g class="stall-{index}">
+      <PostAndCord
+        stall={stall}
+        setting={@settings[index]}
+        is_released={@storm.buckets[index].is_released()}
+      />
+      <StallArt stall={stall} is_wet={wetness > 0}/>
+      <Nameplate stall={stall} wetness={if playback.is_watching { wetness } else { none }}/>
+    </g>
+  }
+}
+
+view AwningsAndBuckets() {
+  for index, setting in @settings key index {
+    <g class="stall-{index}">
+      <AwningArt
+        canvas={@storm.scene.solids[index]}
+        post={@street.stalls[index].post}
+        reach={setting.reach}
+      />
+      <BucketArt bucket={@storm.buckets[index]} setting={setting}/>
+    </g>
+  }
 }

@@ -6,3 +6,9 @@
 .skin { fill: #875536 }
 .arms { fill: none; stroke: #875536; stroke-width: 8; stroke-linecap: round; stroke-linejoin: round }
 .face { fill: none; stroke: #1f120b; stroke-width: 2.4; stroke-linecap: round }
+
+.nameplate { font: 16px var(--font-sans); fill: #ffe9cf; text-anchor: middle }
+.nameplate rect { fill: var(--wet) }
+.name { font-size: 19px; font-weight: 700; fill: var(--cream) }
+.dry { fill: #c9f7cf }
+.wet { fill: #0b2c45; font-weight: 700 }

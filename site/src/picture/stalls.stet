@@ -1,5 +1,6 @@
 // A trader, and the goods on their table.
 import ../rules/street { Stall, Wares }
+import ../words
 import ./frame { left_x }
 
 pub fn center_x(stall: Stall) -> Int { (left_x(stall.left) + left_x(stall.right + 1)) / 2 }
@@ -121,4 +122,19 @@ view Heap(wares: Wares, is_odd: Bool) {
 
 view Basin() {
   <path fill="#e6edf0" d="M-18 -16 H18 L13 0 H-13z"/>
+}
+
+// There's no wetness to show before the storm.
+pub view Nameplate(stall: Stall, wetness: Int?) {
+  <g class="nameplate" transform="translate({center_x(stall)} 0)">
+    <text class="name" y="31">{stall.trader}</text>
+    match wetness {
+      none => <text y="55">{stall.wares.label}</text>
+      some(0) => <text class="wetness dry" y="55">"dry"</text>
+      some(count) => {
+        <rect x="-56" y="39" width="112" height="23" rx="11.5"/>
+        <text class="wetness wet" y="56">{words.drops(count)}</text>
+      }
+    }
+  </g>
 }

@@ -1,0 +1,70 @@
+// The latest storm, and the moment of it that's being watched.
+import ./rules/replay { Replay }
+import ./rules/rig { Rig }
+import ./rules/storm { Storm, ticks_per_second }
+
+pub table Speed | label: Str | factor: F64 {
+  slow          | "¼×"       | 0.25
+  normal        | "1×"       | 1.0
+  fast          | "3×"       | 3.0
+}
+
+pub var replay: Replay? = none
+
+// This is none while the player is rigging.
+pub var moment: Storm? = none
+pub var is_playing = false
+pub var speed = Speed.normal
+
+pub live is_watching = @moment is not none
+pub live tick = @moment?.tick else 0
+pub live last_tick = @replay?.end.tick else 0
+pub live is_at_end = @is_watching and @tick == @last_tick
+
+pub fn begin(rig: Rig) {
+  @replay = Replay.of(rig)
+  play_from(0)
+}
+
+pub fn play_from(tick: Int) {
+  show(tick)
+  @is_playing = true
+}
+
+pub fn pause_at(tick: Int) {
+  show(tick)
+  @is_playing = false
+}
+
+pub fn toggle() {
+  if @is_at_end { play_from(0) } else { @is_playing = not @is_playing }
+}
+
+pub fn set_speed(speed: Speed) { @speed = speed }
+
+pub fn stop_watching() {
+  @moment = none
+  @is_playing = false
+}
+
+fn show(tick: Int) { @moment = @replay?.at(tick) }
+
+task play {
+  run while @is_playing
+
+  var last_frame = await Window.next_frame(), ticks_due = 0.0
+  while not @is_at_end {
+    now = await Window.next_frame()
+
+    // A hidden tab gets no frames, so a long gap counts as a short one.
+    ticks_due += min(now - last_frame, 250.0) / 1000.0 * F64(ticks_per_second) * @speed.factor
+    last_frame = now
+    ticks = ticks_due.floor().to_int_clamped(0, @last_tick - @tick)
+    ticks_due -= F64(ticks)
+    if ticks > 0 and edit @moment is some(storm) {
+      for _ in 0..ticks { storm.advance() }
+    }
+  }
+
+  @is_playing = false
+}

@@ -1,0 +1,25 @@
+// A whole storm, worked out in advance, so that any moment of it can be shown.
+import ./rig { Rig }
+import ./storm { Storm }
+
+// Keeping every tick would take tens of megabytes, and a few ticks are quick to run again.
+const ticks_between_saves = 16
+
+pub type Replay { saves: List<Storm>, pub readonly end: Storm }
+
+pub fn Replay.of(rig: Rig) -> Replay {
+  var storm = Storm(rig), saves = List<Storm>()
+  loop {
+    if storm.tick % ticks_between_saves == 0 { saves.push(storm) }
+    if storm.is_over() { return Replay { saves, end: storm } }
+    storm.advance()
+  }
+}
+
+// A tick outside the storm gives its nearer end.
+pub fn Replay.at(self, tick: Int) -> Storm {
+  wanted = tick.clamp(0, @end.tick)
+  var storm = copy @saves[wanted / ticks_between_saves]
+  while storm.tick < wanted { storm.advance() }
+  storm
+}
