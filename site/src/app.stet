@@ -1,5 +1,6 @@
 import icons { Icon }
 import widgets/tabs
+import ./dials { Dials, StallPicker }
 import ./playback
 import ./rules/markets { Market }
 import ./stage { Stage }
@@ -35,7 +36,14 @@ view Page() {
         <ModeButton/>
       </div>
       <Stage/>
-      if playback.is_watching { <div class="panel"><Transport/></div> }
+      <div class="panel">
+        if playback.is_watching {
+          <Transport/>
+        } else {
+          <StallPicker/>
+          <Dials/>
+        }
+      </div>
     </tabs.Panel>
   </main>
 }

@@ -2,6 +2,7 @@
 import ./picture/backdrop { Backdrop, Bunting }
 import ./picture/fixtures { FixtureArt }
 import ./picture/frame
+import ./picture/guides { DripLine, PlannedCanvas }
 import ./picture/rigging { AwningArt, BucketArt, PostAndCord }
 import ./picture/stalls { Nameplate, StallArt }
 import ./picture/weather { Cloud, Shadow, Water, front_x }
@@ -39,6 +40,7 @@ pub view Stage() {
         <FixtureArt fixture={fixture} index={index}/>
       }
       <Stalls/>
+      if not playback.is_watching { <Guides/> }
       <Water storm={@storm}/>
       <AwningsAndBuckets/>
       <Cloud storm={@storm}/>
@@ -59,6 +61,13 @@ view Stalls() {
       <Nameplate stall={stall} wetness={if playback.is_watching { wetness } else { none }}/>
     </g>
   }
+}
+
+view Guides() {
+  for index, setting in @settings key index {
+    <g class="stall-{index}"><PlannedCanvas canvas={@storm.rig.canvas(index, setting.reach)}/></g>
+  }
+  for index, drip in workshop.drips key index { <DripLine drip={drip}/> }
 }
 
 view AwningsAndBuckets() {

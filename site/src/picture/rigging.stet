@@ -34,7 +34,7 @@ pub view AwningArt(canvas: Solid, post: Int, reach: Int) {
 }
 
 // Every other column of the canvas, each with a scalloped hem.
-fn stripes(canvas: Solid, parity: Int) -> Text {
+pub fn stripes(canvas: Solid, parity: Int) -> Text {
   var path = ""
   for column in canvas.left..=canvas.right {
     if column.floor_mod(2) != parity { continue }

@@ -1,0 +1,51 @@
+import test_tabs { css, open_tab, role }
+
+with test_tabs
+
+test "the sliders show and change only the chosen stall" {
+  tab = open_tab("/")
+  tab.click(role(:button, "Isatu"))
+  expect tab.texts(css(".reading")) == ["3.0 m", "1.4 m", "30% down", "9.5 m", "1.8 m"]
+  expect tab.value("Bucket position") == "95"
+  tab.type("Height", "250")
+  tab.type("Slope", "2")
+  expect tab.texts(css(".reading")) == ["2.5 m", "1.4 m", "20% up", "9.5 m", "1.8 m"]
+  tab.click(role(:button, "Sorie"))
+  expect tab.texts(css(".reading")) == ["3.0 m", "2.8 m", "30% down", "6.4 m", "2.5 m"]
+}
+
+test "following the first street's advice keeps everyone dry" {
+  tab = open_tab("/")
+  tab.click(role(:button, "Sorie"))
+  expect tab.is_visible("Releases at 45 drops. Nothing drips into it.")
+  tab.type("Bucket height", "180")
+  tab.type("Bucket position", "59")
+  expect tab.is_visible("Releases at 45 drops. Fed by Fatmata’s awning.")
+
+  tab.click(role(:button, "Isatu"))
+  expect tab.is_visible("Fully open, it drips on Isatu’s rice.")
+
+  // The tip is 13 columns from the post, so its underside is at 300 - 13 * 3 - 6.
+  expect tab.attribute(css(".on-goods .fall"), "d") == "M1175 -255 V-100"
+  tab.type("Reach", "21")
+  expect tab.is_visible("Fully open, it drips on the road.") and tab.count(css(".on-goods")) == 0
+
+  tab.click("Let the rain come")
+  tab.click("Skip to the end")
+  expect tab.texts(css(".wetness")) == ["dry", "dry", "dry"]
+}
+
+test "a slider springs back if its bucket would be inside the goods" {
+  tab = open_tab("/")
+  tab.type("Bucket position", "40")
+  tab.type("Bucket height", "100")
+  expect tab.value("Bucket height") == "300"
+}
+
+test "a street with fewer stalls can be opened while the last one is chosen" {
+  tab = open_tab("/")
+  tab.click("King Jimmy Wharf")
+  tab.click(role(:button, "Mabinty"))
+  tab.click("Big Market")
+  expect tab.texts(css(".picker [aria-pressed=true]")) == ["Mariama"]
+}

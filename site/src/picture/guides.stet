@@ -1,0 +1,21 @@
+// What's drawn over the street while it's being rigged.
+import ../rules/plan { Drip }
+import ../rules/solid { Solid }
+import ./frame { middle_x }
+import ./rigging { stripes }
+
+pub view PlannedCanvas(canvas: Solid) {
+  <g class="planned">
+    <path d={stripes(canvas, 0)}/>
+    <path class="pale" d={stripes(canvas, 1)}/>
+  </g>
+}
+
+pub view DripLine(drip: Drip) {
+  x = middle_x(drip.column)
+
+  <g class="drip" class.on-goods={drip.onto is :goods(_)} class.on-road={drip.onto == :road}>
+    <path class="fall" d="M{x} {-drip.top} V{-drip.bottom}"/>
+    <path d="M{x - 6} {-drip.bottom - 11} l6 8 l6 -8"/>
+  </g>
+}
