@@ -13,6 +13,7 @@ fn go_to(market: Market) {
 }
 
 fn switch_mode() {
+  workshop.cancel_drag()
   if playback.is_watching { playback.stop_watching() } else { playback.begin(workshop.rig) }
 }
 

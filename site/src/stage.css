@@ -5,3 +5,4 @@
 }
 
 svg { display: block; width: 100%; max-width: none; user-select: none }
+.street { position: relative }

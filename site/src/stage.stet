@@ -1,8 +1,9 @@
 // The picture of the street, with its layers in order from back to front.
+import ./handles { Handles }
 import ./picture/backdrop { Backdrop, Bunting }
 import ./picture/fixtures { FixtureArt }
 import ./picture/frame
-import ./picture/guides { DripLine, PlannedCanvas }
+import ./picture/guides { CordRange, DripLine, PlannedCanvas }
 import ./picture/rigging { AwningArt, BucketArt, PostAndCord }
 import ./picture/stalls { Nameplate, StallArt }
 import ./picture/weather { Cloud, Shadow, Water, front_x }
@@ -27,24 +28,26 @@ task follow_the_front {
 
 pub view Stage() {
   <div class="stage" id="stage">
-    <svg
-      viewBox="0 {frame.top} {frame.width} {frame.height}"
-      style.min-width="{least_pixels}px"
-      role="group"
-      aria-label="The market street"
-    >
-      <Backdrop/>
-      <Bunting/>
-      <Shadow storm={@storm}/>
-      for index, fixture in @street.fixtures key index {
-        <FixtureArt fixture={fixture} index={index}/>
-      }
-      <Stalls/>
-      if not playback.is_watching { <Guides/> }
-      <Water storm={@storm}/>
-      <AwningsAndBuckets/>
-      <Cloud storm={@storm}/>
-    </svg>
+    <div class="street" style.min-width="{least_pixels}px">
+      <svg
+        viewBox="0 {frame.top} {frame.width} {frame.height}"
+        role="group"
+        aria-label="The market street"
+      >
+        <Backdrop/>
+        <Bunting/>
+        <Shadow storm={@storm}/>
+        for index, fixture in @street.fixtures key index {
+          <FixtureArt fixture={fixture} index={index}/>
+        }
+        <Stalls/>
+        if not playback.is_watching { <Guides/> }
+        <Water storm={@storm}/>
+        <AwningsAndBuckets/>
+        <Cloud storm={@storm}/>
+      </svg>
+      if not playback.is_watching { <Handles/> }
+    </div>
   </div>
 }
 
@@ -64,6 +67,9 @@ view Stalls() {
 }
 
 view Guides() {
+  if workshop.drag is some(drag) and drag.grip == :bucket {
+    <g class="stall-{drag.stall}"><CordRange stall={@street.stalls[drag.stall]}/></g>
+  }
   for index, setting in @settings key index {
     <g class="stall-{index}"><PlannedCanvas canvas={@storm.rig.canvas(index, setting.reach)}/></g>
   }

@@ -5,3 +5,5 @@
 .fall { stroke-dasharray: 0.1 8 }
 .on-road { opacity: 0.6 }
 .on-goods { stroke: #d6150a }
+
+.cord-range { fill: white; fill-opacity: 0.18; stroke: var(--stall); stroke-width: 2; stroke-dasharray: 8 6 }

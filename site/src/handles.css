@@ -1,0 +1,28 @@
+.handles { position: absolute; inset: 0; overflow: clip }
+
+button {
+  position: absolute;
+  width: max(3%, 30px);
+  min-width: 0;
+  min-height: 0;
+  aspect-ratio: 1;
+  padding: 0;
+  border-radius: 50%;
+  translate: -50% -50%;
+  cursor: grab;
+  touch-action: none;
+}
+
+button:active { cursor: grabbing }
+button:hover { background: rgb(255 255 255 / 0.25) }
+button:focus-visible { outline: 3px solid var(--ink) }
+.chosen { z-index: 1; box-shadow: 0 0 0 2px white, 0 0 10px 2px var(--stall) }
+
+.grip-tip::after {
+  content: "";
+  position: absolute;
+  inset: 26%;
+  border: 3px solid var(--stall);
+  border-radius: 50%;
+  background: white;
+}

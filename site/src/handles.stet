@@ -1,0 +1,61 @@
+// The handles for dragging the rigging. They're buttons that lie over the picture, so that they
+// take the focus and the arrow keys, and so that a finger anywhere else scrolls the street.
+import ./picture/frame
+import ./rules/grip { Grip }
+import ./workshop
+
+data Press { pointer: Int, x: F64, y: F64 }
+
+// Where in the window the latest drag began.
+var press = Press { pointer: 0, x: 0.0, y: 0.0 }
+
+fn begin_drag(event: PointerEvent, stall: Int, grip: Grip) {
+  if event.button != 0 or workshop.drag is not none { return }
+  @press = Press { pointer: event.id, x: event.client_x, y: event.client_y }
+  workshop.pick_up(stall, grip)
+}
+
+fn follow(event: PointerEvent) {
+  if event.id != @press.pointer { return }
+  right = to_centimeters(event.client_x - @press.x, event.width)
+  up = to_centimeters(@press.y - event.client_y, event.width)
+  workshop.drag_by(right, up)
+}
+
+fn to_centimeters(pixels: F64, picture_pixels: F64) -> Int {
+  (pixels * F64(frame.width) / picture_pixels).round().to_int_clamped(-frame.width, frame.width)
+}
+
+pub view Handles() {
+  <div
+    class="handles"
+    on.pointermove={follow(event)}
+    on.pointerup={if event.id == @press.pointer { workshop.put_down() }}
+    on.pointercancel={if event.id == @press.pointer { workshop.cancel_drag() }}
+  >
+    for index in 0..workshop.rig.settings.size {
+      for grip in Grip.all { <Handle index={index} grip={grip}/> }
+    }
+  </div>
+}
+
+view Handle(index: Int, grip: Grip) {
+  stall = workshop.rig.street.stalls[index]
+  spot = grip.spot(workshop.rig.settings[index], stall)
+
+  <button
+    class="plain grip-{grip.name} stall-{index}"
+    class.chosen={index == workshop.selected}
+    aria-label="{stall.trader}’s {grip.label}"
+    style.left="{100.0 * F64(frame.middle_x(spot.column)) / F64(frame.width)}%"
+    style.top="{100.0 * F64(-spot.height - frame.top) / F64(frame.height)}%"
+    on.pointerdown={begin_drag(event, index, grip)}
+    on.pointermove={}
+    on.focus={workshop.select(index)}
+    on.keydown.left.prevent={workshop.nudge(index, grip, -1, 0)}
+    on.keydown.right.prevent={workshop.nudge(index, grip, 1, 0)}
+    on.keydown.up.prevent={workshop.nudge(index, grip, 0, 1)}
+    on.keydown.down.prevent={workshop.nudge(index, grip, 0, -1)}
+    on.keydown.escape={workshop.cancel_drag()}
+  ></button>
+}

@@ -1,0 +1,75 @@
+import test_tabs { BrowserTab, css, open_blank_tab, open_tab, role }
+
+with test_tabs
+
+fn point(tab: BrowserTab, x: F64, height: F64) {
+  tab.point_at(role(:group, "The market street"), x, -height)
+}
+
+fn hold(tab: BrowserTab, handle: Str) {
+  tab.hover(role(:button, handle))
+  tab.pointer_down()
+}
+
+fn readings(tab: BrowserTab) -> Text { tab.texts(css(".reading")).join(", ") }
+
+test "the bucket, the tip and the roll each follow the pointer" {
+  tab = open_tab("/")
+  hold(tab, "Sorie’s bucket")
+  point(tab, 595.0, 165.0)
+  expect tab.attribute(css(".cord-range"), "x") == "530"
+  tab.pointer_up()
+  expect readings(tab) == "3.0 m, 2.8 m, 30% down, 5.9 m, 1.8 m"
+
+  hold(tab, "Sorie’s awning tip")
+  point(tab, 885.0, 337.0)
+  tab.pointer_up()
+  hold(tab, "Sorie’s awning roll")
+  point(tab, 700.0, 247.0)
+  tab.pointer_up()
+  expect readings(tab) == "2.5 m, 2.1 m, 20% up, 5.9 m, 1.8 m"
+}
+
+test "a bucket stops at the end of its cord, and won't go into the goods" {
+  tab = open_tab("/")
+  hold(tab, "Sorie’s bucket")
+  point(tab, 100.0, 385.0)
+  point(tab, 780.0, 60.0)
+  tab.pointer_up()
+  expect readings(tab) == "3.0 m, 2.8 m, 30% down, 5.4 m, 4.0 m"
+}
+
+test "Escape puts back what's being dragged" {
+  tab = open_tab("/")
+  hold(tab, "Sorie’s bucket")
+  point(tab, 595.0, 165.0)
+  tab.press("escape")
+  point(tab, 585.0, 165.0)
+  tab.pointer_up()
+  expect readings(tab) == "3.0 m, 2.8 m, 30% down, 6.4 m, 2.5 m"
+}
+
+test "a finger drags a bucket" {
+  tab = open_blank_tab()
+  tab.add_touch_screen()
+  tab.visit("/")
+  tab.resize(390, 800)
+  tab.finger_down(role(:button, "Fatmata’s bucket"), 15.0, 15.0)
+  tab.finger_move(role(:group, "The market street"), 205.0, -185.0)
+  tab.finger_up()
+  expect readings(tab) == "3.0 m, 2.8 m, 30% down, 2.0 m, 2.0 m"
+}
+
+test "the arrow keys move a handle the way that they point" {
+  tab = open_tab("/")
+  tab.click("Big Market")
+
+  // Yeabu's awning opens to the left.
+  tab.press_in(role(:button, "Yeabu’s awning tip"), "left")
+  tab.press("up")
+  tab.press_in(role(:button, "Yeabu’s awning roll"), "down")
+  tab.press("left")
+  tab.press_in(role(:button, "Yeabu’s bucket"), "right")
+  tab.press("down")
+  expect readings(tab) == "2.4 m, 1.9 m, 10% down, 11.5 m, 1.7 m"
+}
