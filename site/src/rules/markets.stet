@@ -155,7 +155,7 @@ const dove_cot = Puzzle {
         left: 27,
         right: 42,
         post: 24,
-        longest_reach: 22,
+        longest_reach: 25,
         mark: 15,
       },
       Stall {
@@ -166,15 +166,15 @@ const dove_cot = Puzzle {
         right: 58,
         post: 61,
         opens: :left,
-        longest_reach: 22,
+        longest_reach: 25,
         cord: 44,
-        mark: 30,
+        mark: 20,
       },
       Stall { trader: "Finda", wares: :bonga, left: 103, right: 121, post: 100, mark: 240 },
     ],
     fixtures: [roof(11), gutter(10, 19, 370), gutter(60, 92, 200), sign("GOD DEY", 112, 124, 310)],
   },
-  start: [set(280, 22, -2, (19, 330)), set(280, 22, -2, (19, 250)), set(300, 24, -1, (92, 140))],
+  start: [set(280, 25, 0, (19, 330)), set(280, 25, 0, (19, 270)), set(300, 24, -1, (92, 140))],
   answer: [set(230, 21, 3, (19, 350)), set(210, 21, 3, (19, 310)), set(240, 27, -2, (92, 160))],
 }
 
