@@ -9,6 +9,7 @@
   --gold: #f7c04a;
   --wet: #7fd0ff;
   --dry: #8fdc9b;
+  --trouble: #ff9d85;
   --panel: #1b2b38;
   --font-heading: "Iowan Old Style", "Palatino Linotype", Palatino, Georgia, serif;
 }
@@ -38,3 +39,6 @@ h1 em { font-weight: 400; color: var(--gold) }
 .lead .story { flex: 1 1 20rem; font-size: 1.05rem }
 .lead > .primary { min-width: 12.5rem; min-height: 2.6rem; font-size: 1rem; font-weight: 700 }
 .panel { padding: 12px 16px; border-radius: 14px; background: var(--panel) }
+
+.swatch { display: inline-flex; align-items: center; gap: 7px }
+.swatch::before { content: ""; width: 12px; height: 12px; border-radius: 50%; background: var(--stall) }

@@ -2,13 +2,14 @@ import icons { Icon }
 import widgets/tabs
 import ./dials { Dials, StallPicker }
 import ./playback
+import ./report { Report }
 import ./rules/markets { Market }
 import ./stage { Stage }
 import ./transport { Transport }
 import ./workshop
 
 fn go_to(market: Market) {
-  playback.stop_watching()
+  playback.forget()
   workshop.open(market)
 }
 
@@ -45,6 +46,9 @@ view Page() {
           <Dials/>
         }
       </div>
+      if playback.replay is some(replay) and not playback.is_first_showing {
+        <Report end={replay.end} is_outdated={replay.end.rig.settings != workshop.rig.settings}/>
+      }
     </tabs.Panel>
   </main>
 }

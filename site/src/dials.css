@@ -1,5 +1,4 @@
 .picker { display: flex; flex-wrap: wrap; gap: 4px; margin-inline-end: auto }
-.picker button::before { content: ""; width: 12px; height: 12px; border-radius: 50%; background: var(--stall) }
 .picker [aria-pressed="true"] {
   background: color-mix(in srgb, var(--stall) 28%, transparent);
   box-shadow: inset 0 0 0 2px var(--stall);
@@ -10,6 +9,6 @@
 .group { flex: 2 1 20rem; display: flex; flex-wrap: wrap; align-content: start; gap: 2px 18px }
 .awning-dials { flex: 3 1 24rem }
 .slider { flex: 1 1 8rem; display: flex; flex-wrap: wrap; justify-content: space-between }
-.slider input { width: 100%; margin: 0; --primary: var(--stall); accent-color: var(--stall) }
+.slider input { width: 100%; margin: 0; --primary: var(--stall); --primary-text: var(--stall) }
 .reading { font-weight: 700; font-variant-numeric: tabular-nums }
 .note { flex-basis: 100%; margin: 0; color: #a9bac7 }

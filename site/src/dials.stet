@@ -40,7 +40,7 @@ pub view StallPicker() {
   <div class="picker" role="group" aria-label="Stall to rig">
     for index, each_stall in @street.stalls key index {
       <button
-        class="ghost stall-{index}"
+        class="ghost swatch stall-{index}"
         aria-pressed={index == workshop.selected}
         on.click={workshop.select(index)}
       >

@@ -18,6 +18,8 @@ button:hover { background: rgb(255 255 255 / 0.25) }
 button:focus-visible { outline: 3px solid var(--ink) }
 .chosen { z-index: 1; box-shadow: 0 0 0 2px white, 0 0 10px 2px var(--stall) }
 
+.grip-bucket { width: max(3.6%, 30px) }
+
 .grip-tip::after {
   content: "";
   position: absolute;

@@ -1,4 +1,5 @@
 // The latest storm, and the moment of it that's being watched.
+import ./rules/incidents { incidents_of }
 import ./rules/replay { Replay }
 import ./rules/rig { Rig }
 import ./rules/storm { Storm, ticks_per_second }
@@ -14,8 +15,12 @@ pub var replay: Replay? = none
 // This is none while the player is rigging.
 pub var moment: Storm? = none
 pub var is_playing = false
+
+// The report would spoil the ending, so it waits while this is true.
+pub var is_first_showing = false
 pub var speed = Speed.normal
 
+pub live incidents = @replay.map(replay => incidents_of(replay.end)) else []
 pub live is_watching = @moment is not none
 pub live tick = @moment?.tick else 0
 pub live last_tick = @replay?.end.tick else 0
@@ -23,6 +28,7 @@ pub live is_at_end = @is_watching and @tick == @last_tick
 
 pub fn begin(rig: Rig) {
   @replay = Replay.of(rig)
+  @is_first_showing = true
   play_from(0)
 }
 
@@ -34,6 +40,7 @@ pub fn play_from(tick: Int) {
 pub fn pause_at(tick: Int) {
   show(tick)
   @is_playing = false
+  if @is_at_end { @is_first_showing = false }
 }
 
 pub fn toggle() {
@@ -45,6 +52,12 @@ pub fn set_speed(speed: Speed) { @speed = speed }
 pub fn stop_watching() {
   @moment = none
   @is_playing = false
+  @is_first_showing = false
+}
+
+pub fn forget() {
+  stop_watching()
+  @replay = none
 }
 
 fn show(tick: Int) { @moment = @replay?.at(tick) }
@@ -66,5 +79,5 @@ task play {
     }
   }
 
-  @is_playing = false
+  pause_at(@last_tick)
 }

@@ -1,6 +1,7 @@
 // The picture of the street, with its layers in order from back to front.
 import ./handles { Handles }
 import ./picture/backdrop { Backdrop, Bunting }
+import ./picture/callouts { Callouts }
 import ./picture/fixtures { FixtureArt }
 import ./picture/frame
 import ./picture/guides { CordRange, DripLine, PlannedCanvas }
@@ -45,6 +46,7 @@ pub view Stage() {
         <Water storm={@storm}/>
         <AwningsAndBuckets/>
         <Cloud storm={@storm}/>
+        <Callouts incidents={playback.incidents} tick={playback.tick}/>
       </svg>
       if not playback.is_watching { <Handles/> }
     </div>

@@ -18,6 +18,7 @@ pub view Transport() {
       }
     </button>
     <div class="timeline">
+      <Markers/>
       <input
         type="range"
         aria-label="Time"
@@ -43,5 +44,17 @@ pub view Transport() {
     >
       <Icon name={icons.skip_forward}/>"Skip to the end"
     </button>
+  </div>
+}
+
+view Markers() {
+  <div class="markers">
+    for index, incident in playback.incidents key index {
+      if playback.is_first_showing and incident.tick > playback.tick { continue }
+      <i
+        class.trouble={incident.is_trouble()}
+        style.left="{100.0 * F64(incident.tick) / F64(playback.last_tick)}%"
+      ></i>
+    }
   </div>
 }

@@ -1,0 +1,36 @@
+// Marks on the street that point out what has gone wrong so far, and catches as they release.
+import ../rules/incidents { Incident }
+import ../rules/storm { ticks_per_second }
+import ../telling
+import ./frame { middle_x }
+
+// Only a stall's latest incident has a label, so that they don't pile up.
+pub view Callouts(incidents: [Incident], tick: Int) {
+  shown = incidents.filter(
+    it => it.tick <= tick and (it.is_trouble() or tick < it.tick + ticks_per_second)
+  )
+
+  for incident in shown key (incident.stall, incident.event) {
+    <g
+      class="callout"
+      class.trouble={incident.is_trouble()}
+      transform="translate({middle_x(incident.spot.column)} {-incident.spot.height})"
+    >
+      <circle r="17"/>
+      if shown.last_where(it => it.stall == incident.stall) == incident {
+        // A label on the goods hangs below its ring, to keep clear of the trader's face.
+        <Label
+          words={telling.headline(incident.event)}
+          y={if incident.event is :soaked(_, _) { 36 } else { -36 }}
+        />
+      }
+    </g>
+  }
+}
+
+view Label(words: Str, y: Int) {
+  width = words.size * 9 + 22
+
+  <rect x={-width / 2} y={y - 13} width={width} height="26" rx="13"/>
+  <text y={y + 6}>{words}</text>
+}

@@ -1,0 +1,76 @@
+import test_tabs { BrowserTab, css, open_tab, wait }
+
+with test_tabs
+
+fn after_storm(market: Str) -> BrowserTab {
+  tab = open_tab("/")
+  tab.click(market)
+  tab.click("Let the rain come")
+  tab.click("Skip to the end")
+  tab
+}
+
+// The counts are all the rain over columns 80 to 94 for the peppers, 110 to 124 for the bread, and
+// 97 to 99 for Chernor's bucket. Of the 320 drops over Alusine's canvas, 2 get past before it opens.
+test "the report tells each incident, and counts each stall's drops" {
+  tab = after_storm("Kroo Town Road")
+  expect tab.texts(css(".headline"))
+    == ["Released", "Released", "Blocked", "Runoff", "Never filled", "Never filled"]
+  expect tab.texts(css(".trouble .sentence")) == [
+    "Alusine’s awning stopped against the COOKERY sign, after 1.2 m of its 2.2 m.",
+    "318 drops ran from Alusine’s awning onto Alusine’s rice.",
+    "Hawa’s bucket caught 0 of its 50, and 270 drops of rain hit Hawa’s peppers.",
+    "Chernor’s bucket caught 47 of its 70, and 161 drops of rain hit Chernor’s Fula bread.",
+  ]
+  expect tab.texts(css("td")).chunks(5).map(row => row.join(" | ")) == [
+    "Kadiatu | 1.7 s | 0 | 0 | 0",
+    "Alusine | 5.4 s | 0 | 318 | 318",
+    "Hawa | never | 270 | 0 | 270",
+    "Chernor | never | 161 | 0 | 161",
+  ]
+  expect tab.texts(css(".wetness")) == ["dry", "318 drops", "270 drops", "161 drops"]
+  expect (tab.count(css(".markers i")), tab.count(css(".markers .trouble"))) == (6, 4)
+}
+
+test "a blocked awning is drawn only as far as it got" {
+  tab = after_storm("Kroo Town Road")
+  even_stripes = tab.attribute(css(".stall-1 .awning > path:not(.pale)"), "d") else ""
+  expect even_stripes.words().list().filter(word => word.starts_with("M"))
+    == ["M480", "M500", "M520", "M540", "M560", "M580"]
+}
+
+test "late buckets, gaps and spills each have their own words" {
+  tab = after_storm("Sani Abacha Street")
+  expect tab.texts(css(".trouble .sentence")).filter(text => text.contains("rice")) == [
+    "91 drops of rain hit Isatu’s rice before Isatu’s awning got there.",
+    "60 drops of rain hit Isatu’s rice where no canvas reached.",
+    "Isatu’s awning spilled 1 drop on Isatu’s rice while it was still unrolling.",
+    "52 drops ran from Isatu’s awning onto Isatu’s rice.",
+  ]
+  expect tab.texts(css(".wetness"))[2] == "{91 + 60 + 1 + 52} drops"
+}
+
+test "choosing an incident shows its moment and its place" {
+  tab = after_storm("Dove Cot")
+  tab.click(css(".sentence", text: "Adama’s awning and Momoh’s awning blocked each other."))
+  expect tab.texts(css(".clock")) == ["3.0 s"]
+  expect tab.texts(css(".callout.trouble")) == ["Blocked"]
+  expect tab.attribute(css(".callout.trouble"), "transform") == "translate(465 -277)"
+}
+
+test "the report waits for the storm's end, stays for the mending, and goes with its street" {
+  tab = open_tab("/")
+  tab.set_frame_rate(4)
+  tab.click("Let the rain come")
+  expect not tab.is_visible("What happened") and tab.count(css(".markers i")) == 0
+  wait(20s)
+  expect tab.is_visible("What happened")
+
+  tab.click("Back to the rigging")
+  expect tab.is_visible("What happened") and tab.count(css(".callout")) == 0
+  expect not tab.is_visible("This storm was before your latest changes.")
+  tab.type("Reach", "20")
+  expect tab.is_visible("This storm was before your latest changes.")
+  tab.click("Dove Cot")
+  expect not tab.is_visible("What happened")
+}
