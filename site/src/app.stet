@@ -1,6 +1,6 @@
 import icons { Icon }
 import widgets/tabs
-import ./dials { Dials, StallPicker }
+import ./bench { Bench }
 import ./playback
 import ./report { Report }
 import ./rules/markets { Market }
@@ -39,12 +39,7 @@ view Page() {
       </div>
       <Stage/>
       <div class="panel">
-        if playback.is_watching {
-          <Transport/>
-        } else {
-          <StallPicker/>
-          <Dials/>
-        }
+        if playback.is_watching { <Transport/> } else { <Bench/> }
       </div>
       if playback.replay is some(replay) and not playback.is_first_showing {
         <Report end={replay.end} is_outdated={replay.end.rig.settings != workshop.rig.settings}/>

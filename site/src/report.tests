@@ -11,7 +11,8 @@ fn after_storm(market: Str) -> BrowserTab {
 }
 
 // The counts are all the rain over columns 80 to 94 for the peppers, 110 to 124 for the bread, and
-// 97 to 99 for Chernor's bucket. Of the 320 drops over Alusine's canvas, 2 get past before it opens.
+// 97 to 99 for Chernor's bucket. Of the 320 drops over Alusine's canvas, 2 get past before it
+// opens.
 test "the report tells each incident, and counts each stall's drops" {
   tab = after_storm("Kroo Town Road")
   expect tab.texts(css(".headline"))

@@ -1,8 +1,10 @@
 // The street that's open, and how the player has rigged it.
+import storage
+import extra/undo
 import ./rules/grip { Grip }
 import ./rules/markets { Market }
 import ./rules/plan
-import ./rules/rig { Dial, Rig }
+import ./rules/rig { Dial, Rig, Setting }
 
 // A drag has its own draft of the rig, so that one that's interrupted leaves nothing behind.
 pub data Drag { stall: Int, grip: Grip, draft: Rig }
@@ -12,7 +14,17 @@ pub var market = Market.sani_abacha
 // The stall that the sliders belong to.
 pub var selected = 0
 pub var drag: Drag? = none
-var settled = Market.sani_abacha.puzzle().first_rig()
+pub var history = undo.History<Rig>.new()
+
+// The stall and the dial of the latest change, if a slider made it.
+var last_turned: (Int, Dial)? = none
+
+// Each street's settings are saved under its name.
+live saved = storage.slot("rigs", Map<Text, List<Setting>>(), on.outside_change: forget_history())
+
+// Saved settings that don't fit the street are passed over.
+live settled =
+  Rig.of(@puzzle.street, @saved.value.get(@market.name) else []) else @puzzle.first_rig()
 
 pub live puzzle = @market.puzzle()
 pub live rig = @drag?.draft else @settled
@@ -21,22 +33,55 @@ pub live drips = plan.drips(@rig)
 pub fn open(market: Market) {
   @market = market
   @selected = 0
-  settle(@puzzle.first_rig())
+  forget_history()
+}
+
+fn forget_history() {
+  @history.clear()
+  end_gesture()
+}
+
+fn end_gesture() {
+  @drag = none
+  @last_turned = none
 }
 
 pub fn select(stall: Int) { @selected = stall }
 
-fn settle(rig: Rig) {
-  @settled = rig
-  @drag = none
+fn save(rig: Rig) {
+  name = @market.name
+  @saved.change(it => it[name] = copy rig.settings)
+  end_gesture()
 }
 
+// Makes a change that can be undone.
+fn settle(rig: Rig) {
+  if rig != @settled { @history.record(@settled) }
+  save(rig)
+}
+
+// One slide reports many values, and they're all one step to undo.
 pub fn turn(dial: Dial, wanted: Int) {
-  if @settled.turned(@selected, dial, wanted) is some(turned) { settle(turned) }
+  turned = @settled.turned(@selected, dial, wanted) else return
+  if turned == @settled { return }
+  if @last_turned == (@selected, dial) { save(turned) } else { settle(turned) }
+  @last_turned = (@selected, dial)
 }
 
 pub fn nudge(stall: Int, grip: Grip, right: Int, up: Int) {
   if grip.nudged(@settled, stall, right, up) is some(nudged) { settle(nudged) }
+}
+
+pub fn start_over() { settle(@puzzle.first_rig()) }
+
+pub fn step_back() {
+  var restored = copy @settled
+  if @history.undo(edit restored) { save(restored) }
+}
+
+pub fn step_forward() {
+  var restored = copy @settled
+  if @history.redo(edit restored) { save(restored) }
 }
 
 pub fn pick_up(stall: Int, grip: Grip) {

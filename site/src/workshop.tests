@@ -1,0 +1,72 @@
+import test_tabs { css, open_tab, role }
+
+with test_tabs
+
+test "a slide is one step to undo, and another slider is another" {
+  tab = open_tab("/")
+  expect tab.is_disabled("Undo") and tab.is_disabled("Start over")
+  for reach in ["27", "26", "25"] { tab.type("Reach", reach) }
+  tab.type("Height", "250")
+  tab.click("Undo")
+  expect (tab.value("Reach"), tab.value("Height")) == ("25", "300")
+  tab.click("Undo")
+  expect tab.value("Reach") == "28" and tab.is_disabled("Undo")
+  tab.click("Redo")
+  expect tab.value("Reach") == "25"
+
+  tab.type("Reach", "20")
+  expect tab.is_disabled("Redo")
+  tab.click("Undo")
+  expect tab.value("Reach") == "25"
+}
+
+test "a handle that's only clicked chooses its stall, and leaves nothing to undo" {
+  tab = open_tab("/")
+  tab.click(role(:button, "Isatu’s bucket"))
+  expect tab.value("Reach") == "14" and tab.is_disabled("Undo")
+}
+
+test "starting over can be undone" {
+  tab = open_tab("/")
+  tab.type("Reach", "25")
+  tab.click("Start over")
+  expect tab.value("Reach") == "28"
+  tab.click("Undo")
+  expect tab.value("Reach") == "25"
+}
+
+test "each street keeps its own rig through a reload, and Undo never crosses streets" {
+  tab = open_tab("/")
+  tab.type("Reach", "25")
+  tab.click("Big Market")
+  expect tab.value("Reach") == "20" and tab.is_disabled("Undo")
+  tab.type("Reach", "9")
+  tab.reload()
+  expect tab.value("Reach") == "25"
+  tab.click("Big Market")
+  expect tab.value("Reach") == "9"
+}
+
+test "a second tab's change shows in the first, whose Undo can't erase it" {
+  first = open_tab("/")
+  first.type("Reach", "25")
+  open_tab("/").type("Height", "250")
+  expect first.value("Height") == "250" and first.is_disabled("Undo")
+}
+
+test "a saved rig that's damaged or doesn't fit gives way to the first one" {
+  tab = open_tab("/")
+  tab.type("Reach", "25")
+  text = tab.stored(:local, "rigs") else panic("it was just saved")
+  tab.store(:local, "rigs", each("nonsense", text.replace(`"reach":25`, `"reach":99`)))
+  tab.reload()
+  expect tab.value("Reach") == "28"
+}
+
+test "the rigging still works when nothing can be saved" {
+  tab = open_tab("/")
+  tab.set_storage_full(true)
+  tab.type("Reach", "25")
+  tab.type("Height", "250")
+  expect tab.texts(css(".reading"))[..2] == ["2.5 m", "2.5 m"]
+}
