@@ -30,6 +30,7 @@ main {
 
 main > header { display: flex; flex-wrap: wrap; align-items: center; gap: 4px 20px }
 main > header [role="tablist"] { margin-inline-start: auto; border: 0; box-shadow: none }
+main > header [role="tab"] { position: relative; flex-direction: column; justify-content: center; gap: 1px; height: auto; padding-block: 2px 6px }
 h1 { margin: 0; font-size: 1.7rem; color: var(--cream); white-space: nowrap }
 h1 em { font-weight: 400; color: var(--gold) }
 
@@ -42,3 +43,11 @@ h1 em { font-weight: 400; color: var(--gold) }
 
 .swatch { display: inline-flex; align-items: center; gap: 7px }
 .swatch::before { content: ""; width: 12px; height: 12px; border-radius: 50%; background: var(--stall) }
+
+/* The verdict hangs in the sky where there's room, and otherwise goes under the street. */
+.theater { position: relative }
+.ending:not(:empty) { margin-top: 10px }
+
+@media (width >= 900px) {
+  .ending { position: absolute; top: 0; left: 50%; width: max-content; translate: -50% }
+}

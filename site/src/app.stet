@@ -2,10 +2,12 @@ import icons { Icon }
 import widgets/tabs
 import ./bench { Bench }
 import ./playback
+import ./records
 import ./report { Report }
 import ./rules/markets { Market }
 import ./stage { Stage }
 import ./transport { Transport }
+import ./verdict { Stars, Verdict }
 import ./workshop
 
 fn go_to(market: Market) {
@@ -13,9 +15,15 @@ fn go_to(market: Market) {
   workshop.open(market)
 }
 
+// The button that was pressed goes with the verdict, so the focus needs a new place.
+fn move_on(market: Market) {
+  go_to(market)
+  Window.focus("mode")
+}
+
 fn switch_mode() {
   workshop.cancel_drag()
-  if playback.is_watching { playback.stop_watching() } else { playback.begin(workshop.rig) }
+  if playback.is_watching { playback.stop_watching() } else { playback.begin() }
 }
 
 view Page() {
@@ -29,7 +37,10 @@ view Page() {
         selected={workshop.market}
         on.select={go_to(value)}
       >
-        view label(market) { {market.title} }
+        view label(market) {
+          {market.title}
+          <Stars count={records.stars(market)}/>
+        }
       </tabs.Tabs>
     </header>
     <tabs.Panel id="markets" class="market">
@@ -37,7 +48,14 @@ view Page() {
         <p class="story">{workshop.puzzle.story}</p>
         <ModeButton/>
       </div>
-      <Stage/>
+      <div class="theater">
+        <Stage/>
+        <div class="ending" role="status">
+          if playback.is_at_end and playback.replay is some(replay) {
+            <Verdict end={replay.end} market={workshop.market} on.next={move_on(value)}/>
+          }
+        </div>
+      </div>
       <div class="panel">
         if playback.is_watching { <Transport/> } else { <Bench/> }
       </div>
@@ -50,7 +68,7 @@ view Page() {
 
 // It's one button in both modes, so that it keeps the focus.
 view ModeButton() {
-  <button class="primary" on.click={switch_mode()}>
+  <button id="mode" class="primary" on.click={switch_mode()}>
     if playback.is_watching {
       <Icon name={icons.wrench}/>
       "Back to the rigging"

@@ -1,11 +1,16 @@
 // The panel for rigging: which stall, its sliders, and the tools that act on the whole rig.
 import icons { Icon }
 import ./dials { Dials, StallPicker }
+import ./words
 import ./workshop
 
 pub view Bench() {
   <div class="row">
     <StallPicker/>
+    <p class="canvas-used">
+      <b>{words.length(workshop.rig.total_reach())}</b>
+      " of canvas, {words.length(workshop.puzzle.thrifty)} for a second star"
+    </p>
     <div class="row tools">
       <button
         class="ghost"

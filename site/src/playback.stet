@@ -1,8 +1,9 @@
 // The latest storm, and the moment of it that's being watched.
+import ./records
 import ./rules/incidents { incidents_of }
 import ./rules/replay { Replay }
-import ./rules/rig { Rig }
 import ./rules/storm { Storm, ticks_per_second }
+import ./workshop
 
 pub table Speed | label: Str | factor: F64 {
   slow          | "¼×"       | 0.25
@@ -16,7 +17,7 @@ pub var replay: Replay? = none
 pub var moment: Storm? = none
 pub var is_playing = false
 
-// The report would spoil the ending, so it waits while this is true.
+// The report and the stars would spoil the ending, so they wait while this is true.
 pub var is_first_showing = false
 pub var speed = Speed.normal
 
@@ -26,8 +27,8 @@ pub live tick = @moment?.tick else 0
 pub live last_tick = @replay?.end.tick else 0
 pub live is_at_end = @is_watching and @tick == @last_tick
 
-pub fn begin(rig: Rig) {
-  @replay = Replay.of(rig)
+pub fn begin() {
+  @replay = Replay.of(workshop.rig)
   @is_first_showing = true
   play_from(0)
 }
@@ -40,7 +41,7 @@ pub fn play_from(tick: Int) {
 pub fn pause_at(tick: Int) {
   show(tick)
   @is_playing = false
-  if @is_at_end { @is_first_showing = false }
+  if @is_at_end { give_away_the_ending() }
 }
 
 pub fn toggle() {
@@ -52,6 +53,11 @@ pub fn set_speed(speed: Speed) { @speed = speed }
 pub fn stop_watching() {
   @moment = none
   @is_playing = false
+  give_away_the_ending()
+}
+
+fn give_away_the_ending() {
+  if @is_first_showing and @replay is some(replay) { records.note(workshop.market, replay.end) }
   @is_first_showing = false
 }
 

@@ -7,7 +7,7 @@ import ./picture/frame
 import ./picture/guides { CordRange, DripLine, PlannedCanvas }
 import ./picture/rigging { AwningArt, BucketArt, PostAndCord }
 import ./picture/stalls { Nameplate, StallArt }
-import ./picture/weather { Cloud, Shadow, Water, front_x }
+import ./picture/weather { Cloud, Rainbow, Shadow, Water, front_x }
 import ./playback
 import ./rules/storm { Storm }
 import ./workshop
@@ -35,7 +35,9 @@ pub view Stage() {
         role="group"
         aria-label="The market street"
       >
-        <Backdrop/>
+        <Backdrop>
+          if playback.is_at_end and @storm.hits.is_empty() { <Rainbow/> }
+        </Backdrop>
         <Bunting/>
         <Shadow storm={@storm}/>
         for index, fixture in @street.fixtures key index {

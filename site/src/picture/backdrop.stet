@@ -13,7 +13,8 @@ const houses: List<House> = [
   House { x: 1230, width: 190, height: 220, hue: 190 },
 ]
 
-pub view Backdrop() {
+// The children are drawn between the hills and the houses.
+pub view Backdrop(children: view()) {
   <defs>
     <linearGradient id="sky" x2="0" y2="1">
       <stop offset="0" stop-color="#9fcbd6"/>
@@ -30,6 +31,7 @@ pub view Backdrop() {
   <circle cx="1270" cy="-440" r="90" fill="#fff6d6" opacity="0.45"/>
   <circle cx="1270" cy="-440" r="46" fill="#fffbe8"/>
   <Hills/>
+  children()
   <CottonTree/>
   for house in houses key house.x { <BoardHouse house={house}/> }
   <rect y={frame.top} width={frame.width} height={-frame.top} fill="#fcefd6" opacity="0.42"/>

@@ -90,3 +90,15 @@ fn splashes(storm: Storm) -> Text {
 
   path
 }
+
+pub view Rainbow() {
+  <g class="rainbow">
+    for band, hue in [0, 32, 55, 130, 205, 270] key band {
+      radius = 560 - band * 11
+      <path
+        stroke="hsl({hue} 90% 62%)"
+        d="M{frame.width / 2 - radius} 0 a{radius} {radius - 110} 0 0 1 {2 * radius} 0"
+      />
+    }
+  </g>
+}

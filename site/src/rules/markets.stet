@@ -3,6 +3,8 @@ import ./rig { Rig, Setting }
 import ./solid { Slope }
 import ./street { Fixture, Stall, Street }
 
+pub const most_stars = 2
+
 pub table Market | title: Str {
   sani_abacha    | "Sani Abacha Street"
   kroo_town      | "Kroo Town Road"
@@ -19,6 +21,8 @@ pub data Puzzle {
   start: List<Setting>,
   // One way to keep everyone dry. It's generous with canvas.
   answer: List<Setting>,
+  // A total reach, in columns, that takes some thought to stay dry with.
+  thrifty: Int,
 }
 
 pub fn Market.next(self) -> Market? { Market.all.get(Int(self) + 1) }
@@ -36,6 +40,11 @@ pub fn Market.puzzle(self) -> Puzzle {
 
 pub fn Puzzle.first_rig(self) -> Rig {
   Rig.of(@street, @start) else panic("a puzzle's first rig has to fit its street")
+}
+
+// What it earns to keep the street dry with this total reach.
+pub fn Puzzle.stars(self, canvas: Int) -> Int {
+  if canvas <= @thrifty { most_stars } else { 1 }
 }
 
 fn set(height: Int, reach: Int, slope: Slope, bucket: (Int, Int)) -> Setting {
@@ -75,6 +84,7 @@ const sani_abacha = Puzzle {
   },
   start: [set(300, 28, -3, (27, 300)), set(300, 28, -3, (64, 250)), set(300, 14, -3, (95, 180))],
   answer: [set(300, 28, -3, (27, 300)), set(300, 28, -3, (59, 180)), set(300, 24, -3, (95, 180))],
+  thrifty: 68,
 }
 
 const kroo_town = Puzzle {
@@ -112,6 +122,7 @@ const kroo_town = Puzzle {
     set(340, 25, -5, (12, 360)), set(300, 26, -4, (41, 210)), set(340, 25, -5, (72, 190)),
     set(240, 22, -2, (101, 210)),
   ],
+  thrifty: 76,
 }
 
 const big_market = Puzzle {
@@ -143,6 +154,7 @@ const big_market = Puzzle {
   },
   start: [set(250, 20, -2, (10, 340)), set(250, 20, -2, (72, 190)), set(250, 18, -2, (114, 180))],
   answer: [set(340, 26, -2, (10, 370)), set(340, 26, -3, (72, 220)), set(240, 19, -2, (114, 210))],
+  thrifty: 66,
 }
 
 const dove_cot = Puzzle {
@@ -176,6 +188,7 @@ const dove_cot = Puzzle {
   },
   start: [set(280, 25, 0, (19, 330)), set(280, 25, 0, (19, 270)), set(300, 24, -1, (92, 140))],
   answer: [set(230, 21, 3, (19, 350)), set(210, 21, 3, (19, 310)), set(240, 27, -2, (92, 160))],
+  thrifty: 54,
 }
 
 const bombay = Puzzle {
@@ -217,6 +230,7 @@ const bombay = Puzzle {
     set(340, 30, -3, (13, 370)), set(210, 13, 3, (13, 330)), set(290, 26, -4, (75, 170)),
     set(240, 21, -2, (105, 180)),
   ],
+  thrifty: 80,
 }
 
 const king_jimmy = Puzzle {
@@ -281,4 +295,5 @@ const king_jimmy = Puzzle {
     set(400, 23, -5, (9, 380)), set(240, 20, -2, (34, 280)), set(400, 23, -5, (68, 160)),
     set(240, 23, -2, (94, 280)), set(200, 18, -1, (116, 190)),
   ],
+  thrifty: 103,
 }

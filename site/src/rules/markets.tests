@@ -25,3 +25,38 @@ test "whatever the rig, the storm ends with all its water drained or on goods" (
     expect storm.scene.solids[index] == rig.canvas(index, awning.length)
   }
 }
+
+// A search found these.
+fn lean_settings(market: Market) -> List<Setting> {
+  match market {
+    :sani_abacha => [
+      set(290, 22, -1, (26, 190)), set(340, 22, -1, (54, 260)), set(170, 20, 5, (90, 310)),
+    ]
+    :kroo_town => [
+      set(250, 18, 0, (13, 240)), set(180, 12, 2, (35, 240)), set(190, 18, -2, (71, 270)),
+      set(250, 18, 5, (95, 150)),
+    ]
+    :big_market => [
+      set(340, 24, -1, (11, 310)), set(330, 24, -3, (72, 180)), set(230, 16, 2, (113, 190)),
+    ]
+    :dove_cot => [
+      set(230, 18, 3, (19, 350)), set(250, 20, 4, (20, 250)), set(270, 12, 3, (92, 160)),
+    ]
+    :bombay => [
+      set(300, 30, -1, (13, 370)), set(210, 10, 3, (13, 310)), set(270, 19, -5, (74, 140)),
+      set(200, 17, 2, (99, 170)),
+    ]
+    :king_jimmy => [
+      set(350, 22, -3, (8, 170)), set(250, 20, -2, (34, 280)), set(400, 22, -4, (69, 160)),
+      set(280, 21, -2, (94, 310)), set(210, 15, 3, (115, 200)),
+    ]
+  }
+}
+
+test "every street's second star can be won, but not by copying its answer" {
+  market = each(Market.all)
+  puzzle = market.puzzle()
+  lean = rig_of(puzzle.street, lean_settings(market))
+  expect weathered(lean).hits.is_empty() and puzzle.stars(lean.total_reach()) == 2
+  expect puzzle.stars(rig_of(puzzle.street, puzzle.answer).total_reach()) == 1
+}

@@ -138,6 +138,8 @@ pub fn Rig.canvas(self, index: Int, length: Int) -> Solid {
   @settings[index].canvas(@street.stalls[index], index, length)
 }
 
+pub fn Rig.total_reach(self) -> Int { @settings.sum(setting => setting.reach) }
+
 // Where everything would be if each awning opened fully. These may overlap.
 pub fn Rig.planned(self) -> List<Solid> { solids_of(@street, @settings, setting => setting.reach) }
 

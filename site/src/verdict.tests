@@ -1,0 +1,57 @@
+import test_tabs { BrowserTab, css, open_tab, role }
+
+with test_tabs
+
+// The first street, rigged so that it stays dry with 2.8 + 2.8 + 2.1 m of canvas.
+fn mended() -> BrowserTab {
+  tab = open_tab("/")
+  tab.click(role(:button, "Sorie"))
+  tab.type("Bucket height", "180")
+  tab.type("Bucket position", "59")
+  tab.click(role(:button, "Isatu"))
+  tab.type("Reach", "21")
+  tab
+}
+
+fn verdict_after_storm(tab: BrowserTab) -> Text {
+  tab.click("Let the rain come")
+  expect tab.count(css(".verdict")) == 0
+  tab.click("Skip to the end")
+  tab.texts(css(".verdict h2, .verdict p")).join(" ")
+}
+
+fn stars_on_tabs(tab: BrowserTab) -> Int { tab.count(css("[role=tab] .earned")) }
+
+test "a wet street earns nothing" {
+  tab = open_tab("/")
+  expect verdict_after_storm(tab)
+    == "Ay bo! {215 + 204} drops on the goods. 1 of 3 stalls stayed dry. See what happened below."
+  expect stars_on_tabs(tab) == 0 and not tab.is_visible("Next street")
+}
+
+test "a dry street earns a star that's kept, and leads to the next street" {
+  tab = mended()
+  expect tab.texts(css(".canvas-used")) == ["7.7 m of canvas, 6.8 m for a second star"]
+  expect verdict_after_storm(tab)
+    == "Tɛnki! Every stall is dry. That took 7.7 m of canvas. Do it with 6.8 m for a second star."
+  tab.click("Next street")
+  expect tab.is_visible(role(:button, "Kadiatu")) and tab.is_focused("Let the rain come")
+  tab.reload()
+  expect stars_on_tabs(tab) == 1
+}
+
+test "just enough thrift earns a second star, which a later rig can't lose" {
+  tab = mended()
+  tab.type("Bucket position", "91")
+  tab.click(role(:button, "Sorie"))
+  tab.type("Reach", "24")
+  tab.type("Bucket position", "54")
+  tab.click(role(:button, "Fatmata"))
+  tab.type("Reach", "23")
+  expect verdict_after_storm(tab) == "Tɛnki! Every stall is dry. And with only 6.8 m of canvas."
+
+  tab.click("Back to the rigging")
+  tab.type("Reach", "24")
+  expect verdict_after_storm(tab).contains("That took 6.9 m")
+  expect tab.count(css(".verdict .earned")) == 1 and stars_on_tabs(tab) == 2
+}
