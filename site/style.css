@@ -44,10 +44,12 @@ h1 em { font-weight: 400; color: var(--gold) }
 .swatch { display: inline-flex; align-items: center; gap: 7px }
 .swatch::before { content: ""; width: 12px; height: 12px; border-radius: 50%; background: var(--stall) }
 
-/* The verdict hangs in the sky where there's room, and otherwise goes under the street. */
+/* The banner hangs in the sky where there's room, and otherwise goes under the street. */
 .theater { position: relative }
-.ending:not(:empty) { margin-top: 10px }
+.banner:not(:empty) { margin-top: 10px }
 
 @media (width >= 900px) {
-  .ending { position: absolute; top: 0; left: 50%; width: max-content; translate: -50% }
+  .banner { position: absolute; top: 0; left: 50%; width: max-content; translate: -50% }
 }
+
+.welcome { margin: 0; padding: 8px 18px; border-radius: 14px; background: var(--cream); color: var(--ink); font-size: 1rem }

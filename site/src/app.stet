@@ -1,6 +1,9 @@
 import icons { Icon }
+import widgets/shortcuts
 import widgets/tabs
 import ./bench { Bench }
+import ./commands
+import ./help { Help }
 import ./playback
 import ./records
 import ./report { Report }
@@ -21,13 +24,13 @@ fn move_on(market: Market) {
   Window.focus("mode")
 }
 
-fn switch_mode() {
-  workshop.cancel_drag()
-  if playback.is_watching { playback.stop_watching() } else { playback.begin() }
-}
-
 view Page() {
-  <main class="dark">
+  var listener = shortcuts.Listener()
+
+  <main
+    class="dark"
+    on.keydown={if @listener.press(event, commands.available) is some(id) { commands.run(id) }}
+  >
     <header>
       <h1>"Awnings " <em>"before the"</em> " Rain"</h1>
       <tabs.Tabs
@@ -46,16 +49,10 @@ view Page() {
     <tabs.Panel id="markets" class="market">
       <div class="lead">
         <p class="story">{workshop.puzzle.story}</p>
+        <button class="ghost" on.click={commands.run(:help)}>"How to play"</button>
         <ModeButton/>
       </div>
-      <div class="theater">
-        <Stage/>
-        <div class="ending" role="status">
-          if playback.is_at_end and playback.replay is some(replay) {
-            <Verdict end={replay.end} market={workshop.market} on.next={move_on(value)}/>
-          }
-        </div>
-      </div>
+      <Theater/>
       <div class="panel">
         if playback.is_watching { <Transport/> } else { <Bench/> }
       </div>
@@ -63,12 +60,29 @@ view Page() {
         <Report end={replay.end} is_outdated={replay.end.rig.settings != workshop.rig.settings}/>
       }
     </tabs.Panel>
+    if commands.shows_help { <Help/> }
   </main>
+}
+
+view Theater() {
+  <div class="theater">
+    <Stage/>
+    <div class="banner" role="status">
+      if playback.is_at_end and playback.replay is some(replay) {
+        <Verdict end={replay.end} market={workshop.market} on.next={move_on(value)}/>
+      } else if not playback.is_watching and workshop.market == Market.all[0] {
+        <p class="welcome">
+          <b>"Keep every stall dry."</b>
+          " A full bucket opens the awning of its color. Drag any bucket, roll or tip."
+        </p>
+      }
+    </div>
+  </div>
 }
 
 // It's one button in both modes, so that it keeps the focus.
 view ModeButton() {
-  <button id="mode" class="primary" on.click={switch_mode()}>
+  <button id="mode" class="primary" on.click={commands.run(:switch_mode)}>
     if playback.is_watching {
       <Icon name={icons.wrench}/>
       "Back to the rigging"

@@ -65,7 +65,7 @@ fn sign(words: Str, left: Int, right: Int, left_top: Int) -> Fixture {
 }
 
 const sani_abacha = Puzzle {
-  story: "Fatmata is ready. Hang Sorie’s bucket under the drip from her awning, and let Isatu’s canvas out past her rice.",
+  story: "Hang Sorie’s bucket under the drip from Fatmata’s awning, and let Isatu’s canvas out past her rice.",
   street: Street {
     stalls: [
       Stall { trader: "Fatmata", wares: :peppers, left: 35, right: 51, post: 32, mark: 40 },

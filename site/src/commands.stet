@@ -1,0 +1,47 @@
+// What the keyboard can do.
+import widgets/shortcuts { Command }
+import ./playback
+import ./workshop
+
+pub type Action = switch_mode | undo | redo | play_or_pause | earlier | later | help
+
+const always: List<Command<Action>> = [
+  Command { id: :switch_mode, label: "Let the rain come, or go back", keys: "r" },
+  Command { id: :help, label: "How to play", keys: "?" },
+]
+
+const while_rigging: List<Command<Action>> = [
+  Command { id: :undo, label: "Undo", keys: "mod+z" },
+  Command { id: :redo, label: "Redo", keys: "mod+shift+z" },
+]
+
+const while_watching: List<Command<Action>> = [
+  Command { id: :play_or_pause, label: "Play or pause", keys: "p" },
+  Command { id: :earlier, label: "A moment earlier", keys: "," },
+  Command { id: :later, label: "A moment later", keys: "." },
+]
+
+pub const all: List<Command<Action>> = always + while_rigging + while_watching
+
+pub var shows_help = false
+
+pub live available = always + if playback.is_watching { while_watching } else { while_rigging }
+
+pub fn run(action: Action) {
+  match action {
+    :switch_mode => switch_mode()
+    :undo => workshop.step_back()
+    :redo => workshop.step_forward()
+    :play_or_pause => playback.toggle()
+    :earlier => playback.pause_at(playback.tick - 1)
+    :later => playback.pause_at(playback.tick + 1)
+    :help => @shows_help = true
+  }
+}
+
+fn switch_mode() {
+  workshop.cancel_drag()
+  if playback.is_watching { playback.stop_watching() } else { playback.begin() }
+}
+
+pub fn close_help() { @shows_help = false }

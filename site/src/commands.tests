@@ -1,0 +1,43 @@
+import test_tabs { css, open_tab, role }
+
+with test_tabs
+
+test "the keys start the storm, step through it and go back" {
+  tab = open_tab("/")
+  for key in ["r", ",", ".", ".", ".", ","] { tab.press(key) }
+  expect tab.value("Time") == "2"
+  tab.press("p")
+  expect tab.is_visible("Pause")
+  tab.press("r")
+  expect tab.is_visible("Let the rain come")
+}
+
+test "the key for Undo does nothing while a storm is showing" {
+  tab = open_tab("/")
+  tab.type("Reach", "25")
+  for key in ["r", "ctrl+z", "r"] { tab.press(key) }
+  expect tab.value("Reach") == "25"
+  tab.press("ctrl+z")
+  expect tab.value("Reach") == "28"
+}
+
+test "a storm that starts in the middle of a drag drops the drag" {
+  tab = open_tab("/")
+  tab.hover(role(:button, "Sorie’s bucket"))
+  tab.pointer_down()
+  tab.point_at(role(:group, "The market street"), 595.0, -165.0)
+  expect tab.value("Bucket position") == "59"
+  tab.press("r")
+  tab.pointer_up()
+  tab.press("r")
+  expect tab.value("Bucket position") == "64" and tab.count(css(".cord-range")) == 0
+}
+
+test "the help opens by its button or its key, and closes again" {
+  tab = open_tab("/")
+  tab.click("How to play")
+  tab.click("Got it")
+  expect not tab.is_visible("Got it")
+  tab.press("?")
+  expect tab.is_visible("Got it")
+}
