@@ -1,6 +1,7 @@
 import icons { Icon }
 import widgets/shortcuts
 import widgets/tabs
+import widgets/toasts
 import ./bench { Bench }
 import ./commands
 import ./help { Help }
@@ -61,6 +62,7 @@ view Page() {
       }
     </tabs.Panel>
     if commands.shows_help { <Help/> }
+    <toasts.ToastList/>
   </main>
 }
 

@@ -1,8 +1,18 @@
 // The panel for rigging: which stall, its sliders, and the tools that act on the whole rig.
 import icons { Icon }
+import widgets/toasts
 import ./dials { Dials, StallPicker }
 import ./words
 import ./workshop
+
+fn hint() {
+  trader = workshop.rig.street.stalls[workshop.selected].trader
+  if workshop.take_hint() {
+    toasts.show("That’s how {trader} would rig this stall. The neighbors have to match it.")
+  } else {
+    toasts.show("Another stall’s bucket or roll is in {trader}’s way. Move it, and ask again.")
+  }
+}
 
 pub view Bench() {
   <div class="row">
@@ -12,6 +22,7 @@ pub view Bench() {
       " of canvas, {words.length(workshop.puzzle.thrifty)} for a second star"
     </p>
     <div class="row tools">
+      <button class="ghost" on.click={hint()}><Icon name={icons.lightbulb}/>"Hint"</button>
       <button
         class="ghost"
         disabled={not workshop.history.can_undo()}

@@ -74,6 +74,12 @@ pub fn nudge(stall: Int, grip: Grip, right: Int, up: Int) {
 
 pub fn start_over() { settle(@puzzle.first_rig()) }
 
+// Rigs the chosen stall as it is in the puzzle's answer. Returns false if that won't fit.
+pub fn take_hint() -> Bool {
+  settle(@settled.with_setting(@selected, @puzzle.answer[@selected]) else return false)
+  true
+}
+
 pub fn step_back() {
   var restored = copy @settled
   if @history.undo(edit restored) { save(restored) }
