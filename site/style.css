@@ -53,3 +53,9 @@ h1 em { font-weight: 400; color: var(--gold) }
 }
 
 .welcome { margin: 0; padding: 8px 18px; border-radius: 14px; background: var(--cream); color: var(--ink); font-size: 1rem }
+
+@media (width < 720px) {
+  main { padding-inline: 10px }
+  main > header [role="tablist"] { display: grid; grid-template-columns: repeat(3, auto); gap: 2px 6px; width: 100% }
+  .lead > .primary { flex: 1 }
+}

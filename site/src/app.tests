@@ -1,4 +1,4 @@
-import test_tabs { css, open_tab }
+import test_tabs { css, open_tab, role }
 
 with test_tabs
 
@@ -8,4 +8,19 @@ test "each street shows its own buckets, with their marks" {
   expect tab.attribute(css(".stall-1 .bucket"), "transform") == "translate(645 -250)"
   tab.click("Kroo Town Road")
   expect tab.texts(css(".bucket")) == ["15", "55", "50", "70"]
+}
+
+test "on a phone nothing is cut off, and the street scrolls to the chosen stall" {
+  tab = open_tab("/")
+  tab.resize(390, 800)
+  tab.click("King Jimmy Wharf")
+  tab.click(role(:button, "Mabinty"))
+  expect 0.0 < tab.bounding_box(role(:button, "Mabinty’s bucket")).x < 360.0
+  expect not tab.overflows_horizontally(css("html"))
+
+  tab.click("Let the rain come")
+  tab.click("Skip to the end")
+  last_heading = tab.bounding_box(css("th:last-child"))
+  expect last_heading.x + last_heading.width <= 370.0
+  expect not tab.overflows_horizontally(css("html"))
 }

@@ -1,6 +1,8 @@
 .report { display: flex; flex-wrap: wrap; align-items: start; gap: 12px }
 .incidents { flex: 3 1 32rem }
-.ledger { flex: 1 1 24rem; min-width: 0; --background: var(--panel) }
+.ledger { flex: 1 1 24rem; min-width: 0 }
+.ledger :global(tr) { --row-background: var(--panel) }
+.ledger :global(:is(th, td)) { padding-inline: 4px; background: var(--panel) }
 h2 { margin: 0 0 8px; font-size: 1.2rem }
 p { margin: 0 0 8px }
 ol { margin: 0 -8px; padding: 0; list-style: none }
@@ -10,6 +12,7 @@ li button {
   display: flex;
   flex-wrap: wrap;
   align-items: baseline;
+  justify-content: start;
   gap: 2px 12px;
   width: 100%;
   padding: 5px 8px;

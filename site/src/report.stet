@@ -60,7 +60,7 @@ view Ledger(end: Storm) {
     data_table.column("released", "Released", sortable: false, numeric: true),
     data_table.column("rain", "Rain", sortable: false),
     data_table.column("runoff", "Runoff", sortable: false),
-    data_table.column("wetness", "Wetness"),
+    data_table.column("wetness", "Wetness", sortable: false),
   ]
   live table = data_table.table(tallies(end), tally => tally.trader, @columns)
 

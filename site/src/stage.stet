@@ -6,7 +6,7 @@ import ./picture/fixtures { FixtureArt }
 import ./picture/frame
 import ./picture/guides { CordRange, DripLine, PlannedCanvas }
 import ./picture/rigging { AwningArt, BucketArt, PostAndCord }
-import ./picture/stalls { Nameplate, StallArt }
+import ./picture/stalls { Nameplate, StallArt, center_x }
 import ./picture/weather { Cloud, Rainbow, Shadow, Water, front_x }
 import ./playback
 import ./rules/storm { Storm }
@@ -19,12 +19,26 @@ live storm = playback.moment else Storm(workshop.rig)
 live street = @storm.rig.street
 live settings = @storm.rig.settings
 
-task follow_the_front {
-  run while playback.is_watching
-  restart on playback.tick
+live interesting_x = find_interest()
 
+// That's the stall being rigged, the incident that the replay is paused at, or the storm's front.
+fn find_interest() -> Int {
+  if not playback.is_watching { return center_x(@street.stalls[workshop.selected]) }
+  if not playback.is_playing
+      and playback.incidents.first_where(it => it.tick == playback.tick) is some(incident) {
+    return frame.middle_x(incident.spot.column)
+  }
+
+  front_x(@storm)
+}
+
+task keep_interest_in_view {
+  restart on @interesting_x
+
+  // The street mustn't slide away under a finger that has just picked something up.
+  if workshop.drag is not none { return }
   (window_width, _) = Window.size()
-  Window.scroll("stage", front_x(@storm) * least_pixels / frame.width - window_width / 2, 0)
+  Window.scroll("stage", @interesting_x * least_pixels / frame.width - window_width / 2, 0)
 }
 
 pub view Stage() {
