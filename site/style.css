@@ -41,6 +41,8 @@ h1 em { font-weight: 400; color: var(--gold) }
 .lead > .primary { min-width: 12.5rem; min-height: 2.6rem; font-size: 1rem; font-weight: 700 }
 .panel { padding: 12px 16px; border-radius: 14px; background: var(--panel) }
 
+dialog { width: min(36rem, 100% - 20px); max-width: none; background: var(--panel) }
+
 .swatch { display: inline-flex; align-items: center; gap: 7px }
 .swatch::before { content: ""; width: 12px; height: 12px; border-radius: 50%; background: var(--stall) }
 

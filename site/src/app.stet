@@ -2,6 +2,7 @@ import icons { Icon }
 import widgets/shortcuts
 import widgets/tabs
 import widgets/toasts
+import widgets/tooltips
 import ./bench { Bench }
 import ./commands
 import ./help { Help }
@@ -63,6 +64,7 @@ view Page() {
     </tabs.Panel>
     if commands.shows_help { <Help/> }
     <toasts.ToastList/>
+    <tooltips.Tooltips/>
   </main>
 }
 

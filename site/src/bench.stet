@@ -22,20 +22,26 @@ pub view Bench() {
       " of canvas, {words.length(workshop.puzzle.thrifty)} for a second star"
     </p>
     <div class="row tools">
-      <button class="ghost" on.click={hint()}><Icon name={icons.lightbulb}/>"Hint"</button>
+      <button class="ghost" data-tip="Rig this stall as its trader would" on.click={hint()}>
+        <Icon name={icons.lightbulb}/>"Hint"
+      </button>
       <button
-        class="ghost"
+        class="ghost icon"
+        aria-label="Undo"
+        data-tip="Undo"
         disabled={not workshop.history.can_undo()}
         on.click={workshop.step_back()}
       >
-        <Icon name={icons.undo_2}/>"Undo"
+        <Icon name={icons.undo_2}/>
       </button>
       <button
-        class="ghost"
+        class="ghost icon"
+        aria-label="Redo"
+        data-tip="Redo"
         disabled={not workshop.history.can_redo()}
         on.click={workshop.step_forward()}
       >
-        <Icon name={icons.redo_2}/>"Redo"
+        <Icon name={icons.redo_2}/>
       </button>
       <button
         class="ghost"

@@ -20,10 +20,13 @@ button:focus-visible { outline: 3px solid var(--ink) }
 
 .grip-bucket { width: max(3.6%, 30px) }
 
+/* A tip is often just above a bucket, so it's smaller and lies on top. */
+.grip-tip { z-index: 2; width: max(2.2%, 24px) }
+
 .grip-tip::after {
   content: "";
   position: absolute;
-  inset: 26%;
+  inset: 18%;
   border: 3px solid var(--stall);
   border-radius: 50%;
   background: white;

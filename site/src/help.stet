@@ -23,7 +23,7 @@ pub view Help() {
       </li>
       <li>
         <b>"An awning"</b>
-        " stops where it touches anything solid: a sign, a gutter, a bucket, goods or another awning."
+        " stops where it touches anything solid: a sign, a gutter, a bucket, goods or another awning. Posts and cords are out of its way."
       </li>
       <li>
         <b>"Dotted lines"</b>

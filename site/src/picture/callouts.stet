@@ -18,10 +18,10 @@ pub view Callouts(incidents: [Incident], tick: Int) {
     >
       <circle r="17"/>
       if shown.last_where(it => it.stall == incident.stall) == incident {
-        // A label on the goods hangs below its ring, to keep clear of the trader's face.
+        // A label hangs below its ring where a face or a bucket may be above it.
         <Label
           words={telling.headline(incident.event)}
-          y={if incident.event is :soaked(_, _) { 36 } else { -36 }}
+          y={if incident.event is :soaked(_, _) | :released { 36 } else { -36 }}
         />
       }
     </g>

@@ -234,7 +234,7 @@ const bombay = Puzzle {
 }
 
 const king_jimmy = Puzzle {
-  story: "A squall off the estuary, and a quick one. Pass the water from canvas to bucket to canvas, and waste none on the road.",
+  story: "A squall off the estuary, and a quick one. Pass the water from canvas to bucket to canvas.",
   street: Street {
     stalls: [
       Stall {
