@@ -16,6 +16,7 @@ import ./verdict { Stars, Verdict }
 import ./workshop
 
 fn go_to(market: Market) {
+  if market == workshop.market { return }
   playback.forget()
   workshop.open(market)
 }

@@ -24,3 +24,15 @@ test "on a phone nothing is cut off, and the street scrolls to the chosen stall"
   expect last_heading.x + last_heading.width <= 370.0
   expect not tab.overflows_horizontally(css("html"))
 }
+
+test "choosing the street that's already open loses nothing" {
+  tab = open_tab("/")
+  tab.type("Reach", "25")
+  tab.click("Sani Abacha Street")
+  expect not tab.is_disabled("Undo")
+}
+
+test "random clicks and keys never make the page panic" {
+  set_time_limit(120s)
+  open_tab("/").run_random_steps(150)
+}

@@ -37,7 +37,7 @@ test "a dry street earns a star that's kept, and leads to the next street" {
   tab.click("Next street")
   expect tab.is_visible(role(:button, "Kadiatu")) and tab.is_focused("Let the rain come")
   tab.reload()
-  expect stars_on_tabs(tab) == 1
+  expect stars_on_tabs(tab) == 1 and tab.is_visible(role(:button, "Kadiatu"))
 }
 
 test "just enough thrift earns a second star, which a later rig can't lose" {

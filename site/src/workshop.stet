@@ -1,6 +1,7 @@
 // The street that's open, and how the player has rigged it.
 import storage
 import extra/undo
+import ./records
 import ./rules/grip { Grip }
 import ./rules/markets { Market }
 import ./rules/plan
@@ -9,7 +10,8 @@ import ./rules/rig { Dial, Rig, Setting }
 // A drag has its own draft of the rig, so that one that's interrupted leaves nothing behind.
 pub data Drag { stall: Int, grip: Grip, draft: Rig }
 
-pub var market = Market.sani_abacha
+// The page opens at the first street that has never been kept dry.
+pub var market = Market.all.first_where(it => records.stars(it) == 0) else Market.all[0]
 
 // The stall that the sliders belong to.
 pub var selected = 0
