@@ -2,7 +2,7 @@
 // always meets the same rain.
 import ./awning { Awning }
 import ./bucket { Bucket }
-import ./drop { Drop }
+import ./drop { Drop, Fate }
 import ./rig { Rig, bucket_depth }
 import ./scene { Scene }
 import ./solid { Part, Solid }
@@ -68,14 +68,21 @@ spec fn keeps_releases(before: [Bucket], after: [Bucket]) -> Bool {
   }
 }
 
-spec fn hits_among(drops: [Drop], solids: [Solid], stall: Int) -> Int {
-  drops.count(drop => drop.fate(solids) == :wets(stall))
+spec fn count_fated(drops: [Drop], solids: [Solid], fate: Fate) -> Int {
+  drops.count(drop => drop.fate(solids) == fate)
 }
 
 pub fn Storm.advance(edit self) {
   // A stall's wetness grows by exactly the number of drops that land on its goods.
   claim every stall: Int {
-    @wetness(stall) == old @wetness(stall) + hits_among(old @drops, old @scene.solids, stall)
+    @wetness(stall)
+      == old @wetness(stall) + count_fated(old @drops, old @scene.solids, :wets(stall))
+  }
+
+  // A bucket catches exactly the drops that land in it.
+  claim every i in 0..@buckets.size {
+    @buckets[i].caught
+      == (old @buckets)[i].caught + count_fated(old @drops, old @scene.solids, :fills(i))
   }
 
   // A catch that has been released is never set or released again.
@@ -101,7 +108,12 @@ fn Storm.move_drops(edit self) {
     invariant keeps_releases(old @buckets, @buckets)
     invariant every stall: Int {
       @hits.count(hit => hit.stall == stall)
-        == old @wetness(stall) + hits_among(moving[..at], @scene.solids, stall)
+        == old @wetness(stall) + count_fated(moving[..at], @scene.solids, :wets(stall))
+    }
+
+    invariant every i in 0..@buckets.size {
+      @buckets[i].caught
+        == (old @buckets)[i].caught + count_fated(moving[..at], @scene.solids, :fills(i))
     }
 
     match drop.fate(@scene.solids) {
@@ -117,6 +129,7 @@ fn Storm.move_drops(edit self) {
 fn Storm.pour_buckets(edit self) {
   for index in 0..@buckets.size {
     invariant keeps_releases(old @buckets, @buckets)
+    invariant every i in 0..@buckets.size { @buckets[i].caught == (old @buckets)[i].caught }
 
     setting = @rig.settings[index]
     drop = Drop {
