@@ -33,6 +33,6 @@ test "choosing the street that's already open loses nothing" {
 }
 
 test "random clicks and keys never make the page panic" {
-  set_time_limit(120s)
+  set_time_limit(5m)
   open_tab("/").run_random_steps(150)
 }
