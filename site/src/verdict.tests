@@ -34,6 +34,7 @@ test "a dry street earns a star that's kept, and leads to the next street" {
   expect tab.texts(css(".canvas-used")) == ["7.7 m of canvas, 6.8 m for a second star"]
   expect verdict_after_storm(tab)
     == "Tɛnki! Every stall is dry. That took 7.7 m of canvas. Do it with 6.8 m for a second star."
+  expect tab.count(css(".rainbow")) == 1
   tab.click("Next street")
   expect tab.is_visible(role(:button, "Kadiatu")) and tab.is_focused("Let the rain come")
   tab.reload()
