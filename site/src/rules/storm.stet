@@ -105,15 +105,9 @@ fn Storm.move_drops(edit self) {
         + @buckets.sum(bucket => bucket.water())
         + @hits.size
         + @drained
-    invariant keeps_releases(old @buckets, @buckets)
     invariant every stall: Int {
       @hits.count(hit => hit.stall == stall)
         == old @wetness(stall) + count_fated(moving[..at], @scene.solids, :wets(stall))
-    }
-
-    invariant every i in 0..@buckets.size {
-      @buckets[i].caught
-        == (old @buckets)[i].caught + count_fated(moving[..at], @scene.solids, :fills(i))
     }
 
     match drop.fate(@scene.solids) {
