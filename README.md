@@ -28,6 +28,7 @@ The street is cut into columns of 10 cm, and time into fortieths of a second. Al
 These are only tested:
 
 - Your settings put each awning and bucket in the right place, and the page draws them there and shows the right counts.
+- The proofs of falling and unrolling are about one step of one drop or awning. That the storm carries each result on to the next tick, and pours a bucket from its bottom, is tested.
 - Every storm ends, and each moment of the replay is the storm as it was then.
 - The report gives the right causes, and they add up to each stall's wetness.
 - Every street starts wet, can be kept dry, and has a second star that can be won.
