@@ -38,7 +38,7 @@ test "dragging the timeline shows the street as it was then" {
   // The first drop leaves the cloud over column 0 at tick 16.
   tab.type("Time", "16")
   expect tab.count(css(".bucket.released")) == 0
-  expect (tab.attribute(css(".rain"), "d") else "").contains("M5 -540v")
+  expect (tab.attribute(css(".rain"), "d") else "").contains("M5 -564v")
 }
 
 test "watching to the end and skipping to it give the same wetness" {

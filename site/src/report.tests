@@ -24,7 +24,7 @@ test "the report tells each incident, and counts each stall's drops" {
     "Chernor’s bucket caught 47 of its 70, and 161 drops of rain hit Chernor’s Fula bread.",
   ]
   expect tab.texts(css("td")).chunks(5).map(row => row.join(" | ")) == [
-    "Kadiatu | 1.7 s | 0 | 0 | 0",
+    "Kadiatu | 1.8 s | 0 | 0 | 0",
     "Alusine | 5.4 s | 0 | 318 | 318",
     "Hawa | never | 270 | 0 | 270",
     "Chernor | never | 161 | 0 | 161",

@@ -60,3 +60,14 @@ test "every street's second star can be won, but not by copying its answer" {
   expect weathered(lean).hits.is_empty() and puzzle.stars(lean.total_reach()) == 2
   expect puzzle.stars(rig_of(puzzle.street, puzzle.answer).total_reach()) == 1
 }
+
+test "rain can't get through the highest canvas that a player can rig" {
+  steep = set(400, 30, 5, (9, 380))
+  rig = king_jimmy.first_rig().with_setting(0, steep) else panic("it fits")
+  storm = weathered(rig)
+
+  // The tip is 545 cm up, over column 41 of Foday's peppers.
+  expect storm.scene.solids[0].right == 41 and storm.scene.solids[0].top(41) == 545
+  expect storm.hits.count(hit => hit.column == 42 and hit.source is none) > 0
+  expect storm.hits.count(hit => hit.column == 41 and hit.source is none) == 0
+}

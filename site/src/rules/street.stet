@@ -3,8 +3,10 @@ import ./bucket { Mark }
 import ./solid { Depth, Side, Slope, Solid }
 
 pub const columns = 140
-pub const sky_height = 540
 pub const goods_height = 100
+
+// Rain starts here, so it has to be above the highest canvas that can be rigged.
+pub const sky_height = 564
 
 pub table Wares | label: Str {
   rice          | "rice"
