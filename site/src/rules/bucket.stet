@@ -38,6 +38,9 @@ pub fn Bucket.pour(edit self) -> Int {
   claim result >= 0 and @water() == old @water() - result
   claim @released_at == old @released_at
 
+  // An open bucket goes on pouring until it's empty.
+  claim (result > 0) == (@is_released() and old @water() > 0)
+
   if not @is_released() { return 0 }
   drops = @water().ceil_div(8)
   @poured += drops

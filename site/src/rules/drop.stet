@@ -1,6 +1,6 @@
 // What happens to one drop of water in one tick.
 import ./scene { first_under, is_under }
-import ./solid { Part, Solid, column_cm }
+import ./solid { Part, Solid, column_cm, covers, top_at }
 
 // Speeds are in centimeters for each tick.
 pub const fall_speed = 12
@@ -28,8 +28,29 @@ spec fn touched(fate: Fate) -> Part? {
 }
 
 spec fn is_in_path(solid: Solid, drop: Drop) -> Bool {
-  solid.left <= drop.column <= solid.right
-    and drop.height - fall_speed <= solid.top(drop.column) <= drop.height
+  covers(solid, drop.column)
+    and drop.height - fall_speed <= top_at(solid, drop.column) <= drop.height
+}
+
+spec fn is_first_in_path(first: Solid, drop: Drop, solids: [Solid]) -> Bool {
+  is_in_path(first, drop) and every other in solids {
+    if is_in_path(other, drop) { top_at(other, drop.column) <= top_at(first, drop.column) }
+  }
+}
+
+// A running drop stays on top of its surface and gets further toward the lip, by a column at most.
+// From the lip, and from nowhere else, it may drip off the underside.
+spec fn runs_on(surface: Solid, drop: Drop, next: Drop) -> Bool {
+  lip = surface.lip()
+  if next.height != top_at(surface, next.column) {
+    drop.column == lip
+      and next.column == lip
+      and next.height == top_at(surface, lip) - surface.depth
+  } else if next.column == drop.column {
+    drop.drift.abs() < next.drift.abs() < column_cm
+  } else {
+    drop.column != lip and next.column == drop.column + if lip < drop.column { -1 } else { 1 }
+  }
 }
 
 pub fn Drop.fate(self, solids: [Solid]) -> Fate {
@@ -39,14 +60,17 @@ pub fn Drop.fate(self, solids: [Solid]) -> Fate {
     next.column == @column and next.height == @height - fall_speed and next.source == @source
   }
 
-  // Otherwise it lands on the first surface in its path.
+  // Otherwise it lands on the first surface in its path, and if it runs, it runs along that one.
   claim if touched(result) is some(part) {
     any first in solids {
-      first.part == part and is_in_path(first, self) and every other in solids {
-        if is_in_path(other, self) { other.top(@column) <= first.top(@column) }
-      }
+      first.part == part
+        and is_first_in_path(first, self, solids)
+        and if result is :runs(next) { runs_on(first, self, next) }
     }
   }
+
+  // Goods, buckets and the road keep what lands on them.
+  claim if result is :runs(next) { next.source is some(:awning(_)) | some(:fixture(_)) }
 
   surface = first_under(solids, @column, @height) else return :falls(@fallen())
   if surface.top(@column) < @height - fall_speed { return :falls(@fallen()) }
@@ -79,11 +103,8 @@ table speed_on_canvas(steepness: Int) -> Int {
 // and can't enter anything from the side.
 fn Drop.run_along(self, surface: Solid) -> Drop {
   require surface.spans(@column)
-  claim surface.spans(result.column) and result.height <= surface.top(@column)
-
-  // Nothing leaks: a drop stays on top of the surface until it's at the lip.
-  claim result.height == surface.top(result.column)
-    or (result.column == surface.lip() and result.height == surface.bottom(result.column))
+  claim covers(surface, result.column) and result.height <= top_at(surface, @column)
+  claim runs_on(surface, self, result)
 
   source = some(surface.part)
   step = surface.flow().step

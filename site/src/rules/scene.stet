@@ -1,5 +1,5 @@
 // All the solid things in the street at one moment, and which of them is under a drop.
-import ./solid { Part, Solid, are_apart }
+import ./solid { Part, Solid, are_apart, covers, top_at }
 
 pub type Scene { pub readonly solids: List<Solid> }
   // No two things are ever in the same place.
@@ -54,6 +54,8 @@ pub fn Scene.reshape(edit self, index: Int, shape: Solid) -> Part? {
 }
 
 pub fn is_under(solid: Solid, column: Int, height: Int) -> Bool {
+  claim result == (covers(solid, column) and top_at(solid, column) <= height)
+
   solid.spans(column) and solid.top(column) <= height
 }
 

@@ -29,6 +29,14 @@ pub data Solid {
   leans: Side = :right,
 }
 
+// Claims measure a strip with these two, and not with the code's own methods, so that a slip in a
+// method can't change a claim along with it.
+pub spec fn covers(solid: Solid, column: Int) -> Bool { solid.left <= column <= solid.right }
+
+pub spec fn top_at(solid: Solid, column: Int) -> Int {
+  solid.left_top + solid.slope * (column - solid.left)
+}
+
 pub fn Solid.spans(self, column: Int) -> Bool { @left <= column <= @right }
 
 pub fn Solid.width(self) -> Int { @right - @left + 1 }
@@ -47,6 +55,13 @@ pub fn Solid.flow(self) -> Side {
 
 // The column from which its water drips.
 pub fn Solid.lip(self) -> Int {
+  // It's the low end, or on a level strip, the end that it leans to.
+  claim result == @left or result == @right
+  claim every column in @left..=@right { top_at(self, result) <= top_at(self, column) }
+  claim if @slope == 0 {
+    result == if @leans == :left { @left } else { @right }
+  }
+
   if @flow() == :left { @left } else { @right }
 }
 
@@ -54,9 +69,13 @@ pub fn Solid.meets_in(self, other: Solid, column: Int) -> Bool {
   @bottom(column) < other.top(column) and other.bottom(column) < @top(column)
 }
 
+pub spec fn is_over(upper: Solid, lower: Solid, column: Int) -> Bool {
+  top_at(upper, column) - upper.depth >= top_at(lower, column)
+}
+
 pub spec fn are_apart(a: Solid, b: Solid) -> Bool {
   every column: Int {
-    not (a.spans(column) and b.spans(column) and a.meets_in(b, column))
+    if covers(a, column) and covers(b, column) { is_over(a, b, column) or is_over(b, a, column) }
   }
 }
 
@@ -66,6 +85,7 @@ pub fn Solid.overlaps(self, other: Solid) -> Bool {
   for column in max(@left, other.left)..=min(@right, other.right) {
     invariant every done in max(@left, other.left)..column { not @meets_in(other, done) }
 
+    prove covers(self, column) and covers(other, column)
     if @meets_in(other, column) { return true }
   }
 
@@ -76,6 +96,6 @@ pub fn Solid.overlaps(self, other: Solid) -> Bool {
 // steep that it could be over another in one column and under it in the next.
 pub proof fn strips_never_cross(a: Solid, b: Solid, column: Int, next: Int) {
   require next == column + 1 and are_apart(a, b)
-  require a.spans(column) and b.spans(column) and a.spans(next) and b.spans(next)
-  claim (a.top(column) > b.top(column)) == (a.top(next) > b.top(next))
+  require covers(a, column) and covers(b, column) and covers(a, next) and covers(b, next)
+  claim (top_at(a, column) > top_at(b, column)) == (top_at(a, next) > top_at(b, next))
 }
