@@ -1,8 +1,8 @@
 // What the player chooses: how each awning is set, and where each bucket hangs.
 import json { Json }
-import ./scene { Scene }
-import ./solid { Part, Slope, Solid, steepest }
-import ./street { Stall, Street, columns }
+import ./scene { Scene, are_all_apart }
+import ./solid { Part, Slope, Solid, steepest, thinnest, top_at }
+import ./street { Stall, Street, columns, ends_with_street }
 
 pub const bucket_depth = 30
 
@@ -65,14 +65,44 @@ pub fn Setting.turned(self, dial: Dial, wanted: Int, stall: Stall) -> Setting {
   }
 }
 
+spec fn is_allowed(setting: Setting, stall: Stall) -> Bool {
+  170 <= setting.height <= stall.post_height
+    and 5 <= setting.reach <= stall.longest_reach
+    and (setting.bucket_column - stall.post).abs() <= stall.cord
+    and 0 < setting.bucket_column < columns - 1
+    and 50 <= setting.bucket_height <= 430
+}
+
 fn Setting.suits(self, stall: Stall) -> Bool {
+  claim result == is_allowed(self, stall)
+
   Dial.all.all(dial => dial.limits(stall).least <= @get(dial) <= dial.limits(stall).most)
+}
+
+// Canvas starts on its post at the set height, and goes `length` columns the way that its stall
+// opens, at the set slope.
+pub spec fn is_canvas(
+  solid: Solid,
+  setting: Setting,
+  stall: Stall,
+  index: Int,
+  length: Int,
+) -> Bool {
+  solid.part is :awning(number)
+    and number == index
+    and solid.right - solid.left + 1 == length
+    and top_at(solid, stall.post) == setting.height
+    and solid.depth == thinnest
+    and solid.leans == stall.opens
+    and match stall.opens {
+      :right => solid.left == stall.post and solid.slope == setting.slope
+      :left => solid.right == stall.post and solid.slope == -setting.slope
+    }
 }
 
 // The awning of the stall at `index`, when it has unrolled over `length` columns.
 pub fn Setting.canvas(self, stall: Stall, index: Int, length: Int) -> Solid {
-  claim result.width() == length and result.top(stall.post) == @height
-  claim stall.post == if stall.opens == :right { result.left } else { result.right }
+  claim is_canvas(result, self, stall, index, length)
 
   run = length - 1
   part = Part.awning(index)
@@ -95,6 +125,17 @@ pub fn Setting.canvas(self, stall: Stall, index: Int, length: Int) -> Solid {
   }
 }
 
+// A bucket is three columns wide around the set column, with its rim at the set height.
+spec fn is_bucket(solid: Solid, setting: Setting, index: Int) -> Bool {
+  solid.part is :bucket(number)
+    and number == index
+    and solid.left + 1 == setting.bucket_column
+    and solid.right - 1 == setting.bucket_column
+    and solid.left_top == setting.bucket_height
+    and solid.slope == 0
+    and solid.depth == bucket_depth
+}
+
 fn Setting.bucket(self, index: Int) -> Solid {
   Solid {
     part: :bucket(index),
@@ -105,6 +146,18 @@ fn Setting.bucket(self, index: Int) -> Solid {
   }
 }
 
+// After the awnings come the buckets, where the player hung them, and then the street's own things.
+pub spec fn has_fixed_parts(solids: [Solid], street: Street, settings: [Setting]) -> Bool {
+  stalls = settings.size
+  ends_with_street(solids, 2 * stalls, street)
+    and every at in stalls..2 * stalls { is_bucket(solids[at], settings[at - stalls], at - stalls) }
+}
+
+spec fn are_allowed(settings: [Setting], street: Street) -> Bool {
+  settings.size == street.stalls.size
+    and every i in 0..settings.size { is_allowed(settings[i], street.stalls[i]) }
+}
+
 // A street with a setting for each stall, in which everything fits before the storm.
 pub type Rig {
   pub readonly street: Street,
@@ -112,19 +165,37 @@ pub type Rig {
   // The scene with every awning rolled up. The awnings come first, in the order of their stalls.
   pub readonly furled: Scene,
 }
-  claim @settings.size == @street.stalls.size
+  claim are_allowed(@settings, @street)
+  claim has_fixed_parts(@furled.solids, @street, @settings)
+  claim every i in 0..@settings.size {
+    is_canvas(@furled.solids[i], @settings[i], @street.stalls[i], i, 1)
+  }
 
 // Returns none if a setting is past its limits, or if a bucket or a roll is inside something.
 pub fn Rig.of(street: Street, settings: List<Setting>) -> Rig? {
+  claim (result is not none)
+    == (are_allowed(settings, street) and are_all_apart(furled_solids(street, settings)))
+  claim if result is some(rig) { rig.street == street and rig.settings == settings }
+
   if settings.size != street.stalls.size { return none }
   for index, setting in settings {
     if not setting.suits(street.stalls[index]) { return none }
   }
 
-  Rig { street, settings, furled: try Scene.of(solids_of(street, settings, _ => 1)) }
+  Rig { street, settings, furled: try Scene.of(furled_solids(street, settings)) }
+}
+
+fn furled_solids(street: Street, settings: [Setting]) -> List<Solid> {
+  solids_of(street, settings, _ => 1)
 }
 
 fn solids_of(street: Street, settings: [Setting], length: fn(Setting) -> Int) -> List<Solid> {
+  require settings.size == street.stalls.size
+  claim has_fixed_parts(result, street, settings)
+  claim every i in 0..settings.size {
+    is_canvas(result[i], settings[i], street.stalls[i], i, length(settings[i]))
+  }
+
   var solids = List<Solid>()
   for index, setting in settings {
     solids.push(setting.canvas(street.stalls[index], index, length(setting)))
@@ -144,6 +215,13 @@ pub fn Rig.total_reach(self) -> Int { @settings.sum(setting => setting.reach) }
 pub fn Rig.planned(self) -> List<Solid> { solids_of(@street, @settings, setting => setting.reach) }
 
 pub fn Rig.with_setting(self, index: Int, setting: Setting) -> Rig? {
+  // Rigging one stall never moves anything else.
+  claim if result is some(rig) {
+    rig.street == @street and every i in 0..@settings.size {
+      rig.settings[i] == if i == index { setting } else { @settings[i] }
+    }
+  }
+
   var settings = copy @settings
   settings[index] = setting
   Rig.of(@street, settings)

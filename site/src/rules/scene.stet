@@ -1,18 +1,19 @@
 // All the solid things in the street at one moment, and which of them is under a drop.
 import ./solid { Part, Solid, are_apart, covers, top_at }
 
+pub spec fn are_all_apart(solids: [Solid]) -> Bool {
+  every i in 0..solids.size {
+    every j in 0..solids.size { i == j or are_apart(solids[i], solids[j]) }
+  }
+}
+
 pub type Scene { pub readonly solids: List<Solid> }
   // No two things are ever in the same place.
-  claim every i in 0..@solids.size {
-    every j in 0..@solids.size { i == j or are_apart(@solids[i], @solids[j]) }
-  }
+  claim are_all_apart(@solids)
 
 // Returns none if any two of the solids overlap.
 pub fn Scene.of(take solids: List<Solid>) -> Scene? {
-  claim (result is not none) == every i in 0..solids.size {
-    every j in 0..solids.size { i == j or are_apart(solids[i], solids[j]) }
-  }
-
+  claim (result is not none) == are_all_apart(solids)
   claim if result is some(scene) { scene.solids == solids }
 
   for i, solid in solids {

@@ -1,6 +1,6 @@
 // A market street: all that a puzzle gives, and that the player can't move.
 import ./bucket { Mark }
-import ./solid { Depth, Side, Slope, Solid }
+import ./solid { Depth, Side, Slope, Solid, steepest }
 
 pub const columns = 140
 pub const goods_height = 100
@@ -32,7 +32,7 @@ pub data Stall {
   // How many columns from the post its bucket can hang.
   cord: Int = 14,
   mark: Mark,
-}
+} where post_height + steepest * (longest_reach - 1) <= sky_height
 
 pub type FixtureKind = roof | gutter | sign(words: Text)
 
@@ -44,7 +44,7 @@ pub data Fixture {
   left_top: Int,
   slope: Slope,
   depth: Depth = 8,
-}
+} where left_top <= sky_height and left_top + slope * (right - left) <= sky_height
 
 pub data Street {
   stalls: List<Stall>,
@@ -74,7 +74,49 @@ fn Stall.goods(self, index: Int) -> Solid {
   }
 }
 
+spec fn is_goods(solid: Solid, stall: Stall, index: Int) -> Bool {
+  solid.part is :goods(number)
+    and number == index
+    and (solid.left, solid.right) == (stall.left, stall.right)
+    and solid.left_top == goods_height
+    and solid.slope == 0
+    and solid.depth == goods_height
+}
+
+spec fn is_fixture(solid: Solid, fixture: Fixture, index: Int) -> Bool {
+  solid.part is :fixture(number)
+    and number == index
+    and (solid.left, solid.right) == (fixture.left, fixture.right)
+    and (solid.left_top, solid.slope, solid.depth)
+      == (fixture.left_top, fixture.slope, fixture.depth)
+}
+
+spec fn is_road(solid: Solid) -> Bool {
+  solid.part == :road
+    and solid.left <= 0
+    and solid.right >= columns
+    and solid.left_top == 0
+    and solid.slope == 0
+}
+
+// From position `first` on, the solids are the goods, the fixtures and the road, and nothing else.
+pub spec fn ends_with_street(solids: [Solid], first: Int, street: Street) -> Bool {
+  (stalls, fixtures) = (street.stalls, street.fixtures)
+  solids.size == first + stalls.size + fixtures.size + 1 and every at in first..solids.size {
+    i = at - first
+    if i < stalls.size {
+      is_goods(solids[at], stalls[i], i)
+    } else if i - stalls.size < fixtures.size {
+      is_fixture(solids[at], fixtures[i - stalls.size], i - stalls.size)
+    } else {
+      is_road(solids[at])
+    }
+  }
+}
+
 pub fn Street.solids(self) -> List<Solid> {
+  claim ends_with_street(result, 0, self)
+
   var solids = List<Solid>()
   for index, stall in @stalls { solids.push(stall.goods(index)) }
   for index, fixture in @fixtures { solids.push(fixture.solid(index)) }
