@@ -11,6 +11,11 @@ pub type Awning { pub readonly length: Int = 1, pub readonly stop: Stop? = none 
 
 pub fn Awning.new() -> Awning { Awning {} }
 
+// It never passes its reach, and has all of it exactly if it stopped with no obstacle.
+pub spec fn Awning.keeps_to(self, reach: Int) -> Bool {
+  1 <= @length <= reach and (@length == reach) == (@stop is some(stop) and stop.obstacle is none)
+}
+
 // Moves the awning of the stall at `index` out by one column.
 pub fn Awning.unroll(edit self, edit scene: Scene, rig: Rig, index: Int, tick: Int) {
   spec others = old scene.solids
@@ -28,6 +33,10 @@ pub fn Awning.unroll(edit self, edit scene: Scene, rig: Rig, index: Int, tick: I
   claim if old @stop is none and is_clear {
     (@stop is not none) == (@length == rig.settings[index].reach)
   }
+
+  // Nothing else in the scene moves.
+  claim scene.solids.size == others.size
+  claim every j in 0..others.size { j == index or scene.solids[j] == others[j] }
 
   if @stop is not none { return }
   if scene.reshape(index, rig.canvas(index, @length + 1)) is some(obstacle) {

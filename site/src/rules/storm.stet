@@ -3,9 +3,9 @@
 import ./awning { Awning }
 import ./bucket { Bucket }
 import ./drop { Drop, Fate }
-import ./rig { Rig, bucket_depth }
+import ./rig { Rig, bucket_depth, is_canvas }
 import ./scene { Scene }
-import ./solid { Part, Solid }
+import ./solid { Part, Solid, covers, top_at }
 import ./street { columns, sky_height }
 
 pub const ticks_per_second = 40
@@ -35,11 +35,30 @@ pub type Storm {
   // No drop is ever lost or counted twice.
   claim @fallen == @drops.size + @buckets.sum(bucket => bucket.water()) + @hits.size + @drained
   // An awning stays rolled up until its own catch is released.
-  claim @awnings.size == @buckets.size
-  claim every i in 0..@awnings.size { @buckets[i].is_released() or @awnings[i].length == 1 }
+  claim @awnings.size == @buckets.size == @rig.settings.size
+  claim every i in 0..@awnings.size {
+    @buckets[i].is_released() or (@awnings[i].length == 1 and @awnings[i].stop is none)
+  }
+  // Each catch goes by its own stall's mark.
+  claim every i in 0..@buckets.size { @buckets[i].mark == @rig.street.stalls[i].mark }
+  // The buckets, goods, fixtures and road stay where they were before the storm.
+  claim @scene.solids.size == @rig.furled.solids.size
+  claim every j in @awnings.size..@scene.solids.size { @scene.solids[j] == @rig.furled.solids[j] }
+  // The rain meets each awning as the player set it, and as far as it has unrolled.
+  claim every i in 0..@awnings.size {
+    is_canvas(@scene.solids[i], @rig.settings[i], @rig.street.stalls[i], i, @awnings[i].length)
+  }
+  claim every i in 0..@awnings.size { @awnings[i].keeps_to(@rig.settings[i].reach) }
+
+// Rain starts above everything, so there's no surface that it could miss.
+pub proof fn nothing_is_above_the_rain(storm: Storm, index: Int, column: Int) {
+  require 0 <= index < storm.scene.solids.size and covers(storm.scene.solids[index], column)
+  claim top_at(storm.scene.solids[index], column) <= sky_height
+}
 
 pub fn Storm.new(rig: Rig) -> Storm {
   claim every stall: Int { result.wetness(stall) == 0 }
+  claim result.rig == rig and result.tick == 0 and result.fallen == 0
 
   stalls = rig.street.stalls
   Storm {
@@ -73,6 +92,8 @@ spec fn count_fated(drops: [Drop], solids: [Solid], fate: Fate) -> Int {
 }
 
 pub fn Storm.advance(edit self) {
+  claim @rig == old @rig and @tick == old @tick + 1
+
   // A stall's wetness grows by exactly the number of drops that land on its goods.
   claim every stall: Int {
     @wetness(stall)
