@@ -44,6 +44,12 @@ pub fn Scene.reshape(edit self, index: Int, shape: Solid) -> Part? {
   require 0 <= index < @solids.size
   spec before = old @solids
   claim (result is none) == every j in 0..before.size { j == index or are_apart(shape, before[j]) }
+  claim if result is some(part) {
+    any j in 0..before.size {
+      j != index and before[j].part == part and not are_apart(shape, before[j])
+    }
+  }
+
   claim @solids.size == before.size
   claim every j in 0..before.size {
     @solids[j] == if j == index and result is none { shape } else { before[j] }

@@ -1,6 +1,6 @@
 // A storm passing over a rigged street, one tick at a time. Nothing is random, so the same rig
 // always meets the same rain.
-import ./awning { Awning }
+import ./awning { Awning, obstacle_stays, takes_its_turn }
 import ./bucket { Bucket }
 import ./drop { Drop, Fate }
 import ./rig { Rig, bucket_depth, is_canvas }
@@ -49,6 +49,7 @@ pub type Storm {
     is_canvas(@scene.solids[i], @rig.settings[i], @rig.street.stalls[i], i, @awnings[i].length)
   }
   claim every i in 0..@awnings.size { @awnings[i].keeps_to(@rig.settings[i].reach) }
+  claim every i in 0..@awnings.size { @awnings[i].touches_its_obstacle(@scene.solids, @rig, i) }
 
 // Rain starts above everything, so there's no surface that it could miss.
 pub proof fn nothing_is_above_the_rain(storm: Storm, index: Int, column: Int) {
@@ -109,6 +110,15 @@ pub fn Storm.advance(edit self) {
   // A catch that has been released is never set or released again.
   claim keeps_releases(old @buckets, @buckets)
 
+  // From the tick of its release, each awning has a turn in every second tick.
+  claim every i in 0..@awnings.size {
+    if @buckets[i].is_released() and @tick % ticks_to_unroll_a_column == 0 {
+      takes_its_turn((old @awnings)[i], @awnings[i], @tick)
+    } else {
+      @awnings[i] == (old @awnings)[i]
+    }
+  }
+
   @tick += 1
   @move_drops()
   @pour_buckets()
@@ -162,7 +172,19 @@ fn Storm.unroll_awnings(edit self) {
 
   // If two awnings want the same column in the same tick, the earlier stall gets it.
   for index in 0..@awnings.size {
-    if @buckets[index].is_released() { @awnings[index].unroll(edit @scene, @rig, index, @tick) }
+    invariant every i in 0..@awnings.size {
+      @awnings[i].touches_its_obstacle(@scene.solids, @rig, i)
+    }
+
+    if not @buckets[index].is_released() { continue }
+    spec awnings = @awnings
+    spec solids = @scene.solids
+    @awnings[index].unroll(edit @scene, @rig, index, @tick)
+    prove every i in 0..awnings.size {
+      awnings[i].touches_its_obstacle(@scene.solids, @rig, i)
+    } by {
+      obstacle_stays(awnings[i], solids, @scene.solids, @rig, i)
+    }
   }
 }
 
