@@ -92,8 +92,60 @@ spec fn count_fated(drops: [Drop], solids: [Solid], fate: Fate) -> Int {
   drops.count(drop => drop.fate(solids) == fate)
 }
 
+// The drops that are still moving after a tick, each where its fate put it.
+spec fn moved(drops: [Drop], solids: [Solid]) -> [Drop] {
+  drops.filter_map(drop => match drop.fate(solids) {
+    :falls(next) | :runs(next) => some(next)
+    else => none
+  })
+}
+
+spec fn hits_by(drops: [Drop], solids: [Solid], tick: Int) -> [Hit] {
+  drops.filter_map(drop => match drop.fate(solids) {
+    :wets(stall) => some(Hit { tick, stall, column: drop.column, source: drop.source })
+    else => none
+  })
+}
+
+// It's at the bottom of the bucket that it names as its source.
+spec fn is_just_poured(drop: Drop, rig: Rig) -> Bool {
+  some(:bucket(i)) = drop.source else return false
+  0 <= i < rig.settings.size
+    and drop.column == rig.settings[i].bucket_column
+    and drop.height == rig.settings[i].bucket_height - bucket_depth
+}
+
+// It's in the cloud, behind the storm's front, and has touched nothing.
+spec fn is_new_rain(drop: Drop, rig: Rig, tick: Int) -> Bool {
+  drop.source is none
+    and drop.height == sky_height
+    and 0 <= drop.column < columns
+    and rig.street.pace != 0
+    and drop.column < tick / rig.street.pace
+}
+
+spec fn count_from(drops: [Drop], bucket: Int) -> Int {
+  drops.count(drop => drop.source is some(:bucket(i)) and i == bucket)
+}
+
 pub fn Storm.advance(edit self) {
   claim @rig == old @rig and @tick == old @tick + 1
+
+  // Each moving drop goes on from where its fate put it.
+  spec carried = moved(old @drops, old @scene.solids)
+  claim carried.size <= @drops.size and @drops[..carried.size] == carried
+
+  // The only other drops are new rain, and what the buckets have just poured.
+  claim every at in carried.size..@drops.size {
+    is_just_poured(@drops[at], @rig) or is_new_rain(@drops[at], @rig, @tick)
+  }
+
+  claim every i in 0..@buckets.size {
+    count_from(@drops, i) == count_from(carried, i) + @buckets[i].poured - (old @buckets)[i].poured
+  }
+
+  // Each hit is recorded with its drop's own time, place and source.
+  claim @hits == old @hits + hits_by(old @drops, old @scene.solids, @tick)
 
   // A stall's wetness grows by exactly the number of drops that land on its goods.
   claim every stall: Int {
@@ -109,6 +161,13 @@ pub fn Storm.advance(edit self) {
 
   // A catch that has been released is never set or released again.
   claim keeps_releases(old @buckets, @buckets)
+
+  // One that's released now has this tick as its time.
+  claim every i in 0..@buckets.size {
+    (old @buckets)[i].is_released()
+      or not @buckets[i].is_released()
+      or @buckets[i].released_at == @tick
+  }
 
   // From the tick of its release, each awning has a turn in every second tick.
   claim every i in 0..@awnings.size {
