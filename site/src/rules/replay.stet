@@ -6,8 +6,14 @@ import ./storm { Storm }
 const ticks_between_saves = 16
 
 pub type Replay { saves: List<Storm>, pub readonly end: Storm }
+  claim @saves.size == @end.tick / ticks_between_saves + 1 and @end.tick >= 0
+  claim every i in 0..@saves.size {
+    @saves[i].rig == @end.rig and @saves[i].tick == i * ticks_between_saves
+  }
 
 pub fn Replay.of(rig: Rig) -> Replay {
+  claim result.end.rig == rig and result.end.is_over()
+
   var storm = Storm(rig), saves = List<Storm>()
   loop {
     if storm.tick % ticks_between_saves == 0 { saves.push(storm) }
@@ -18,6 +24,8 @@ pub fn Replay.of(rig: Rig) -> Replay {
 
 // A tick outside the storm gives its nearer end.
 pub fn Replay.at(self, tick: Int) -> Storm {
+  claim result.rig == @end.rig and result.tick == max(0, min(tick, @end.tick))
+
   wanted = tick.clamp(0, @end.tick)
   var storm = copy @saves[wanted / ticks_between_saves]
   while storm.tick < wanted { storm.advance() }

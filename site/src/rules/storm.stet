@@ -76,6 +76,12 @@ pub fn Storm.wetness(self, stall: Int) -> Int { @hits.count(hit => hit.stall == 
 pub fn Storm.rain_ends(self) -> Int { columns * @rig.street.pace + last_downpour }
 
 pub fn Storm.is_over(self) -> Bool {
+  // No verdict is given while a drop could still land, or an awning is still unrolling.
+  claim result
+    == (@tick >= @rain_ends() and @drops.is_empty() and every i in 0..@awnings.size {
+      if @buckets[i].is_released() { @awnings[i].stop is not none }
+    })
+
   @tick >= @rain_ends()
     and @drops.is_empty()
     and @awnings.count(awning => awning.stop is not none)
