@@ -50,7 +50,7 @@ pub view Stage() {
         aria-label="The market street"
       >
         <Backdrop>
-          if playback.is_at_end and @storm.hits.is_empty() { <Rainbow/> }
+          if playback.is_at_end and @storm.is_dry() { <Rainbow/> }
         </Backdrop>
         <Bunting/>
         <Shadow storm={@storm}/>

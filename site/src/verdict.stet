@@ -17,7 +17,7 @@ pub view Stars(count: Int) {
 
 pub view Verdict(end: Storm, market: Market, on.next: Market) {
   <div class="verdict">
-    if end.hits.is_empty() {
+    if end.is_dry() {
       <Stars count={market.puzzle().stars(end.rig.total_reach())}/>
       <div><h2>"Tɛnki! Every stall is dry."</h2><p>{thrift(end, market)}</p></div>
       if market.next() is some(next) {

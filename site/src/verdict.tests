@@ -29,6 +29,48 @@ test "a wet street earns nothing" {
   expect stars_on_tabs(tab) == 0 and not tab.is_visible("Next street")
 }
 
+test "a single drop on the goods costs the star" {
+  tab = open_tab("/")
+  tab.click("Bombay Street")
+  for trader in ["Zainab", "Brima", "Sia", "Tamba"] {
+    tab.click(role(:button, trader))
+    tab.click("Hint")
+  }
+
+  tab.click(role(:button, "Zainab"))
+  tab.type("Slope", "0")
+  expect verdict_after_storm(tab)
+    == "Ay bo! 1 drop on the goods. 3 of 4 stalls stayed dry. See what happened below."
+  expect stars_on_tabs(tab) == 0 and tab.count(css(".rainbow")) == 0
+}
+
+test "leaving a dry storm early gives its star to its own street" {
+  tab = mended()
+  tab.click("Let the rain come")
+  expect stars_on_tabs(tab) == 0
+  tab.click("Dove Cot")
+  expect tab.stored(:local, "records") == `{"least":{"sani_abacha":77}}`
+  expect stars_on_tabs(tab) == 1 and tab.count(css("[aria-selected=true] .earned")) == 0
+}
+
+test "a star that another tab wins during a storm is kept beside this one's" {
+  tab = mended()
+  tab.click("Let the rain come")
+  tab.store(:local, "records", `{"least":{"dove_cot":54}}`)
+  tab.click("Skip to the end")
+  tab.reload()
+  expect stars_on_tabs(tab) == 1 + 2
+}
+
+test "a storm is judged by the rig that it began with, whatever another tab does" {
+  tab = mended()
+  tab.click("Let the rain come")
+  open_tab("/").type("Reach", "5")
+  tab.click("Skip to the end")
+  expect stars_on_tabs(tab) == 1 and tab.count(css(".verdict .earned")) == 1
+  expect tab.is_visible("This storm was before your latest changes.")
+}
+
 test "a dry street earns a star that's kept, and leads to the next street" {
   tab = mended()
   expect tab.texts(css(".canvas-used")) == ["7.7 m of canvas, 6.8 m for a second star"]

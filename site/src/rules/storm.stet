@@ -72,6 +72,13 @@ pub fn Storm.new(rig: Rig) -> Storm {
 
 pub fn Storm.wetness(self, stall: Int) -> Int { @hits.count(hit => hit.stall == stall) }
 
+pub fn Storm.is_dry(self) -> Bool {
+  claim result == every stall: Int { @wetness(stall) == 0 }
+
+  prove if not @hits.is_empty() { @wetness(@hits[0].stall) > 0 }
+  @hits.is_empty()
+}
+
 // The last tick in which rain leaves the cloud.
 pub fn Storm.rain_ends(self) -> Int { columns * @rig.street.pace + last_downpour }
 
