@@ -51,6 +51,31 @@ test "late buckets, gaps and spills each have their own words" {
   expect tab.texts(css(".wetness"))[2] == "{91 + 60 + 1 + 52} drops"
 }
 
+test "water that a bucket pours on the goods is told and counted as runoff" {
+  tab = open_tab("/")
+  tab.type("Bucket height", "400")
+  tab.type("Bucket position", "40")
+  tab.click("Let the rain come")
+  tab.click("Skip to the end")
+  expect tab.texts(css(".trouble .sentence")).filter(text => text.contains("peppers")) == [
+    "183 drops of rain hit Fatmata’s peppers before Fatmata’s awning got there.",
+    "27 drops ran from Fatmata’s bucket onto Fatmata’s peppers.",
+    "Fatmata’s awning spilled 12 drops on Fatmata’s peppers while it was still unrolling.",
+  ]
+  expect tab.texts(css("td"))[..5] == ["Fatmata", "9.7 s", "183", "{27 + 12}", "{183 + 27 + 12}"]
+}
+
+// The posts are in columns 24 and 61, so Adama's 15 columns leave 23 for Momoh.
+test "an awning that's stopped by a fully open neighbor is the only one called blocked" {
+  tab = open_tab("/")
+  tab.click("Dove Cot")
+  tab.type("Reach", "15")
+  tab.click("Let the rain come")
+  tab.click("Skip to the end")
+  expect tab.is_visible("Momoh’s awning stopped against Adama’s awning, after 2.3 m of its 2.5 m.")
+  expect not tab.has_text(css(".incidents"), "blocked each other")
+}
+
 test "choosing an incident shows its moment and its place" {
   tab = after_storm("Dove Cot")
   tab.click(css(".sentence", text: "Adama’s awning and Momoh’s awning blocked each other."))

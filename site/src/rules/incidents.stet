@@ -1,7 +1,7 @@
 // What happened in a storm, and why each stall got wet. It's all read from the storm's last tick.
 import ./grip { Grip, Spot }
 import ./rig { Setting }
-import ./solid { Part }
+import ./solid { Part, covers }
 import ./storm { Hit, Storm }
 import ./street { goods_height }
 
@@ -27,15 +27,107 @@ pub data Incident { tick: Int, stall: Int, event: Event, spot: Spot }
 
 pub fn Incident.is_trouble(self) -> Bool { @event != :released }
 
-// The earliest comes first.
+spec fn stopped_against(end: Storm, stall: Int, other: Int) -> Bool {
+  0 <= stall < end.awnings.size
+    and end.awnings[stall].stop?.obstacle is some(:awning(i))
+    and i == other
+}
+
+spec fn count_caused(hits: [Hit], stall: Int, cause: Cause, end: Storm) -> Int {
+  hits.count(hit => hit.stall == stall and cause_of(hit, end) == cause)
+}
+
+spec fn really_happened(incident: Incident, end: Storm) -> Bool {
+  stall = incident.stall
+  match incident.event {
+    :released => 0 <= stall < end.buckets.size and end.buckets[stall].released_at == incident.tick
+    :blocked(obstacle) => 0 <= stall < end.awnings.size
+      and end.awnings[stall].stop is some(stop)
+      and stop.obstacle == obstacle
+      and stop.tick == incident.tick
+      and not (obstacle is :awning(other) and stopped_against(end, other, stall))
+    :blocked_each_other(other) => stall < other
+      and stopped_against(end, stall, other)
+      and stopped_against(end, other, stall)
+      and end.awnings[stall].stop?.tick == incident.tick
+    :soaked(cause, drops) => drops > 0 and drops == count_caused(end.hits, stall, cause, end)
+  }
+}
+
+spec fn tells_of_blockage(incident: Incident, stall: Int) -> Bool {
+  match incident.event {
+    :blocked(_) => incident.stall == stall
+    :blocked_each_other(other) => incident.stall == stall or other == stall
+    else => false
+  }
+}
+
+spec fn tells_of_hit(incident: Incident, hit: Hit, end: Storm) -> Bool {
+  incident.stall == hit.stall
+    and incident.event is :soaked(cause, _)
+    and cause == cause_of(hit, end)
+}
+
 pub fn incidents_of(end: Storm) -> List<Incident> {
+  claim every incident in result { really_happened(incident, end) }
+  claim every i in 1..result.size { result[i - 1].tick <= result[i].tick }
+
+  // No release, blocked awning or drop on the goods is left out.
+  claim every stall in 0..end.buckets.size {
+    if end.buckets[stall].is_released() {
+      any incident in result { incident.stall == stall and incident.event == :released }
+    }
+  }
+
+  claim every stall in 0..end.awnings.size {
+    if end.awnings[stall].stop?.obstacle is not none {
+      any incident in result { tells_of_blockage(incident, stall) }
+    }
+  }
+
+  claim every hit in end.hits {
+    any incident in result { tells_of_hit(incident, hit, end) }
+  }
+
   var incidents = List<Incident>()
   for stall in 0..end.buckets.size {
+    invariant every incident in incidents { really_happened(incident, end) }
+    invariant every done in 0..stall {
+      (if release(end, done) is some(it) { incidents.has(it) })
+        and (if blockage(end, done) is some(it) { incidents.has(it) })
+    }
+
     if release(end, stall) is some(incident) { incidents.push(incident) }
     if blockage(end, stall) is some(incident) { incidents.push(incident) }
   }
 
-  (incidents + soakings(end)).sorted_by(incident => incident.tick)
+  soaked = soakings(end)
+  spec before = incidents
+  spec wet = soaked
+  all = (incidents + soaked).sorted_by(incident => incident.tick)
+  prove every incident in before { all.has(incident) }
+  prove every incident in wet { all.has(incident) }
+  prove every incident in all { before.has(incident) or wet.has(incident) }
+  prove every stall in 0..end.buckets.size {
+    if end.buckets[stall].is_released() {
+      release(end, stall) is some(it)
+        and all.has(it)
+        and it.stall == stall
+        and it.event == :released
+    }
+  }
+
+  prove every stall in 0..end.awnings.size {
+    if end.awnings[stall].stop?.obstacle is some(obstacle) {
+      (blockage(end, stall) is some(own) and all.has(own) and tells_of_blockage(own, stall))
+        or (obstacle is :awning(other)
+          and blockage(end, other) is some(it)
+          and all.has(it)
+          and tells_of_blockage(it, stall))
+    }
+  }
+
+  all
 }
 
 fn release(end: Storm, stall: Int) -> Incident? {
@@ -46,6 +138,15 @@ fn release(end: Storm, stall: Int) -> Incident? {
 
 // Two awnings that met are one incident, which belongs to the earlier stall.
 fn blockage(end: Storm, stall: Int) -> Incident? {
+  claim match result {
+    some(incident) => incident.stall == stall
+      and really_happened(incident, end)
+      and tells_of_blockage(incident, stall)
+    none => if end.awnings[stall].stop?.obstacle is some(part) {
+      part is :awning(first) and first < stall and stopped_against(end, first, stall)
+    }
+  }
+
   stop = try end.awnings[stall].stop
   obstacle = try stop.obstacle
   unrolled = Setting { ..end.rig.settings[stall], reach: end.awnings[stall].length }
@@ -61,8 +162,20 @@ fn blockage(end: Storm, stall: Int) -> Incident? {
 
 // The hits on one stall from one cause are one incident, at the time and place of the first.
 fn soakings(end: Storm) -> List<Incident> {
+  claim every incident in result { really_happened(incident, end) }
+  claim every hit in end.hits {
+    any incident in result { tells_of_hit(incident, hit, end) }
+  }
+
   var groups = Map<(Int, Cause), List<Hit>>()
-  for hit in end.hits {
+  for at, hit in end.hits {
+    invariant every _, hits in groups { hits.size > 0 }
+    invariant every key: (Int, Cause) {
+      (groups.get(key)?.size else 0) == count_caused(end.hits[..at], key.0, key.1, end)
+    }
+
+    invariant every done in end.hits[..at] { groups.has((done.stall, cause_of(done, end))) }
+
     groups.get_or_insert((hit.stall, cause_of(hit, end)), []).push(hit)
   }
 
@@ -74,6 +187,18 @@ fn soakings(end: Storm) -> List<Incident> {
 }
 
 fn cause_of(hit: Hit, end: Storm) -> Cause {
+  // Rain is never called runoff, nor runoff rain, and nothing is blamed that had no part in it.
+  spec solids = end.scene.solids
+  claim match result {
+    :runoff(source) => hit.source == source
+    :spill(awning) => hit.source == Part.awning(awning)
+    :late(awning) =>
+      hit.source is none and 0 <= awning < end.awnings.size and covers(solids[awning], hit.column)
+    :unfilled => hit.source is none and not end.buckets[hit.stall].is_released()
+    :gap => hit.source is none
+      and every i in 0..end.awnings.size { not covers(solids[i], hit.column) }
+  }
+
   canvases = end.scene.solids[..end.awnings.size]
   if hit.source is some(source) {
     if source is :awning(awning) and canvases[awning].lip() != hit.column { return :spill(awning) }

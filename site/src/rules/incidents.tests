@@ -50,6 +50,26 @@ test "two awnings that block each other are one incident" {
   expect blockages == [(0, :blocked_each_other(1)), (2, :blocked(:fixture(3)))]
 }
 
+test "an awning that's stopped by a neighbor that opened fully is blocked alone" {
+  // The quick one opens to 5 columns, long before the slow one comes to meet it.
+  (slow, quick) = each((0, 1), (1, 0))
+  var stalls = [first_stall, Stall { ..second_stall, post: 40, opens: :left }]
+  level = Setting { ..first_setting, slope: 0 }
+  var settings = [level, Setting { ..level, bucket_column: 26 }]
+  stalls[slow].mark = 60
+  stalls[quick].mark = 1
+  settings[quick].reach = 5
+
+  blockages = troubles(rig_of(Street { stalls }, settings)).filter(it => it.1 is not :soaked(_, _))
+  expect blockages == [(slow, :blocked(:awning(quick)))]
+}
+
+test "all that a bucket pours on the goods is runoff from that bucket" {
+  overhead = Setting { ..first_setting, reach: 5, bucket_column: 26 }
+  rig = rig_of(Street { stalls: [first_stall] }, [overhead])
+  expect troubles(rig).has((0, :soaked(:runoff(:bucket(0)), weathered(rig).buckets[0].caught)))
+}
+
 test "whatever the rig, the incidents account for each stall's wetness" (
   market: Market,
   turns: List<Turn>,
