@@ -41,6 +41,28 @@ test "dragging the timeline shows the street as it was then" {
   expect (tab.attribute(css(".rain"), "d") else "").contains("M5 -564v")
 }
 
+test "a moment that's played to looks the same as one that's scrubbed to" {
+  played = watching()
+  wait(6s)
+  played.click("Pause")
+  scrubbed = watching()
+  scrubbed.type("Time", "{shown_tick(played)}")
+  for water in [".rain", ".runoff"] {
+    expect played.attribute(css(water), "d") is some(path) and not path.is_empty()
+    expect played.attribute(css(water), "d") == scrubbed.attribute(css(water), "d")
+  }
+}
+
+test "a long gap between frames doesn't skip the storm" {
+  tab = open_tab("/")
+  tab.set_frame_rate(1)
+  tab.click("Let the rain come")
+  wait(3s)
+  before = shown_tick(tab)
+  wait(1s)
+  expect shown_tick(tab) == before + 10
+}
+
 test "watching to the end and skipping to it give the same wetness" {
   tab = watching()
   tab.click("3×")

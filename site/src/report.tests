@@ -33,6 +33,24 @@ test "the report tells each incident, and counts each stall's drops" {
   expect (tab.count(css(".markers i")), tab.count(css(".markers .trouble"))) == (6, 4)
 }
 
+test "each incident has its own time and headline, and its place on the timeline" {
+  tab = after_storm("Sani Abacha Street")
+  expect tab.texts(css(".when, .headline")).chunks(2).map(row => row.join(" ")) == [
+    "2.7 s Released", "8.5 s Filled late", "11.9 s Filled late", "12.8 s Uncovered",
+    "13.0 s Released", "13.7 s Runoff", "14.6 s Released", "15.5 s Runoff", "15.7 s Runoff",
+  ]
+
+  // The first is at tick 111 of 724.
+  expect (tab.attribute(css(".markers i:first-child"), "style") else "").starts_with("left: 15.33")
+}
+
+test "trouble stays marked on the street, and each stall's latest has the label" {
+  tab = after_storm("Kroo Town Road")
+  expect tab.count(css(".callout")) == 4
+  expect tab.texts(css(".callout text")) == ["Runoff", "Never filled", "Never filled"]
+  expect tab.attribute(css(".callout", text: "Runoff"), "transform") == "translate(585 -100)"
+}
+
 test "a blocked awning is drawn only as far as it got" {
   tab = after_storm("Kroo Town Road")
   even_stripes = tab.attribute(css(".stall-1 .awning > path:not(.pale)"), "d") else ""

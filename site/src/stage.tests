@@ -2,10 +2,13 @@ import test_tabs { BrowserTab, css, open_tab }
 
 with test_tabs
 
+fn path(tab: BrowserTab, selector: Str) -> Text {
+  tab.attribute(css(selector), "d") else panic("it isn't a path")
+}
+
 // Where each piece of a path begins, across the picture.
 fn starts(tab: BrowserTab, selector: Str) -> List<Int> {
-  path = tab.attribute(css(selector), "d") else panic("it isn't a path")
-  path.split('M').list().filter_map(piece => piece.cut(' ').0.to_int())
+  path(tab, selector).split('M').list().filter_map(piece => piece.cut(' ').0.to_int())
 }
 
 test "a planned awning is drawn from its own post, as far as its reach" {
@@ -33,4 +36,47 @@ test "wet goods are drawn soaked, and a bucket shows how full it got" {
   // 47 drops of 70 fill 20 cm of a bucket that's 30 deep.
   expect (tab.attribute(css(".stall-3 .water"), "d") else "").contains(" 10 H")
   expect tab.count(css(".rainbow")) == 0
+}
+
+fn kroo_town_at(tick: Int) -> BrowserTab {
+  tab = open_tab("/")
+  tab.click("Kroo Town Road")
+  tab.click("Let the rain come")
+  tab.type("Time", "{tick}")
+  tab
+}
+
+test "the roof, a sign, goods and canvas are drawn where the rain meets them" {
+  tab = kroo_town_at(300)
+
+  // The roof falls 3 cm in each of columns 0 to 12, and the sign is over columns 59 to 70.
+  expect path(tab, ".solid.roof") == "M0 -421.5 l130 39 v8 l-130 -39 z"
+  expect path(tab, ".solid.sign") == "M590 -320 l120 0 v40 l-120 0 z"
+
+  // Alusine's rice is in columns 50 to 64.
+  expect tab.attribute(css(`.stall-1 [transform="translate(500 0)"] > .cloth`), "width") == "150"
+
+  // His roll is 320 cm up in column 47, and his canvas falls 1 cm a column.
+  expect tab.attribute(css(".stall-1 .awning > g"), "transform") == "translate(475 -317)"
+  stripes = path(tab, ".stall-1 .awning > path.pale")
+  expect stripes.starts_with("M470 -320.5 l10 1 ") and stripes.contains("M570 -310.5 l10 1 ")
+}
+
+test "only a released cord sags, and a bucket that has poured is drawn empty" {
+  tab = kroo_town_at(0)
+  taut = [0, 1, 2].map(stall => path(tab, ".stall-{stall} .cord"))
+  empty = path(tab, ".stall-0 .water")
+  tab.click("Skip to the end")
+  expect [0, 1, 2].filter(stall => path(tab, ".stall-{stall} .cord") != taut[stall]) == [0, 1]
+  expect path(tab, ".stall-0 .water") == empty
+}
+
+test "goods are shown wet from their very first drop, and not before" {
+  // Hawa's first drop lands in column 80, and its splash starts 8 cm to the left.
+  tab = kroo_town_at(363)
+  expect tab.texts(css(".wetness"))[2] == "dry"
+  expect tab.count(css(".stall-2 .soaked")) == 0 and not starts(tab, ".splashes").has(805 - 8)
+  tab.type("Time", "364")
+  expect tab.texts(css(".wetness"))[2] == "1 drop"
+  expect tab.count(css(".stall-2 .soaked")) == 3 and starts(tab, ".splashes").has(805 - 8)
 }

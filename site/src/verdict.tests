@@ -15,7 +15,7 @@ fn mended() -> BrowserTab {
 
 fn verdict_after_storm(tab: BrowserTab) -> Text {
   tab.click("Let the rain come")
-  expect tab.count(css(".verdict")) == 0
+  expect tab.count(css(".verdict")) == 0 and tab.count(css(".rainbow")) == 0
   tab.click("Skip to the end")
   tab.texts(css(".verdict h2, .verdict p")).join(" ")
 }
@@ -42,6 +42,7 @@ test "a single drop on the goods costs the star" {
   expect verdict_after_storm(tab)
     == "Ay bo! 1 drop on the goods. 3 of 4 stalls stayed dry. See what happened below."
   expect stars_on_tabs(tab) == 0 and tab.count(css(".rainbow")) == 0
+  expect tab.texts(css(".ledger .wet")) == ["1"]
 }
 
 test "leaving a dry storm early gives its star to its own street" {
