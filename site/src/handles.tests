@@ -39,6 +39,16 @@ test "a bucket stops at the end of its cord, and won't go into the goods" {
   expect readings(tab) == "3.0 m, 2.8 m, 30% down, 5.4 m, 4.0 m"
 }
 
+test "a whole drag is one step to undo" {
+  tab = open_tab("/")
+  hold(tab, "Sorie’s bucket")
+  point(tab, 615.0, 195.0)
+  point(tab, 595.0, 165.0)
+  tab.pointer_up()
+  tab.click("Undo")
+  expect readings(tab) == "3.0 m, 2.8 m, 30% down, 6.4 m, 2.5 m" and tab.is_disabled("Undo")
+}
+
 test "Escape puts back what's being dragged" {
   tab = open_tab("/")
   hold(tab, "Sorie’s bucket")
@@ -58,6 +68,19 @@ test "a finger drags a bucket" {
   tab.finger_move(role(:group, "The market street"), 205.0, -185.0)
   tab.finger_up()
   expect readings(tab) == "3.0 m, 2.8 m, 30% down, 2.0 m, 2.0 m"
+}
+
+test "a second finger neither moves nor drops what the first is dragging" {
+  tab = open_blank_tab()
+  tab.add_touch_screen()
+  tab.visit("/")
+  street = role(:group, "The market street")
+  tab.finger_down(role(:button, "Fatmata’s bucket"), 15.0, 15.0)
+  tab.finger_down(role(:button, "Sorie’s bucket"), 15.0, 15.0, finger: 2)
+  tab.finger_move(street, 205.0, -185.0, finger: 2)
+  tab.finger_up(finger: 2)
+  expect readings(tab) == "3.0 m, 2.8 m, 30% down, 2.7 m, 3.0 m"
+  expect tab.count(css(".cord-range")) == 1
 }
 
 test "the arrow keys move a handle the way that they point" {

@@ -20,6 +20,33 @@ test "a slide is one step to undo, and another slider is another" {
   expect tab.value("Reach") == "25"
 }
 
+test "the same slider is a new step after an Undo, or on another stall" {
+  tab = open_tab("/")
+  tab.type("Reach", "25")
+  tab.click("Undo")
+  tab.type("Reach", "24")
+  tab.click(role(:button, "Sorie"))
+  tab.type("Reach", "20")
+  tab.click("Undo")
+  expect tab.value("Reach") == "28"
+  tab.click(role(:button, "Fatmata"))
+  expect tab.value("Reach") == "24"
+  tab.click("Undo")
+  expect tab.value("Reach") == "28"
+}
+
+test "an arrow key and a hint are each a step to undo" {
+  tab = open_tab("/")
+  tab.press_in(role(:button, "Isatu’s awning tip"), "right")
+  tab.click("Hint")
+  for reach in ["24", "15"] {
+    expect tab.value("Reach") == reach
+    tab.click("Undo")
+  }
+
+  expect tab.value("Reach") == "14" and tab.is_disabled("Undo")
+}
+
 test "a handle that's only clicked chooses its stall, and leaves nothing to undo" {
   tab = open_tab("/")
   tab.click(role(:button, "Isatu’s bucket"))

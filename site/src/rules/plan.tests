@@ -1,4 +1,6 @@
-import ./samples { pair }
+import ./rig { Setting }
+import ./samples { first_setting, first_stall, pair, rig_of }
+import ./street { Fixture, Street }
 
 test "each awning and bucket drips on the first thing under it" {
   expect drips(pair()) == [
@@ -6,5 +8,16 @@ test "each awning and bucket drips on the first thing under it" {
     Drip { from: :awning(1), onto: :road, column: 61, top: 181, bottom: 0 },
     Drip { from: :bucket(0), onto: :road, column: 5, top: 370, bottom: 0 },
     Drip { from: :bucket(1), onto: :road, column: 37, top: 160, bottom: 0 },
+  ]
+}
+
+test "canvas that slopes back drips at its post, and a gutter at its low end" {
+  gutter = Fixture { kind: :gutter, left: 10, right: 18, left_top: 200, slope: 1 }
+  rig = rig_of(Street { stalls: [first_stall], fixtures: [gutter] }, [
+    Setting { ..first_setting, slope: 1 },
+  ])
+  expect drips(rig).filter(drip => drip.from != Part.bucket(0)) == [
+    Drip { from: :awning(0), onto: :fixture(0), column: 18, top: 294, bottom: 208 },
+    Drip { from: :fixture(0), onto: :road, column: 10, top: 192, bottom: 0 },
   ]
 }

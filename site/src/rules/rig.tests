@@ -37,11 +37,13 @@ test "a rig needs one setting for each stall" {
   expect Rig.of(pair().street, [first_setting]) is none
 }
 
-test "a bucket that's lowered onto a gutter passes to its far side" {
+test "a bucket that's lowered or raised into a gutter passes to its far side" {
   gutter = Fixture { kind: :gutter, left: 0, right: 10, left_top: 370, slope: 0 }
   rig = rig_of(Street { stalls: [first_stall], fixtures: [gutter] }, [first_setting])
   lowered = rig.turned(0, :bucket_height, 390) else panic("there's room under the gutter")
   expect lowered.settings[0].bucket_height == 360
+  raised = lowered.turned(0, :bucket_height, 370) else panic("there's room over the gutter")
+  expect raised.settings[0].bucket_height == 400
 }
 
 test "a bucket that's lowered onto the goods has nowhere to go" {
