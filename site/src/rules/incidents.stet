@@ -69,6 +69,7 @@ spec fn tells_of_hit(incident: Incident, hit: Hit, end: Storm) -> Bool {
 }
 
 pub fn incidents_of(end: Storm) -> List<Incident> {
+  // Every incident is true, and the earliest comes first.
   claim every incident in result { really_happened(incident, end) }
   claim every i in 1..result.size { result[i - 1].tick <= result[i].tick }
 
@@ -105,6 +106,8 @@ pub fn incidents_of(end: Storm) -> List<Incident> {
   spec before = incidents
   spec wet = soaked
   all = (incidents + soaked).sorted_by(incident => incident.tick)
+
+  // Sorting neither loses an incident nor adds one.
   prove every incident in before { all.has(incident) }
   prove every incident in wet { all.has(incident) }
   prove every incident in all { before.has(incident) or wet.has(incident) }
@@ -117,6 +120,7 @@ pub fn incidents_of(end: Storm) -> List<Incident> {
     }
   }
 
+  // A blockage is told by its own stall, or by the earlier one that it blocked in turn.
   prove every stall in 0..end.awnings.size {
     if end.awnings[stall].stop?.obstacle is some(obstacle) {
       (blockage(end, stall) is some(own) and all.has(own) and tells_of_blockage(own, stall))

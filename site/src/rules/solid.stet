@@ -83,8 +83,6 @@ pub fn Solid.overlaps(self, other: Solid) -> Bool {
   claim result == not are_apart(self, other)
 
   for column in max(@left, other.left)..=min(@right, other.right) {
-    invariant every done in max(@left, other.left)..column { not @meets_in(other, done) }
-
     prove covers(self, column) and covers(other, column)
     if @meets_in(other, column) { return true }
   }

@@ -48,6 +48,7 @@ pub type Storm {
   claim every i in 0..@awnings.size {
     is_canvas(@scene.solids[i], @rig.settings[i], @rig.street.stalls[i], i, @awnings[i].length)
   }
+  // An awning stops at its full reach, or short of it and touching the thing that it names.
   claim every i in 0..@awnings.size { @awnings[i].keeps_to(@rig.settings[i].reach) }
   claim every i in 0..@awnings.size { @awnings[i].touches_its_obstacle(@scene.solids, @rig, i) }
 
@@ -252,6 +253,8 @@ fn Storm.unroll_awnings(edit self) {
     spec awnings = @awnings
     spec solids = @scene.solids
     @awnings[index].unroll(edit @scene, @rig, index, @tick)
+
+    // Canvas only grows, so whatever had stopped against this awning still touches it.
     prove every i in 0..awnings.size {
       awnings[i].touches_its_obstacle(@scene.solids, @rig, i)
     } by {

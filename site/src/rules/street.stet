@@ -17,6 +17,7 @@ pub table Wares | label: Str {
   bread         | "Fula bread"
 }
 
+// However its awning is rigged, the tip stays under the rain.
 pub data Stall {
   trader: Text,
   wears_cap: Bool = false,
