@@ -20,19 +20,28 @@ A street that stays wholly dry earns a star, and doing it with little canvas ear
 
 The street is cut into columns of 10 cm, and time into fortieths of a second. All of it is in whole numbers and nothing is random, so a rig always meets the same storm. The proofs are about calls that return, so they don't rule out a panic.
 
-- **Rain lands on the first surface in its path.** It's proved that a drop falls straight down if nothing is in its path, and otherwise lands on the highest thing that is. It never runs uphill, and only leaves an awning or a gutter at one column, its lip. That the lip is the low end is only tested.
-- **A catch releases only once, when its bucket reaches the marked weight.** It's proved that a bucket catches exactly the drops that land in it and holds them all until its mark, that the drop which reaches the mark releases the catch, and that the time of a release never changes afterward. No awning unrolls before its own catch is released. That it does start then is only tested.
-- **An obstructed awning stops where it touches.** It's proved that an unrolling awning goes one column further if, and only if, it would overlap nothing, until it has its full reach, and that it never moves once it has stopped. No two solid things ever overlap or cross. That the report names the right obstacle is only tested.
-- **Every stall's wetness is the exact count of drops that hit its goods.** It's proved that wetness starts at zero and grows in each tick by exactly the drops that land on that stall's goods. No drop is lost or counted twice: those that have fallen always equal those that are moving, in buckets, on goods and drained.
+- **The rain meets the street that you rigged.** It's proved that a rig is accepted if, and only if, its settings are within their limits and nothing in it overlaps. At every tick, each awning starts on its post at your height and slope, and is as long as it has unrolled. The buckets are where you hung them, the goods, fixtures and road are where the street has them, and nothing else is solid. Nothing is ever higher than where the rain starts.
+- **Rain lands on the first surface in its path.** It's proved that a drop falls straight down if nothing is in its path, and otherwise lands on the highest thing that is. On an awning or a fixture it keeps moving toward the low end, and drips off nowhere else. In every tick, each moving drop goes on from just where that left it. The only new drops are rain from the cloud behind the front, and a bucket's water, which leaves from its bottom as that bucket's runoff.
+- **A catch releases only once, when its bucket reaches the marked weight.** It's proved that a bucket catches exactly the drops that land in it and holds them all until its own stall's mark, that the catch is released in the tick when the mark is reached, and that the time of a release never changes afterward. No awning unrolls before its own catch is released.
+- **An obstructed awning stops where it touches.** It's proved that from its release, an awning goes one column further in every second tick, until it has its full reach or something is in the place of its next column. The obstacle that it names is really there, and it never moves once it has stopped. No two solid things ever overlap or cross.
+- **Every stall's wetness is the exact count of drops that hit its goods.** It's proved that wetness starts at zero and grows in each tick by exactly the drops that land on that stall's goods, each recorded with its time, column and source. No drop is lost or counted twice: those that have fallen always equal those that are moving, in buckets, on goods and drained. A replay doesn't end while a drop is moving or an awning is unrolling.
+- **The report tells what happened.** It's proved that its incidents are in order of time, and include every release, blocked awning and drop on the goods. Each release and blockage is a real one, at its real time, and two awnings "blocked each other" exactly if each stopped against the other. Each soaking counts exactly the drops that have its cause. Rain is never called runoff, nor runoff rain, and runoff is blamed on the last thing that it touched.
+- **Only a wholly dry street earns a star.** It's proved that noting a storm gives no star if any stall is wet, and otherwise one, or two if the reaches add up to no more than the street's target. A street keeps its best, and no other street's stars change.
 
-These are only tested:
+These are only tested, by comparing whole storms on generated rigs with a slow model that shares no code with the rules (rules/model.tests):
 
-- Your settings put each awning and bucket in the right place, and the page draws them there and shows the right counts.
-- The proofs of falling and unrolling are about one step of one drop or awning. That the storm carries each result on to the next tick, and pours a bucket from its bottom, is tested.
-- Every storm ends, and each moment of the replay is the storm as it was then.
-- The report gives the right causes, and they add up to each stall's wetness.
+- When each column gets its rain, how fast water runs and how fast a bucket empties. The proofs would allow a storm with no rain at all.
+- Every storm ends, without a panic.
+- Which of two awnings gets a place that both want, and which of two obstacles is named.
+- Whether runoff is called a spill, and which cause is given for rain that has two. Also a soaking's time, each incident's place, and that none is told twice, so that they add up to each stall's wetness.
+
+These are only tested, by examples:
+
+- Each moment of the replay is the storm as it was then. Only its rig and its tick are proved.
+- The page draws everything where the rules have it, shows the right counts and words, and notes each storm under its own street.
+- The dotted lines show where water would drip.
 - Every street starts wet, can be kept dry, and has a second star that can be won.
-- Dragging, keys, undo, saving, a second tab and a phone's screen.
+- Sliders, dragging, keys, undo, saving, a second tab and a phone's screen.
 
 ## Where the brief was silent
 
@@ -41,11 +50,13 @@ These are only tested:
 - Water runs faster on steeper canvas. Level canvas drains slowly to its tip, and a sign drains to the right.
 - Awnings, buckets, gutters, signs, the shop's roof, goods and the road are solid. Traders, posts, cords and the houses behind them aren't.
 - If two awnings want the same place in the same tick, the one whose stall is further left gets it.
+- An awning that touches two things at once names an awning before a bucket, goods or a fixture, in that order. Two awnings that blocked each other are one incident, at the time when the left one stopped.
 - The canvas that counts toward the second star is the reach that you set, whether or not it all unrolls.
 
 ## The code
 
 - site/src/rules/ has the rules, with no vars or views. Start at storm.stet. The six streets are in markets.stet.
+- proofs/found/ has the proofs that took `stet prove` a long search.
 - site/src/picture/ has the SVG drawings, which are given all that they show.
 - site/src/ has the state (workshop, playback and records) and the page's views.
 
