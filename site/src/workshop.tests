@@ -97,3 +97,13 @@ test "the rigging still works when nothing can be saved" {
   tab.type("Height", "250")
   expect tab.texts(css(".reading"))[..2] == ["2.5 m", "2.5 m"]
 }
+
+test "Undo brings back the rig that the last storm met" {
+  tab = open_tab("/")
+  tab.type("Reach", "25")
+  tab.click("Let the rain come")
+  tab.click("Back to the rigging")
+  tab.type("Reach", "20")
+  tab.click("Undo")
+  expect tab.value("Reach") == "25"
+}
