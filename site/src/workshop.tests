@@ -1,4 +1,5 @@
-import test_tabs { css, open_tab, role }
+import test_tabs { BrowserTab, css, open_tab, role }
+import ./rules/rig { Dial }
 
 with test_tabs
 
@@ -106,4 +107,52 @@ test "Undo brings back the rig that the last storm met" {
   tab.type("Reach", "20")
   tab.click("Undo")
   expect tab.value("Reach") == "25"
+}
+
+// One thing that a player does, from pressing to letting go.
+type Gesture = set(Dial, notch: u8) | arrow(is_up: Bool) | hint | start_over | choose(u8) | watch
+
+fn make(tab: BrowserTab, gesture: Gesture) {
+  match gesture {
+    :set(dial, notch) => {
+      slider = ["Height", "Reach", "Slope", "Bucket position", "Bucket height"][Int(dial)]
+      least = tab.attribute(slider, "min")?.to_int() else panic("it's a slider")
+      tab.type(slider, "{least + Int(notch) % 11 * dial.step}")
+    }
+    :arrow(is_up) =>
+      tab.press_in(role(:button, "Sorie’s bucket"), if is_up { "up" } else { "down" })
+    :hint => tab.click("Hint")
+    :start_over => if tab.is_enabled("Start over") { tab.click("Start over") }
+    :choose(stall) => tab.click(css(".picker .stall-{stall % 3}"))
+    :watch => {
+      tab.click("Let the rain come")
+      tab.click("Back to the rigging")
+    }
+  }
+}
+
+// Where every roll, tip and bucket is drawn.
+fn rigging(tab: BrowserTab) -> List<Text?> {
+  [0, 1, 2].flat_map(stall => [
+    tab.attribute(css(".stall-{stall} .planned .pale"), "d"),
+    tab.attribute(css(".stall-{stall} .planned > :first-child"), "d"),
+    tab.attribute(css(".stall-{stall} .bucket"), "transform"),
+  ])
+}
+
+test "Undo goes back through every rig that the player left standing" (gestures: [Gesture; 8]) {
+  set_time_limit(120s)
+  tab = open_tab("/")
+  var rigs: List<List<Text?>> = [rigging(tab)]
+  for gesture in gestures {
+    make(tab, gesture)
+    if rigs.last() != rigging(tab) { rigs.push(rigging(tab)) }
+  }
+
+  for earlier in reverse rigs[..rigs.size - 1] {
+    tab.click("Undo")
+    expect rigging(tab) == earlier
+  }
+
+  expect tab.is_disabled("Undo")
 }
