@@ -81,7 +81,10 @@ view Slider(dial: Dial) {
       max={limits.most}
       step={dial.step}
       value={current}
+      on.pointerdown={workshop.begin_slide(dial)}
       on.input={workshop.turn(dial, value)}
+      on.pointerup={workshop.end_slide()}
+      on.pointercancel={workshop.end_slide()}
     />
   </div>
 }

@@ -10,6 +10,9 @@ import ./rules/rig { Dial, Rig, Setting }
 // A drag has its own draft of the rig, so that one that's interrupted leaves nothing behind.
 pub data Drag { stall: Int, grip: Grip, draft: Rig }
 
+// A slider that a pointer is holding.
+data Slide { stall: Int, dial: Dial, has_moved: Bool = false }
+
 // The page opens at the first street that has never been kept dry.
 pub var market = Market.all.first_where(it => records.stars(it) == 0) else Market.all[0]
 
@@ -17,9 +20,7 @@ pub var market = Market.all.first_where(it => records.stars(it) == 0) else Marke
 pub var selected = 0
 pub var drag: Drag? = none
 pub var history = undo.History<Rig>.new()
-
-// The stall and the dial of the latest change, if a slider made it.
-var last_turned: (Int, Dial)? = none
+var slide: Slide? = none
 
 // Each street's settings are saved under its name.
 live saved = storage.slot("rigs", Map<Text, List<Setting>>(), on.outside_change: forget_history())
@@ -45,7 +46,7 @@ fn forget_history() {
 
 fn end_gesture() {
   @drag = none
-  @last_turned = none
+  @slide = none
 }
 
 pub fn select(stall: Int) { @selected = stall }
@@ -62,12 +63,24 @@ fn settle(rig: Rig) {
   save(rig)
 }
 
-// One slide reports many values, and they're all one step to undo.
+pub fn begin_slide(dial: Dial) { @slide = Slide { stall: @selected, dial } }
+
+pub fn end_slide() { @slide = none }
+
 pub fn turn(dial: Dial, wanted: Int) {
-  turned = @settled.turned(@selected, dial, wanted) else return
+  if @slide is some(held) and (held.stall, held.dial) == (@selected, dial) {
+    slide_to(held, wanted)
+  } else if @settled.turned(@selected, dial, wanted) is some(turned) {
+    settle(turned)
+  }
+}
+
+// One slide reports many values, and they're all one step to undo.
+fn slide_to(held: Slide, wanted: Int) {
+  turned = @settled.turned(held.stall, held.dial, wanted) else return
   if turned == @settled { return }
-  if @last_turned == (@selected, dial) { save(turned) } else { settle(turned) }
-  @last_turned = (@selected, dial)
+  if held.has_moved { save(turned) } else { settle(turned) }
+  @slide = Slide { ..held, has_moved: true }
 }
 
 pub fn nudge(stall: Int, grip: Grip, right: Int, up: Int) {

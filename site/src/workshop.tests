@@ -1,12 +1,25 @@
+import random
 import test_tabs { BrowserTab, css, open_tab, role }
 import ./rules/rig { Dial }
 
 with test_tabs
 
+// Drags the Reach slider through these values, and lets go below it.
+fn slide_reach(tab: BrowserTab, reaches: [Int]) {
+  (thumb, track) = (16.0, tab.bounding_box("Reach").width)
+  for at, reach in reaches {
+    x = thumb / 2.0 + (track - thumb) * F64(reach - 5) / 25.0
+    tab.point_at("Reach", x, if at == 0 { 8.0 } else { 40.0 })
+    if at == 0 { tab.pointer_down() }
+  }
+
+  tab.pointer_up()
+}
+
 test "a slide is one step to undo, and another slider is another" {
   tab = open_tab("/")
   expect tab.is_disabled("Undo") and tab.is_disabled("Start over")
-  for reach in ["27", "26", "25"] { tab.type("Reach", reach) }
+  slide_reach(tab, [27, 26, 25])
   tab.type("Height", "250")
   tab.click("Undo")
   expect (tab.value("Reach"), tab.value("Height")) == ("25", "300")
@@ -19,6 +32,19 @@ test "a slide is one step to undo, and another slider is another" {
   expect tab.is_disabled("Redo")
   tab.click("Undo")
   expect tab.value("Reach") == "25"
+}
+
+test "a slide ends when the pointer lets go" {
+  tab = open_tab("/")
+  slide_reach(tab, [27, 25])
+  slide_reach(tab, [22, 20])
+  tab.press_in("Reach", "left")
+  for reach in ["19", "20", "25"] {
+    expect tab.value("Reach") == reach
+    tab.click("Undo")
+  }
+
+  expect tab.value("Reach") == "28" and tab.is_disabled("Undo")
 }
 
 test "the same slider is a new step after an Undo, or on another stall" {
@@ -109,24 +135,21 @@ test "Undo brings back the rig that the last storm met" {
   expect tab.value("Reach") == "25"
 }
 
-// One thing that a player does, from pressing to letting go.
-type Gesture = set(Dial, notch: u8) | arrow(is_up: Bool) | hint | start_over | choose(u8) | watch
-
-fn make(tab: BrowserTab, gesture: Gesture) {
-  match gesture {
-    :set(dial, notch) => {
-      slider = ["Height", "Reach", "Slope", "Bucket position", "Bucket height"][Int(dial)]
-      least = tab.attribute(slider, "min")?.to_int() else panic("it's a slider")
-      tab.type(slider, "{least + Int(notch) % 11 * dial.step}")
-    }
-    :arrow(is_up) =>
-      tab.press_in(role(:button, "Sorie’s bucket"), if is_up { "up" } else { "down" })
-    :hint => tab.click("Hint")
-    :start_over => if tab.is_enabled("Start over") { tab.click("Start over") }
-    :choose(stall) => tab.click(css(".picker .stall-{stall % 3}"))
-    :watch => {
+// Does one thing that a player might, from pressing to letting go.
+fn make_gesture(tab: BrowserTab, kind: Int, amount: Int) {
+  match kind {
+    0 => tab.press_in(role(:button, "Sorie’s bucket"), ["up", "down"][amount % 2])
+    1 => tab.click("Hint")
+    2 => if tab.is_enabled("Start over") { tab.click("Start over") }
+    3 => tab.click(css(".picker .stall-{amount % 3}"))
+    4 => {
       tab.click("Let the rain come")
       tab.click("Back to the rigging")
+    }
+    else => {
+      slider = ["Height", "Reach", "Slope", "Bucket position", "Bucket height"][kind % 5]
+      least = tab.attribute(slider, "min")?.to_int() else panic("it's a slider")
+      tab.type(slider, "{least + amount * Dial.all[kind % 5].step}")
     }
   }
 }
@@ -140,12 +163,13 @@ fn rigging(tab: BrowserTab) -> List<Text?> {
   ])
 }
 
-test "Undo goes back through every rig that the player left standing" (gestures: [Gesture; 8]) {
+test "Undo goes back through every rig that the player left standing" {
   set_time_limit(120s)
   tab = open_tab("/")
+  var rng = random.new(u64(each(0..4)))
   var rigs: List<List<Text?>> = [rigging(tab)]
-  for gesture in gestures {
-    make(tab, gesture)
+  for _ in 0..60 {
+    make_gesture(tab, rng.below(15), rng.below(11))
     if rigs.last() != rigging(tab) { rigs.push(rigging(tab)) }
   }
 
