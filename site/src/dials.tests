@@ -49,3 +49,16 @@ test "a street with fewer stalls can be opened while the last one is chosen" {
   tab.click("Big Market")
   expect tab.texts(css(".picker [aria-pressed=true]")) == ["Mariama"]
 }
+
+test "a bucket that's slid slowly through a gutter crosses it once" {
+  tab = open_tab("/")
+  track = tab.bounding_box("Bucket height").width
+  var heights = List<Text>()
+  for hundredth in 71..=85 {
+    tab.point_at("Bucket height", track * F64(hundredth) / 100.0, 8.0)
+    if heights.is_empty() { tab.pointer_down() }
+    if heights.last() != tab.value("Bucket height") { heights.push(tab.value("Bucket height")) }
+  }
+
+  expect heights == ["330", "380"]
+}
