@@ -62,3 +62,32 @@ test "a bucket that's slid slowly through a gutter crosses it once" {
 
   expect heights == ["330", "380"]
 }
+
+// Between them, these pass through gutters, a bucket, a roll and a sign.
+test "a slider never moves against the pointer, whatever is in its way" {
+  set_time_limit(120s)
+  (market, trader, slider, step) = each(
+    ("Dove Cot", "Momoh", "Bucket height", 10),
+    ("Sani Abacha Street", "Fatmata", "Bucket position", 1),
+    ("Bombay Street", "Brima", "Bucket position", 1),
+    ("Bombay Street", "Tamba", "Bucket height", 10),
+  )
+
+  tab = open_tab("/")
+  tab.click(market)
+  tab.click(role(:button, trader))
+  (name, way) = each(("min", -1), ("max", 1))
+  limit = tab.attribute(slider, name)?.to_int() else panic("it's a slider")
+  start = tab.value(slider).to_int() else panic("it's a slider")
+
+  tab.fire_event(slider, "pointerdown")
+  var before = start
+  for steps in 1..=(limit - start).abs() / step {
+    tab.type(slider, "{start + way * steps * step}")
+    now = tab.value(slider).to_int() else panic("it's a slider")
+    expect way * (now - before) >= 0
+    before = now
+  }
+
+  expect before != start
+}
