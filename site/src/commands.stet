@@ -40,7 +40,7 @@ pub fn run(action: Action) {
 }
 
 fn switch_mode() {
-  workshop.cancel_drag()
+  workshop.end_gesture()
   if playback.is_watching { playback.stop_watching() } else { playback.begin() }
 }
 

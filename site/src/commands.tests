@@ -33,6 +33,16 @@ test "a storm that starts in the middle of a drag drops the drag" {
   expect tab.value("Bucket position") == "64" and tab.count(css(".cord-range")) == 0
 }
 
+test "a storm that starts in the middle of a slide ends the slide" {
+  tab = open_tab("/")
+  tab.fire_event("Bucket height", "pointerdown")
+  tab.type("Bucket height", "340")
+  for key in ["r", "r"] { tab.press(key) }
+  expect tab.value("Bucket height") == "380"
+  tab.type("Bucket height", "370")
+  expect tab.value("Bucket height") == "330"
+}
+
 test "the help opens by its button or its key, and closes again" {
   tab = open_tab("/")
   tab.click("How to play")

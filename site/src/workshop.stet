@@ -10,8 +10,8 @@ import ./rules/rig { Dial, Rig, Setting }
 // A drag has its own draft of the rig, so that one that's interrupted leaves nothing behind.
 pub data Drag { stall: Int, grip: Grip, draft: Rig }
 
-// A slider that a pointer is holding.
-data Slide { stall: Int, dial: Dial, has_moved: Bool = false }
+// A slider that a pointer is holding, and the rig when it took hold.
+data Slide { stall: Int, dial: Dial, start: Rig, has_moved: Bool = false }
 
 // The page opens at the first street that has never been kept dry.
 pub var market = Market.all.first_where(it => records.stars(it) == 0) else Market.all[0]
@@ -44,7 +44,7 @@ fn forget_history() {
   end_gesture()
 }
 
-fn end_gesture() {
+pub fn end_gesture() {
   @drag = none
   @slide = none
 }
@@ -63,7 +63,7 @@ fn settle(rig: Rig) {
   save(rig)
 }
 
-pub fn begin_slide(dial: Dial) { @slide = Slide { stall: @selected, dial } }
+pub fn begin_slide(dial: Dial) { @slide = Slide { stall: @selected, dial, start: @settled } }
 
 pub fn end_slide() { @slide = none }
 
@@ -75,9 +75,10 @@ pub fn turn(dial: Dial, wanted: Int) {
   }
 }
 
-// One slide reports many values, and they're all one step to undo.
+// One slide reports many values, and they're all one step to undo. Each is a turn from where the
+// slide began, so that the far side of an obstacle is always the same side.
 fn slide_to(held: Slide, wanted: Int) {
-  turned = @settled.turned(held.stall, held.dial, wanted) else return
+  turned = held.start.turned(held.stall, held.dial, wanted) else return
   if turned == @settled { return }
   if held.has_moved { save(turned) } else { settle(turned) }
   @slide = Slide { ..held, has_moved: true }
