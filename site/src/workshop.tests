@@ -180,3 +180,16 @@ test "Undo goes back through every rig that the player left standing" {
 
   expect tab.is_disabled("Undo")
 }
+
+// A tab that's frozen, or in the back/forward cache, hears nothing of what the others save.
+test "a tab that slept through another's change doesn't erase it" {
+  tab = open_tab("/")
+  tab.type("Reach", "25")
+  text = tab.stored(:local, "rigs") else panic("it was just saved")
+  tab.store(:local, "rigs", text.replace(`"reach":14`, `"reach":22`), is_heard: false)
+  tab.type("Height", "250")
+  tab.reload()
+  expect tab.value("Height") == "250"
+  tab.click(role(:button, "Isatu"))
+  expect tab.value("Reach") == "22"
+}
