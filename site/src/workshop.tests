@@ -193,3 +193,24 @@ test "a tab that slept through another's change doesn't erase it" {
   tab.click(role(:button, "Isatu"))
   expect tab.value("Reach") == "22"
 }
+
+test "no control changes a stall that it wasn't meant to, however out of date its tab is" {
+  tab = open_tab("/")
+  for reach in ["25", "24"] { tab.type("Reach", reach) }
+  tab.click("Undo")
+  text = tab.stored(:local, "rigs") else panic("it was just saved")
+  tab.store(:local, "rigs", text.replace(`"reach":14`, `"reach":22`), is_heard: false)
+
+  match each("slide", "arrow", "drag", "Hint", "Undo", "Redo", "Start over") {
+    "slide" => slide_reach(tab, [22, 20])
+    "arrow" => tab.press_in(role(:button, "Fatmata’s bucket"), "down")
+    "drag" => tab.drag(role(:button, "Fatmata’s bucket"), role(:button, "Fatmata’s awning tip"))
+    "Start over" => {
+      tab.click("Start over")
+      tab.click("Undo")
+    }
+    button => tab.click(button)
+  }
+
+  expect (tab.stored(:local, "rigs") else "").contains(`"reach":22,"slope":-3,"bucket_column":95`)
+}
