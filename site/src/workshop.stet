@@ -51,6 +51,12 @@ pub fn end_gesture() {
 
 pub fn select(stall: Int) { @selected = stall }
 
+// A tab that was asleep may have missed another's saves, so every change starts from this.
+fn newest() -> Rig {
+  @saved.read_again()
+  @settled
+}
+
 fn save(rig: Rig) {
   name = @market.name
   @saved.change(it => it[name] = copy rig.settings)
@@ -59,18 +65,19 @@ fn save(rig: Rig) {
 
 // Makes a change that can be undone.
 fn settle(rig: Rig) {
-  if rig != @settled { @history.record(@settled) }
+  before = newest()
+  if rig != before { @history.record(before) }
   save(rig)
 }
 
-pub fn begin_slide(dial: Dial) { @slide = Slide { stall: @selected, dial, start: @settled } }
+pub fn begin_slide(dial: Dial) { @slide = Slide { stall: @selected, dial, start: newest() } }
 
 pub fn end_slide() { @slide = none }
 
 pub fn turn(dial: Dial, wanted: Int) {
   if @slide is some(held) and (held.stall, held.dial) == (@selected, dial) {
     slide_to(held, wanted)
-  } else if @settled.turned(@selected, dial, wanted) is some(turned) {
+  } else if newest().turned(@selected, dial, wanted) is some(turned) {
     settle(turned)
   }
 }
@@ -85,30 +92,30 @@ fn slide_to(held: Slide, wanted: Int) {
 }
 
 pub fn nudge(stall: Int, grip: Grip, right: Int, up: Int) {
-  if grip.nudged(@settled, stall, right, up) is some(nudged) { settle(nudged) }
+  if grip.nudged(newest(), stall, right, up) is some(nudged) { settle(nudged) }
 }
 
 pub fn start_over() { settle(@puzzle.first_rig()) }
 
 // Rigs the chosen stall as it is in the puzzle's answer. Returns false if that won't fit.
 pub fn take_hint() -> Bool {
-  settle(@settled.with_setting(@selected, @puzzle.answer[@selected]) else return false)
+  settle(newest().with_setting(@selected, @puzzle.answer[@selected]) else return false)
   true
 }
 
 pub fn step_back() {
-  var restored = copy @settled
+  var restored = newest()
   if @history.undo(edit restored) { save(restored) }
 }
 
 pub fn step_forward() {
-  var restored = copy @settled
+  var restored = newest()
   if @history.redo(edit restored) { save(restored) }
 }
 
 pub fn pick_up(stall: Int, grip: Grip) {
   @selected = stall
-  @drag = Drag { stall, grip, draft: @settled }
+  @drag = Drag { stall, grip, draft: newest() }
 }
 
 // Where the grip won't fit, it waits at the last place that it did.

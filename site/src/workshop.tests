@@ -214,3 +214,13 @@ test "no control changes a stall that it wasn't meant to, however out of date it
 
   expect (tab.stored(:local, "rigs") else "").contains(`"reach":22,"slope":-3,"bucket_column":95`)
 }
+
+test "changes that couldn't be saved aren't dropped for an older save" {
+  tab = open_tab("/")
+  tab.type("Reach", "26")
+  tab.set_storage_full(true)
+  tab.type("Reach", "25")
+  tab.type("Height", "250")
+  tab.click("Undo")
+  expect tab.texts(css(".reading"))[..2] == ["3.0 m", "2.5 m"]
+}
