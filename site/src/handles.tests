@@ -96,3 +96,17 @@ test "the arrow keys move a handle the way that they point" {
   tab.press("down")
   expect readings(tab) == "2.4 m, 1.9 m, 10% down, 11.5 m, 1.7 m"
 }
+
+fn is_focus_in_view(tab: BrowserTab) -> Bool {
+  (handle, stage) = (tab.bounding_box(css(":focus")), tab.bounding_box(css(".stage")))
+  stage.x - 1.0 <= handle.x and handle.x + handle.width <= stage.x + stage.width + 1.0
+}
+
+test "in a narrow window, the street scrolls after a bucket that the arrow keys are moving" {
+  tab = open_tab("/")
+  tab.resize(390, 800)
+  tab.click("Bombay Street")
+  tab.focus(role(:button, "Brima’s bucket"))
+  for _ in 0..23 { tab.press("left") }
+  expect tab.value("Bucket position") == "12" and is_focus_in_view(tab)
+}
