@@ -1,4 +1,5 @@
 import test_tabs { BrowserTab, css, open_blank_tab, open_tab, role }
+import ./rules/markets { Market }
 
 with test_tabs
 
@@ -109,4 +110,18 @@ test "in a narrow window, the street scrolls after a bucket that the arrow keys 
   tab.focus(role(:button, "Brima’s bucket"))
   for _ in 0..23 { tab.press("left") }
   expect tab.value("Bucket position") == "12" and is_focus_in_view(tab)
+}
+
+test "in a narrow window, every handle shows when Tab reaches it and when a key moves it" {
+  set_time_limit(120s)
+  tab = open_tab("/")
+  tab.resize(390, 800)
+  tab.click(each(Market.all).title)
+  tab.focus("Let the rain come")
+  for _ in 0..tab.count(css(".handles button")) {
+    for key in ["tab", "left"] {
+      tab.press(key)
+      expect is_focus_in_view(tab)
+    }
+  }
 }
