@@ -43,7 +43,21 @@ view Handle(index: Int, grip: Grip) {
   stall = workshop.rig.street.stalls[index]
   spot = grip.spot(workshop.rig.settings[index], stall)
 
+  // In a narrow window the street scrolls sideways, and a handle can be far from its stall.
+  action bring_into_view() {
+    restart if running
+
+    await next_draw()
+    Window.scroll_into_view("grip-{grip.name}-{index}")
+  }
+
+  fn nudge(right: Int, up: Int) {
+    workshop.nudge(index, grip, right, up)
+    bring_into_view()
+  }
+
   <button
+    id="grip-{grip.name}-{index}"
     class="plain grip-{grip.name} stall-{index}"
     class.chosen={index == workshop.selected}
     aria-label="{stall.trader}’s {grip.label}"
@@ -52,10 +66,11 @@ view Handle(index: Int, grip: Grip) {
     on.pointerdown={begin_drag(event, index, grip)}
     on.pointermove={}
     on.focus={workshop.select(index)}
-    on.keydown.left.prevent={workshop.nudge(index, grip, -1, 0)}
-    on.keydown.right.prevent={workshop.nudge(index, grip, 1, 0)}
-    on.keydown.up.prevent={workshop.nudge(index, grip, 0, 1)}
-    on.keydown.down.prevent={workshop.nudge(index, grip, 0, -1)}
+    on.keyup={if event.key == "Tab" { bring_into_view() }}
+    on.keydown.left.prevent={nudge(-1, 0)}
+    on.keydown.right.prevent={nudge(1, 0)}
+    on.keydown.up.prevent={nudge(0, 1)}
+    on.keydown.down.prevent={nudge(0, -1)}
     on.keydown.escape={workshop.cancel_drag()}
   ></button>
 }
