@@ -35,6 +35,16 @@ test "following the first street's advice keeps everyone dry" {
   expect tab.texts(css(".wetness")) == ["dry", "dry", "dry"]
 }
 
+test "a tip that's buried in the goods isn't said to drip on the road" {
+  tab = open_tab("/")
+  lines = tab.count(css(".drip"))
+  tab.type("Height", "170")
+  tab.type("Slope", "-5")
+  tab.type("Reach", "19")
+  expect tab.texts(css(".note"))[0] == "Would run into Fatmata’s peppers."
+  expect tab.count(css(".drip")) == lines - 1
+}
+
 test "a slider springs back if its bucket would be inside the goods" {
   tab = open_tab("/")
   tab.type("Bucket position", "40")
