@@ -2,18 +2,31 @@
 // will.
 import ./rig { Rig }
 import ./scene { first_under }
-import ./solid { Part, Solid }
+import ./solid { Part, Solid, covers, top_at }
 
 pub data Drip { from: Part, onto: Part, column: Int, top: Int, bottom: Int }
 
+spec fn passes_through(drip: Drip, solid: Solid) -> Bool {
+  top = top_at(solid, drip.column)
+  covers(solid, drip.column) and top > drip.bottom and top - solid.depth < drip.top
+}
+
 pub fn drips(rig: Rig) -> List<Drip> {
   solids = rig.planned()
-  solids.filter_map(solid => {
-    column = try outlet(solid)
-    top = solid.bottom(column)
-    below = try first_under(solids, column, top)
-    Drip { from: solid.part, onto: below.part, column, top, bottom: below.top(column) }
-  })
+  solids.filter_map(solid => drip_from(solid, solids))
+}
+
+fn drip_from(source: Solid, solids: [Solid]) -> Drip? {
+  // Water is never shown going through a bucket, goods or a fixture. Planned canvas may be in its
+  // way, but only where that canvas would have been stopped by the source.
+  claim if result is some(drip) {
+    every other in solids { other.part is :awning(_) or not passes_through(drip, other) }
+  }
+
+  column = try outlet(source)
+  top = source.bottom(column)
+  below = try first_under(solids, column, top)
+  Drip { from: source.part, onto: below.part, column, top, bottom: below.top(column) }
 }
 
 fn outlet(solid: Solid) -> Int? {
