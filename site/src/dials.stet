@@ -1,4 +1,5 @@
 // The sliders for one stall's awning and bucket.
+import ./rules/plan
 import ./rules/rig { Dial }
 import ./rules/solid { Part, column_cm }
 import ./words
@@ -25,6 +26,10 @@ fn reading(dial: Dial, value: Int) -> Text {
 }
 
 fn awning_note() -> Text {
+  if plan.obstacle_at_lip(workshop.rig, workshop.selected) is some(obstacle) {
+    return "Would run into {words.name(obstacle, @street)}."
+  }
+
   drip = workshop.drips.first_where(drip => drip.from == Part.awning(workshop.selected))
     else return "Would run into the road."
   "Fully open, it drips on {words.name(drip.onto, @street)}."

@@ -17,16 +17,32 @@ pub fn drips(rig: Rig) -> List<Drip> {
 }
 
 fn drip_from(source: Solid, solids: [Solid]) -> Drip? {
-  // Water is never shown going through a bucket, goods or a fixture. Planned canvas may be in its
-  // way, but only where that canvas would have been stopped by the source.
+  // Water is never shown going through a bucket, goods or a fixture. Other planned canvas doesn't
+  // count, since only a storm can tell whether it gets there.
   claim if result is some(drip) {
     every other in solids { other.part is :awning(_) or not passes_through(drip, other) }
   }
 
   column = try outlet(source)
+  if buried_in(source, column, solids) is not none { return none }
   top = source.bottom(column)
   below = try first_under(solids, column, top)
   Drip { from: source.part, onto: below.part, column, top, bottom: below.top(column) }
+}
+
+// The bucket, goods or fixture that this stall's awning would end inside. It then has no drip.
+pub fn obstacle_at_lip(rig: Rig, stall: Int) -> Part? {
+  solids = rig.planned()
+  buried_in(solids[stall], solids[stall].lip(), solids)
+}
+
+fn buried_in(source: Solid, column: Int, solids: [Solid]) -> Part? {
+  for other in solids {
+    if other == source or other.part is :awning(_) { continue }
+    if other.spans(column) and other.meets_in(source, column) { return other.part }
+  }
+
+  none
 }
 
 fn outlet(solid: Solid) -> Int? {

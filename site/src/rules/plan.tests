@@ -1,5 +1,5 @@
 import ./rig { Setting }
-import ./samples { first_setting, first_stall, pair, rig_of }
+import ./samples { first_setting, first_stall, pair, rig_of, second_setting }
 import ./street { Fixture, Street }
 
 test "each awning and bucket drips on the first thing under it" {
@@ -20,4 +20,19 @@ test "canvas that slopes back drips at its post, and a gutter at its low end" {
     Drip { from: :awning(0), onto: :fixture(0), column: 18, top: 294, bottom: 208 },
     Drip { from: :fixture(0), onto: :road, column: 10, top: 192, bottom: 0 },
   ]
+}
+
+test "a tip inside a bucket has no drip, and one that rests on its rim fills it" {
+  sunk = pair(second: Setting { ..second_setting, bucket_height: 200 })
+  expect obstacle_at_lip(sunk, 0) == Part.bucket(1) and obstacle_at_lip(sunk, 1) is none
+  expect drips(sunk).map(drip => drip.from) == [:awning(1), :bucket(0), :bucket(1)]
+
+  // Its underside is at 280 - 21 * 4 - 6.
+  resting = pair(
+    first: Setting { ..first_setting, height: 280, slope: -4, reach: 22 },
+    second: Setting { ..second_setting, bucket_column: 39 },
+  )
+  expect obstacle_at_lip(resting, 0) is none
+  expect drips(resting)[0]
+    == Drip { from: :awning(0), onto: :bucket(1), column: 39, top: 190, bottom: 190 }
 }
