@@ -50,6 +50,20 @@ test "two awnings that block each other are one incident" {
   expect blockages == [(0, :blocked_each_other(1)), (2, :blocked(:fixture(3)))]
 }
 
+test "two awnings haven't blocked each other while one is still rolled up" {
+  // The quick one stops against the slow one's roll, long before that's released.
+  (slow, quick) = each((0, 1), (1, 0))
+  var stalls = [first_stall, Stall { ..second_stall, post: 40, opens: :left }]
+  level = Setting { ..first_setting, slope: 0, reach: 30 }
+  stalls[slow].mark = 60
+  stalls[quick].mark = 1
+
+  end = weathered(rig_of(Street { stalls }, [level, Setting { ..level, bucket_column: 26 }]))
+  blockage = incidents_of(end).first_where(it => it.event == :blocked_each_other(1))
+  expect end.awnings[slow].length == 1
+  expect blockage?.tick == end.awnings[slow].stop?.tick
+}
+
 test "an awning that's stopped by a neighbor that opened fully is blocked alone" {
   // The quick one opens to 5 columns, long before the slow one comes to meet it.
   (slow, quick) = each((0, 1), (1, 0))
