@@ -49,7 +49,8 @@ spec fn really_happened(incident: Incident, end: Storm) -> Bool {
     :blocked_each_other(other) => stall < other
       and stopped_against(end, stall, other)
       and stopped_against(end, other, stall)
-      and end.awnings[stall].stop?.tick == incident.tick
+      and (end.awnings[stall].stop, end.awnings[other].stop) is (some(one), some(another))
+      and max(one.tick, another.tick) == incident.tick
     :soaked(cause, drops) => drops > 0 and drops == count_caused(end.hits, stall, cause, end)
   }
 }

@@ -205,8 +205,9 @@ fn Model.report(self) -> List<Told> {
     column =
       post + (pitch.length - 1) * (if @street.stalls[stall].opens == :right { 1 } else { -1 })
     if obstacle is :awning(other) and @pitches[other].obstacle == Part.awning(stall) {
-      if stall < other {
-        told.push(Told { tick, stall, event: :blocked_each_other(other), column })
+      if stall < other and @pitches[other].stopped_at is some(other_tick) {
+        when = if other_tick > tick { other_tick } else { tick }
+        told.push(Told { tick: when, stall, event: :blocked_each_other(other), column })
       }
     } else {
       told.push(Told { tick, stall, event: :blocked(obstacle), column })
