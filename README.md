@@ -50,7 +50,7 @@ These are only tested, by examples:
 - Water runs faster on steeper canvas. Level canvas drains slowly to its tip, and a sign drains to the right.
 - Awnings, buckets, gutters, signs, the shop's roof, goods and the road are solid. Traders, posts, cords and the houses behind them aren't.
 - If two awnings want the same place in the same tick, the one whose stall is further left gets it.
-- An awning that touches two things at once names an awning before a bucket, goods or a fixture, in that order. Two awnings that blocked each other are one incident, at the time when the left one stopped.
+- An awning that touches two things at once names an awning before a bucket, goods or a fixture, in that order. Two awnings that blocked each other are one incident, at the time when the second of them stopped.
 - The canvas that counts toward the second star is the reach that you set, whether or not it all unrolls.
 
 ## The code

@@ -141,7 +141,8 @@ fn release(end: Storm, stall: Int) -> Incident? {
   Incident { tick, stall, event: :released, spot }
 }
 
-// Two awnings that met are one incident, which belongs to the earlier stall.
+// Two awnings that met are one incident, which belongs to the earlier stall and is when both have
+// stopped.
 fn blockage(end: Storm, stall: Int) -> Incident? {
   claim match result {
     some(incident) => incident.stall == stall
@@ -157,9 +158,16 @@ fn blockage(end: Storm, stall: Int) -> Incident? {
   unrolled = Setting { ..end.rig.settings[stall], reach: end.awnings[stall].length }
   spot = Grip.tip.spot(unrolled, end.rig.street.stalls[stall])
 
-  if obstacle is :awning(other) and end.awnings[other].stop?.obstacle == Part.awning(stall) {
+  if obstacle is :awning(other)
+      and end.awnings[other].stop is some(theirs)
+      and theirs.obstacle == Part.awning(stall) {
     if other < stall { return none }
-    return Incident { tick: stop.tick, stall, event: :blocked_each_other(other), spot }
+    return Incident {
+      tick: max(stop.tick, theirs.tick),
+      stall,
+      event: :blocked_each_other(other),
+      spot,
+    }
   }
 
   Incident { tick: stop.tick, stall, event: :blocked(obstacle), spot }
