@@ -80,3 +80,18 @@ test "goods are shown wet from their very first drop, and not before" {
   expect tab.texts(css(".wetness"))[2] == "1 drop"
   expect tab.count(css(".stall-2 .soaked")) == 3 and starts(tab, ".splashes").has(805 - 8)
 }
+
+test "the tip of the highest canvas shows in front of the cloud" {
+  tab = open_tab("/")
+  tab.click("King Jimmy Wharf")
+  for (slider, value) in [("Height", "400"), ("Slope", "5"), ("Reach", "30")] {
+    tab.type(slider, value)
+  }
+
+  tab.click("Let the rain come")
+  tab.type("Time", "300")
+
+  // This step fails if something else is at that point.
+  canvas = css(".stall-0 .awning > path.pale")
+  tab.point_at(canvas, tab.bounding_box(canvas).width - 4.0, 5.0)
+}
