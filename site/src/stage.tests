@@ -95,3 +95,9 @@ test "the tip of the highest canvas shows in front of the cloud" {
   canvas = css(".stall-0 .awning > path.pale")
   tab.point_at(canvas, tab.bounding_box(canvas).width - 4.0, 5.0)
 }
+
+test "no cloud or shadow is drawn over any awning or bucket" {
+  tab = kroo_town_at(300)
+  expect tab.count(css(":has(.awning, .bucket) ~ .overcast")) == 0
+  expect tab.count(css(".overcast ~ * :is(.awning, .bucket)")) == 2 * 4
+}
