@@ -60,8 +60,8 @@ pub view Stage() {
         <Stalls/>
         if not playback.is_watching { <Guides/> }
         <Water storm={@storm}/>
-        <AwningsAndBuckets/>
         <Cloud storm={@storm}/>
+        <AwningsAndBuckets/>
         <Callouts incidents={playback.incidents} tick={playback.tick}/>
       </svg>
       if not playback.is_watching { <Handles/> }

@@ -91,7 +91,8 @@ test "the tip of the highest canvas shows in front of the cloud" {
   tab.click("Let the rain come")
   tab.type("Time", "300")
 
-  // This step fails if something else is at that point.
+  // The tip is in column 41. Pointing at it fails if something else is in front.
+  expect starts(tab, ".stall-0 .awning > path.pale").last() == 410
   canvas = css(".stall-0 .awning > path.pale")
   tab.point_at(canvas, tab.bounding_box(canvas).width - 4.0, 5.0)
 }
