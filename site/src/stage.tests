@@ -1,4 +1,7 @@
+import json
 import test_tabs { BrowserTab, css, open_tab }
+import ./rules/markets { Market }
+import ./rules/rig { Setting }
 
 with test_tabs
 
@@ -101,4 +104,25 @@ test "no cloud or shadow is drawn over any awning or bucket" {
   tab = kroo_town_at(300)
   expect tab.count(css(":has(.awning, .bucket) ~ .overcast")) == 0
   expect tab.count(css(".overcast ~ * :is(.awning, .bucket)")) == 2 * 4
+}
+
+fn are_labels_whole(tab: BrowserTab) -> Bool {
+  picture = tab.bounding_box(css(".street"))
+  tab.bounding_boxes(css(".callout :is(rect, text)"))
+    .all(label => picture.x <= label.x and label.x + label.width <= picture.x + picture.width)
+}
+
+fn after_storm(market: Market, rigging: List<Setting>) -> BrowserTab {
+  tab = open_tab("/")
+  tab.store(:local, "rigs", `{"` + market.name + `":` + json.encode(rigging) + "}")
+  tab.click(market.title)
+  tab.click("Let the rain come")
+  tab.click("Skip to the end")
+  tab
+}
+
+test "the label of a release at the very end of the street isn't cut off" {
+  tab = after_storm(:king_jimmy, Market.king_jimmy.puzzle().answer)
+  tab.click(css(".sentence", text: "Mabinty’s bucket reached its mark of 45."))
+  expect are_labels_whole(tab)
 }
