@@ -126,3 +126,13 @@ test "the label of a release at the very end of the street isn't cut off" {
   tab.click(css(".sentence", text: "Mabinty’s bucket reached its mark of 45."))
   expect are_labels_whole(tab)
 }
+
+test "every incident's label is whole, in every street" {
+  set_time_limit(120s)
+  market = each(Market.all)
+  tab = after_storm(market, each(market.puzzle().start, market.puzzle().answer))
+  for row in 1..=tab.count(css(".incidents li")) {
+    tab.click(css(".incidents li:nth-child({row}) button"))
+    expect are_labels_whole(tab)
+  }
+}
