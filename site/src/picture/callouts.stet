@@ -21,6 +21,7 @@ pub view Callouts(incidents: [Incident], tick: Int) {
         // A label hangs below its ring where a face or a bucket may be above it.
         <Label
           words={telling.headline(incident.event)}
+          ring_x={middle_x(incident.spot.column)}
           y={if incident.event is :soaked(_, _) | :released { 36 } else { -36 }}
         />
       }
@@ -28,9 +29,12 @@ pub view Callouts(incidents: [Incident], tick: Int) {
   }
 }
 
-view Label(words: Str, y: Int) {
+// It's centered on its ring, unless that would take it off the picture.
+view Label(words: Str, ring_x: Int, y: Int) {
   width = words.size * 9 + 22
+  margin = width / 2 + 4
+  x = ring_x.clamp(margin, frame.width - margin) - ring_x
 
-  <rect x={-width / 2} y={y - 13} width={width} height="26" rx="13"/>
-  <text y={y + 6}>{words}</text>
+  <rect x={x - width / 2} y={y - 13} width={width} height="26" rx="13"/>
+  <text x={x} y={y + 6}>{words}</text>
 }
