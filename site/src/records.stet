@@ -8,4 +8,7 @@ live saved = storage.slot("records", Records())
 
 pub fn stars(market: Market) -> Int { @saved.value.stars(market) }
 
-pub fn note(market: Market, end: Storm) { @saved.change(it => it.note(market, end)) }
+pub fn note(market: Market, end: Storm) {
+  // allow(slow-guard): it compares two small streets, once for each storm.
+  @saved.change(it => it.note(market, end))
+}

@@ -25,6 +25,9 @@ spec fn earned(market: Market, end: Storm) -> Int {
 }
 
 pub fn Records.note(edit self, market: Market, end: Storm) {
+  // Every street is dry before the rain has got there.
+  require end.is_over() and end.rig.street == market.puzzle().street
+
   // A street keeps the most stars that it has earned, and no other street's change.
   claim @stars(market) == max(old @stars(market), earned(market, end))
   claim every other: Market { other == market or @stars(other) == old @stars(other) }
