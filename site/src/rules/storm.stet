@@ -6,7 +6,7 @@ import ./drop { Drop, Fate }
 import ./rig { Rig, bucket_depth, is_canvas }
 import ./scene { Scene }
 import ./solid { Part, Solid, covers, top_at }
-import ./street { columns, sky_height }
+import ./street { Street, columns, sky_height }
 
 pub const ticks_per_second = 40
 
@@ -134,8 +134,29 @@ spec fn is_new_rain(drop: Drop, rig: Rig, tick: Int) -> Bool {
   drop.source is none
     and drop.height == sky_height
     and 0 <= drop.column < columns
-    and rig.street.pace != 0
     and drop.column < tick / rig.street.pace
+}
+
+// From when the front has passed a column until the rain ends, it gets one drop in each period.
+spec fn is_due_rain(column: Int, street: Street, tick: Int) -> Bool {
+  0 <= column < columns
+    and column < tick / street.pace
+    and tick <= columns * street.pace + last_downpour
+    and tick % rain_period == beat(column)
+}
+
+spec fn count_rain(drops: [Drop], column: Int) -> Int {
+  drops.count(drop => drop.source is none and drop.column == column)
+}
+
+// No stall stays dry just because the rain never came to it.
+pub proof fn it_rains_on_every_column(end: Storm, column: Int) {
+  require end.is_over() and 0 <= column < columns
+  claim any tick in 1..=end.tick { is_due_rain(column, end.rig.street, tick) }
+
+  spec arrived = columns * end.rig.street.pace
+  spec tick = (arrived / rain_period + 1) * rain_period + beat(column)
+  prove 1 <= tick <= end.tick and is_due_rain(column, end.rig.street, tick)
 }
 
 spec fn count_from(drops: [Drop], bucket: Int) -> Int {
@@ -156,6 +177,12 @@ pub fn Storm.advance(edit self) {
 
   claim every i in 0..@buckets.size {
     count_from(@drops, i) == count_from(carried, i) + @buckets[i].poured - (old @buckets)[i].poured
+  }
+
+  // A column gets exactly the rain that it's due.
+  claim every column in 0..columns {
+    count_rain(@drops, column)
+      == count_rain(carried, column) + if is_due_rain(column, @rig.street, @tick) { 1 } else { 0 }
   }
 
   // Each hit is recorded with its drop's own time, place and source.
@@ -227,6 +254,7 @@ fn Storm.move_drops(edit self) {
 fn Storm.pour_buckets(edit self) {
   for index in 0..@buckets.size {
     invariant keeps_releases(old @buckets, @buckets)
+    invariant every c in 0..columns { count_rain(@drops, c) == count_rain(old @drops, c) }
     invariant every i in 0..@buckets.size { @buckets[i].caught == (old @buckets)[i].caught }
 
     setting = @rig.settings[index]
@@ -264,9 +292,21 @@ fn Storm.unroll_awnings(edit self) {
 }
 
 fn Storm.rain(edit self) {
+  claim every column in 0..columns {
+    count_rain(@drops, column)
+      == count_rain(old @drops, column)
+        + if is_due_rain(column, @rig.street, @tick) { 1 } else { 0 }
+  }
+
   if @tick > @rain_ends() { return }
 
   for column in 0..min(@tick / @rig.street.pace, columns) {
+    invariant every c in 0..columns {
+      count_rain(@drops, c)
+        == count_rain(old @drops, c)
+          + if c < column and is_due_rain(c, @rig.street, @tick) { 1 } else { 0 }
+    }
+
     if @tick % rain_period == beat(column) {
       @drops.push(Drop { column, height: sky_height })
       @fallen += 1

@@ -47,12 +47,10 @@ pub data Fixture {
   depth: Depth = 8,
 } where left_top <= sky_height and left_top + slope * (right - left) <= sky_height
 
-pub data Street {
-  stalls: List<Stall>,
-  fixtures: List<Fixture> = [],
-  // The ticks that the storm takes to advance by one column. It comes from the left.
-  pace: Int = 4,
-}
+// The ticks that the storm takes to advance by one column. It comes from the left.
+pub type Pace = Int where it >= 1
+
+pub data Street { stalls: List<Stall>, fixtures: List<Fixture> = [], pace: Pace = 4 }
 
 pub fn Fixture.solid(self, index: Int) -> Solid {
   Solid {
