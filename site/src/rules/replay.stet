@@ -13,9 +13,12 @@ pub type Replay { saves: List<Storm>, pub readonly end: Storm }
 
 pub fn Replay.of(rig: Rig) -> Replay {
   claim result.end.rig == rig and result.end.is_over()
+  claim result.end.has_no_water_to_pour()
 
   var storm = Storm(rig), saves = List<Storm>()
   loop {
+    invariant if storm.drops.is_empty() { storm.has_no_water_to_pour() }
+
     if storm.tick % ticks_between_saves == 0 { saves.push(storm) }
     if storm.is_over() { return Replay { saves, end: storm } }
     storm.advance()

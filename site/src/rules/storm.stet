@@ -96,6 +96,10 @@ pub fn Storm.is_over(self) -> Bool {
       == @buckets.count(bucket => bucket.is_released())
 }
 
+pub spec fn Storm.has_no_water_to_pour(self) -> Bool {
+  every i in 0..@buckets.size { @buckets[i].released_at is none or @buckets[i].poured == @buckets[i].caught }
+}
+
 spec fn keeps_releases(before: [Bucket], after: [Bucket]) -> Bool {
   before.size == after.size and every i in 0..before.size {
     if before[i].is_released() { after[i].released_at == before[i].released_at }
@@ -179,6 +183,9 @@ pub fn Storm.advance(edit self) {
     count_from(@drops, i) == count_from(carried, i) + @buckets[i].poured - (old @buckets)[i].poured
   }
 
+  // An open bucket pours in every tick until it's empty, so the storm can't end while it has water.
+  claim if @drops.is_empty() { @has_no_water_to_pour() }
+
   // A column gets exactly the rain that it's due.
   claim every column in 0..columns {
     count_rain(@drops, column)
@@ -254,6 +261,10 @@ fn Storm.move_drops(edit self) {
 fn Storm.pour_buckets(edit self) {
   for index in 0..@buckets.size {
     invariant keeps_releases(old @buckets, @buckets)
+    invariant if @drops.is_empty() {
+      every i in 0..index { not @buckets[i].is_released() or @buckets[i].water() == 0 }
+    }
+
     invariant every c in 0..columns { count_rain(@drops, c) == count_rain(old @drops, c) }
     invariant every i in 0..@buckets.size { @buckets[i].caught == (old @buckets)[i].caught }
 
