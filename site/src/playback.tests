@@ -28,6 +28,24 @@ test "the storm plays in real time, and can be paused or hurried" {
   expect 108 <= shown_tick(tab) - paused_at <= 120
 }
 
+test "slow motion shows every tick in turn" {
+  tab = open_tab("/")
+  tab.set_frame_rate(20)
+  tab.click("Let the rain come")
+  tab.type("Time", "100")
+  tab.click("¼×")
+  tab.click("Play")
+
+  // Two seconds are 20 ticks, with two frames for each.
+  var ticks: List<Int> = [100]
+  for _ in 0..40 {
+    wait(50ms)
+    if ticks.last() != shown_tick(tab) { ticks.push(shown_tick(tab)) }
+  }
+
+  expect ticks == List.filled_by(21, i => 100 + i)
+}
+
 test "dragging the timeline shows the street as it was then" {
   tab = watching()
   tab.type("Time", "200")
