@@ -17,6 +17,12 @@ pub fn Replay.of(rig: Rig) -> Replay {
 
   var storm = Storm(rig), saves = List<Storm>()
   loop {
+    invariant storm.rig == rig and storm.tick >= 0
+    invariant saves.size == (storm.tick + ticks_between_saves - 1) / ticks_between_saves
+    invariant every i in 0..saves.size {
+      saves[i].rig == rig and saves[i].tick == i * ticks_between_saves
+    }
+
     invariant if storm.drops.is_empty() { storm.has_no_water_to_pour() }
 
     if storm.tick % ticks_between_saves == 0 { saves.push(storm) }

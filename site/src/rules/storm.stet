@@ -97,7 +97,9 @@ pub fn Storm.is_over(self) -> Bool {
 }
 
 pub spec fn Storm.has_no_water_to_pour(self) -> Bool {
-  every i in 0..@buckets.size { @buckets[i].released_at is none or @buckets[i].poured == @buckets[i].caught }
+  every i in 0..@buckets.size {
+    @buckets[i].released_at is none or @buckets[i].poured == @buckets[i].caught
+  }
 }
 
 spec fn keeps_releases(before: [Bucket], after: [Bucket]) -> Bool {
@@ -234,6 +236,8 @@ pub fn Storm.advance(edit self) {
 }
 
 fn Storm.move_drops(edit self) {
+  claim @drops == moved(old @drops, @scene.solids)
+
   moving = replace(edit @drops, [])
   for at, drop in moving {
     invariant @fallen
