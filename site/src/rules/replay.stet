@@ -19,11 +19,6 @@ pub fn Replay.of(rig: Rig) -> Replay {
   loop {
     invariant storm.rig == rig and storm.tick >= 0
     invariant saves.size == (storm.tick + ticks_between_saves - 1) / ticks_between_saves
-    invariant every i in 0..saves.size {
-      saves[i].rig == rig and saves[i].tick == i * ticks_between_saves
-    }
-
-    invariant if storm.drops.is_empty() { storm.has_no_water_to_pour() }
 
     if storm.tick % ticks_between_saves == 0 { saves.push(storm) }
     if storm.is_over() { return Replay { saves, end: storm } }

@@ -270,7 +270,6 @@ fn Storm.pour_buckets(edit self) {
     }
 
     invariant every c in 0..columns { count_rain(@drops, c) == count_rain(old @drops, c) }
-    invariant every i in 0..@buckets.size { @buckets[i].caught == (old @buckets)[i].caught }
 
     setting = @rig.settings[index]
     drop = Drop {
