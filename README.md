@@ -8,6 +8,12 @@ A puzzle in six Freetown market streets. A storm is coming up the street, and yo
 
 It's HTML and SVG, written in Stet. Stet's pages are experimental, and this one has only been tried in Chromium.
 
+## Questions for the owner
+
+- **Should a winning rig be kept?** Each street keeps only its latest rig. Undo is forgotten on a reload, on leaving the street, and when another tab rigs any street, so after that a Hint or Start over can't be taken back. The page could keep each street's best rig beside its stars.
+- **Should the plan warn of every blockage?** It says so if a tip would be inside a bucket, goods or a fixture. Canvas that would pass right through one, or meet other canvas, is shown fully open, and only the storm tells. Warning of those would give away some of the puzzles.
+- **Should a star be saved as soon as the storm begins?** It's saved when the first showing ends or is left, so that it doesn't spoil the ending. After a reload in the middle, the storm has to be run again.
+
 ## How to play
 
 1. Drag a roll to set an awning's height, its tip to set the reach and slope, and its bucket to somewhere that water will drip. The sliders and the arrow keys do the same. Dotted lines show where water would go if every awning opened fully.
@@ -21,16 +27,16 @@ A street that stays wholly dry earns a star, and doing it with little canvas ear
 The street is cut into columns of 10 cm, and time into fortieths of a second. All of it is in whole numbers and nothing is random, so a rig always meets the same storm. The proofs are about calls that return, so they don't rule out a panic.
 
 - **The rain meets the street that you rigged.** It's proved that a rig is accepted if, and only if, its settings are within their limits and nothing in it overlaps. At every tick, each awning starts on its post at your height and slope, and is as long as it has unrolled. The buckets are where you hung them, the goods, fixtures and road are where the street has them, and nothing else is solid. Nothing is ever higher than where the rain starts.
-- **Rain lands on the first surface in its path.** It's proved that a drop falls straight down if nothing is in its path, and otherwise lands on the highest thing that is. On an awning or a fixture it keeps moving toward the low end, and drips off nowhere else. In every tick, each moving drop goes on from just where that left it. The only new drops are rain from the cloud behind the front, and a bucket's water, which leaves from its bottom as that bucket's runoff.
+- **Rain lands on the first surface in its path.** It's proved that a drop falls straight down if nothing is in its path, and otherwise lands on the highest thing that is. On an awning or a fixture it keeps moving toward the low end, and drips off nowhere else. In every tick, each moving drop goes on from just where that left it. The only new drops are rain from the cloud behind the front, and a bucket's water, which leaves from its bottom as that bucket's runoff. From when the front has passed a column until the rain ends, it gets exactly one drop in every 16 ticks, and no storm ends before every column has had some.
 - **A catch releases only once, when its bucket reaches the marked weight.** It's proved that a bucket catches exactly the drops that land in it and holds them all until its own stall's mark, that the catch is released in the tick when the mark is reached, and that the time of a release never changes afterward. No awning unrolls before its own catch is released.
 - **An obstructed awning stops where it touches.** It's proved that from its release, an awning goes one column further in every second tick, until it has its full reach or something is in the place of its next column. The obstacle that it names is really there, and it never moves once it has stopped. No two solid things ever overlap or cross.
-- **Every stall's wetness is the exact count of drops that hit its goods.** It's proved that wetness starts at zero and grows in each tick by exactly the drops that land on that stall's goods, each recorded with its time, column and source. No drop is lost or counted twice: those that have fallen always equal those that are moving, in buckets, on goods and drained. A replay doesn't end while a drop is moving or an awning is unrolling.
+- **Every stall's wetness is the exact count of drops that hit its goods.** It's proved that wetness starts at zero and grows in each tick by exactly the drops that land on that stall's goods, each recorded with its time, column and source. No drop is lost or counted twice: those that have fallen always equal those that are moving, in buckets, on goods and drained. A replay doesn't end while a drop is moving, an open bucket has water or an awning is unrolling.
 - **The report tells what happened.** It's proved that its incidents are in order of time, and include every release, blocked awning and drop on the goods. Each release and blockage is a real one, at its real time, and two awnings "blocked each other" exactly if each stopped against the other. Each soaking counts exactly the drops that have its cause. Rain is never called runoff, nor runoff rain, and runoff is blamed on the last thing that it touched.
-- **Only a wholly dry street earns a star.** It's proved that noting a storm gives no star if any stall is wet, and otherwise one, or two if the reaches add up to no more than the street's target. A street keeps its best, and no other street's stars change.
+- **Only a wholly dry street earns a star.** It's proved that noting a storm gives no star if any stall is wet, and otherwise one, or two if the reaches add up to no more than the street's target. A street keeps its best, and no other street's stars change. That the storm is over, and was on that street, is checked on every call.
 
 These are only tested, by comparing whole storms on generated rigs with a slow model that shares no code with the rules (rules/model.tests):
 
-- When each column gets its rain, how fast water runs and how fast a bucket empties. The proofs would allow a storm with no rain at all.
+- Which of the 16 ticks a column's drop comes in, how long the rain lasts, how fast water runs and how fast a bucket empties.
 - Every storm ends, without a panic.
 - Which of two awnings gets a place that both want, and which of two obstacles is named.
 - Whether runoff is called a spill, and which cause is given for rain that has two. Also a soaking's time, each incident's place, and that none is told twice, so that they add up to each stall's wetness.
@@ -38,8 +44,8 @@ These are only tested, by comparing whole storms on generated rigs with a slow m
 These are only tested, by examples:
 
 - Each moment of the replay is the storm as it was then. Only its rig and its tick are proved.
-- The page draws everything where the rules have it, shows the right counts and words, and notes each storm under its own street.
-- The dotted lines show where water would drip.
+- The page draws everything where the rules have it, and shows the right counts and words.
+- The dotted lines show where water would drip. It's only proved that none goes through a bucket, goods or a fixture.
 - Every street starts wet, can be kept dry, and has a second star that can be won.
 - Sliders, dragging, keys, undo, saving, a second tab and a phone's screen.
 
@@ -51,6 +57,7 @@ These are only tested, by examples:
 - Awnings, buckets, gutters, signs, the shop's roof, goods and the road are solid. Traders, posts, cords and the houses behind them aren't.
 - If two awnings want the same place in the same tick, the one whose stall is further left gets it.
 - An awning that touches two things at once names an awning before a bucket, goods or a fixture, in that order. Two awnings that blocked each other are one incident, at the time when the second of them stopped.
+- One drag, slide or arrow key is one step to undo. A slider that would put a bucket or a roll inside something takes it to the far side.
 - The canvas that counts toward the second star is the reach that you set, whether or not it all unrolls.
 
 ## The code
