@@ -1,5 +1,5 @@
 import random
-import test_tabs { BrowserTab, css, open_tab, role }
+import test_tabs { BrowserTab, css, open_blank_tab, open_tab, role }
 import ./rules/rig { Dial }
 
 with test_tabs
@@ -32,6 +32,19 @@ test "a slide is one step to undo, and another slider is another" {
   expect tab.is_disabled("Redo")
   tab.click("Undo")
   expect tab.value("Reach") == "25"
+}
+
+test "a finger's slide is one step to undo too" {
+  tab = open_blank_tab()
+  tab.add_touch_screen()
+  tab.visit("/")
+  track = tab.bounding_box("Reach").width
+  tab.finger_down("Reach", track * 0.9, 8.0)
+  tab.finger_move("Reach", 0.0, 8.0)
+  tab.finger_up()
+  expect tab.value("Reach") == "5"
+  tab.click("Undo")
+  expect tab.value("Reach") == "28" and tab.is_disabled("Undo")
 }
 
 test "a slide ends when the pointer lets go" {
