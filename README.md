@@ -8,19 +8,13 @@ A puzzle in six Freetown market streets. A storm is coming up the street, and yo
 
 It's HTML and SVG, written in Stet. Stet's pages are experimental, and this one has only been tried in Chromium.
 
-## Questions for the owner
-
-- **Should a winning rig be kept?** Each street keeps only its latest rig. Undo is forgotten on a reload, on leaving the street, and when another tab rigs any street, so after that a Hint or Start over can't be taken back. The page could keep each street's best rig beside its stars.
-- **Should the plan warn of every blockage?** It says so if a tip would be inside a bucket, goods or a fixture. Canvas that would pass right through one, or meet other canvas, is shown fully open, and only the storm tells. Warning of those would give away some of the puzzles.
-- **Should a star be saved as soon as the storm begins?** It's saved when the first showing ends or is left, so that it doesn't spoil the ending. After a reload in the middle, the storm has to be run again.
-
 ## How to play
 
 1. Drag a roll to set an awning's height, its tip to set the reach and slope, and its bucket to somewhere that water will drip. The sliders and the arrow keys do the same. Dotted lines show where water would go if every awning opened fully.
 2. Press **Let the rain come**.
 3. Scrub through the replay, or choose an incident, to see which awnings were blocked, which buckets filled late and whose runoff landed on the rice. Then go back and mend the rigging.
 
-A street that stays wholly dry earns a star, and doing it with little canvas earns a second. **Hint** rigs the chosen stall for you. Rigs and stars are kept in the browser.
+A street that stays wholly dry earns a star, and doing it with little canvas earns a second. **Hint** rigs the chosen stall for you. **Best rig** puts back the street's best rig, as one step to undo. It's disabled if the street has none, or is already rigged that way.
 
 ## The rules, and what's proved
 
@@ -59,6 +53,14 @@ These are only tested, by examples:
 - An awning that touches two things at once names an awning before a bucket, goods or a fixture, in that order. Two awnings that blocked each other are one incident, at the time when the second of them stopped.
 - One drag, slide or arrow key is one step to undo. A slider that would put a bucket or a roll inside something takes it to the far side.
 - The canvas that counts toward the second star is the reach that you set, whether or not it all unrolls.
+- The plan says so if a tip would be inside a bucket, goods or a fixture. It doesn't warn of canvas that would pass through something, since finding that out is the puzzle.
+- A star is saved when the storm's first showing ends or is left, so that it doesn't spoil the ending. After a reload in the middle, the storm has to be run again.
+
+## What's kept in the browser
+
+- Each street keeps its latest rig, its stars and its best rig. Undo is forgotten on a reload, on leaving the street, and when another tab rigs any street.
+- A street's best rig is the one with the least canvas of those that kept it wholly dry. On a tie, the earlier stays. It's saved at the same moment as a star, and another tab never replaces it with a worse one.
+- A street with stars from before best rigs were kept has none until its next dry storm, whatever canvas that takes.
 
 ## The code
 
