@@ -99,3 +99,13 @@ test "just enough thrift earns a second star, which a later rig can't lose" {
   expect verdict_after_storm(tab).contains("That took 6.9 m")
   expect tab.count(css(".verdict .earned")) == 1 and stars_on_tabs(tab) == 2
 }
+
+test "damage to one street's saved stars costs no other street its own" {
+  tab = mended()
+  tab.store(:local, "records", `{"least":{"dove_cot":54,"bombay":"80"}}`)
+  tab.reload()
+  expect stars_on_tabs(tab) == 2
+  _ = verdict_after_storm(tab)
+  tab.reload()
+  expect stars_on_tabs(tab) == 1 + 2
+}

@@ -237,3 +237,32 @@ test "changes that couldn't be saved aren't dropped for an older save" {
   tab.click("Undo")
   expect tab.texts(css(".reading"))[..2] == ["3.0 m", "2.5 m"]
 }
+
+test "damage to Mariama's saved rig resets her street, and no other" {
+  tab = open_tab("/")
+  tab.type("Reach", "25")
+  tab.click("Big Market")
+  tab.type("Reach", "9")
+  text = tab.stored(:local, "rigs") else panic("it was just saved")
+  damaged = each(`"height":250,"reach":9,"slope":9`, `"height":293,"reach":9,"slope":-2`)
+  tab.store(:local, "rigs", text.replace(`"height":250,"reach":9,"slope":-2`, damaged))
+  tab.reload()
+  expect tab.value("Reach") == "25"
+  tab.click("Big Market")
+  expect tab.value("Reach") == "20"
+
+  tab.type("Reach", "10")
+  tab.reload()
+  expect tab.value("Reach") == "25"
+  tab.click("Big Market")
+  expect tab.value("Reach") == "10"
+}
+
+test "a saved height that no control can set isn't accepted" {
+  tab = open_tab("/")
+  tab.type("Height", "290")
+  text = tab.stored(:local, "rigs") else panic("it was just saved")
+  tab.store(:local, "rigs", text.replace(`"height":290`, `"height":293`))
+  tab.reload()
+  expect tab.texts(css(".reading"))[0] == "3.0 m"
+}
