@@ -71,6 +71,8 @@ spec fn is_allowed(setting: Setting, stall: Stall) -> Bool {
     and (setting.bucket_column - stall.post).abs() <= stall.cord
     and 0 < setting.bucket_column < columns - 1
     and 50 <= setting.bucket_height <= 430
+    and setting.height % 10 == 0
+    and setting.bucket_height % 10 == 0
 }
 
 fn Setting.suits(self, stall: Stall) -> Bool {
