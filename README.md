@@ -20,7 +20,7 @@ A street that stays wholly dry earns a star, and doing it with little canvas ear
 
 The street is cut into columns of 10 cm, and time into fortieths of a second. All of it is in whole numbers and nothing is random, so a rig always meets the same storm. The proofs are about calls that return, so they don't rule out a panic.
 
-- **The rain meets the street that you rigged.** It's proved that a rig is accepted if, and only if, its settings are within their limits and nothing in it overlaps. At every tick, each awning starts on its post at your height and slope, and is as long as it has unrolled. The buckets are where you hung them, the goods, fixtures and road are where the street has them, and nothing else is solid. Nothing is ever higher than where the rain starts.
+- **The rain meets the street that you rigged.** It's proved that a rig is accepted if, and only if, its settings are within their limits and on their steps, and nothing in it overlaps. At every tick, each awning starts on its post at your height and slope, and is as long as it has unrolled. The buckets are where you hung them, the goods, fixtures and road are where the street has them, and nothing else is solid. Nothing is ever higher than where the rain starts.
 - **Rain lands on the first surface in its path.** It's proved that a drop falls straight down if nothing is in its path, and otherwise lands on the highest thing that is. On an awning or a fixture it keeps moving toward the low end, and drips off nowhere else. In every tick, each moving drop goes on from just where that left it. The only new drops are rain from the cloud behind the front, and a bucket's water, which leaves from its bottom as that bucket's runoff. From when the front has passed a column until the rain ends, it gets exactly one drop in every 16 ticks, and no storm ends before every column has had some.
 - **A catch releases only once, when its bucket reaches the marked weight.** It's proved that a bucket catches exactly the drops that land in it and holds them all until its own stall's mark, that the catch is released in the tick when the mark is reached, and that the time of a release never changes afterward. No awning unrolls before its own catch is released.
 - **An obstructed awning stops where it touches.** It's proved that from its release, an awning goes one column further in every second tick, until it has its full reach or something is in the place of its next column. The obstacle that it names is really there, and it never moves once it has stopped. No two solid things ever overlap or cross.
@@ -61,6 +61,8 @@ These are only tested, by examples:
 - Each street keeps its latest rig, its stars and its best rig. Undo is forgotten on a reload, on leaving the street, and when another tab rigs any street.
 - A street's best rig is the one with the least canvas of those that kept it wholly dry. On a tie, the earlier stays. It's saved at the same moment as a star, and another tab never replaces it with a worse one.
 - A street with stars from before best rigs were kept has none until its next dry storm, whatever canvas that takes.
+- A saved rig is damaged if a value is missing, isn't a whole number, is beyond its limits or off its steps, or if the rig doesn't fit. Only that street goes back to its first rig. Likewise, if one street's stars can't be read, the others keep theirs.
+- If the saved text of the rigs can't be read as a whole, every street starts afresh from its first rig. The stars are a separate text, of which the same is true, so losing one never costs the other.
 
 ## The code
 

@@ -4,7 +4,7 @@ import ./rules/markets { Market }
 import ./rules/score { Records }
 import ./rules/storm { Storm }
 
-live saved = storage.slot("records", Records())
+live saved = storage.slot("records", Records(), from_text: Records.read)
 
 pub fn stars(market: Market) -> Int { @saved.value.stars(market) }
 

@@ -6,6 +6,7 @@ import ./rules/grip { Grip }
 import ./rules/markets { Market }
 import ./rules/plan
 import ./rules/rig { Dial, Rig, Setting }
+import ./rules/saved { read_settings }
 
 // A drag has its own draft of the rig, so that one that's interrupted leaves nothing behind.
 pub data Drag { stall: Int, grip: Grip, draft: Rig }
@@ -23,7 +24,12 @@ pub var history = undo.History<Rig>.new()
 var slide: Slide? = none
 
 // Each street's settings are saved under its name.
-live saved = storage.slot("rigs", Map<Text, List<Setting>>(), on.outside_change: forget_history())
+live saved = storage.slot(
+  "rigs",
+  Map<Text, List<Setting>>(),
+  from_text: read_settings,
+  on.outside_change: forget_history(),
+)
 
 // Saved settings that don't fit the street are passed over.
 live settled =

@@ -78,7 +78,10 @@ spec fn is_allowed(setting: Setting, stall: Stall) -> Bool {
 fn Setting.suits(self, stall: Stall) -> Bool {
   claim result == is_allowed(self, stall)
 
-  Dial.all.all(dial => dial.limits(stall).least <= @get(dial) <= dial.limits(stall).most)
+  Dial.all.all(dial => {
+    (limits, value) = (dial.limits(stall), @get(dial))
+    limits.least <= value <= limits.most and value % dial.step == 0
+  })
 }
 
 // Canvas starts on its post at the set height, and goes `length` columns the way that its stall
@@ -173,7 +176,8 @@ pub type Rig {
     is_canvas(@furled.solids[i], @settings[i], @street.stalls[i], i, 1)
   }
 
-// Returns none if a setting is past its limits, or if a bucket or a roll is inside something.
+// Returns none if a setting is past its limits or off its steps, or if a bucket or a roll is inside
+// something.
 pub fn Rig.of(street: Street, settings: List<Setting>) -> Rig? {
   claim (result is not none)
     == (are_allowed(settings, street) and are_all_apart(furled_solids(street, settings)))

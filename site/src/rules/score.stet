@@ -1,9 +1,10 @@
 // Which storms earn stars, and the least canvas that has kept each street dry.
-import json { Json }
+import json { Json, RawJson }
 import ./markets { Market }
+import ./saved
 import ./storm { Storm }
 
-// Each street is under its name. The field is private, so only `note` can give a star.
+// Each street is under its name. The field is private, so only `note` can give a new star.
 pub type Records { least: Map<Text, Int> = Map() }
 
 pub Records is Json
@@ -12,6 +13,16 @@ pub fn Records.new() -> Records {
   claim every market: Market { result.stars(market) == 0 }
 
   Records {}
+}
+
+data UnreadRecords is Json { least: Map<Text, RawJson> = Map() }
+
+// Returns none if the text can't be read as a whole.
+pub fn Records.read(text: Str) -> Records? {
+  json.decode_saved<Records>(text) catch _ {
+    unread = try json.try_decode<UnreadRecords>(text)
+    Records { least: saved.readable<Int>(unread.least) }
+  }
 }
 
 pub fn Records.stars(self, market: Market) -> Int {
