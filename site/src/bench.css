@@ -1,3 +1,8 @@
 .tools { gap: 0 }
-.canvas-used { margin: 0; color: #a9bac7 }
-.canvas-used b { color: white }
+.amounts { justify-content: end; gap: 0 20px; margin-bottom: 4px }
+.amounts p { margin: 0; color: #a9bac7 }
+.amounts b { color: white }
+
+@media (width < 720px) {
+  .amounts { justify-content: start }
+}

@@ -15,12 +15,17 @@ fn hint() {
 }
 
 pub view Bench() {
-  <div class="row">
-    <StallPicker/>
+  <div class="row amounts">
     <p class="canvas-used">
       <b>{words.length(workshop.rig.total_reach())}</b>
       " of canvas, {words.length(workshop.puzzle.thrifty)} for a second star"
     </p>
+    if workshop.best_rig is some(best) {
+      <p class="best-used">"Your best rig uses " <b>{words.length(best.total_reach())}</b></p>
+    }
+  </div>
+  <div class="row">
+    <StallPicker/>
     <div class="row tools">
       <button class="ghost" data-tip="Rig this stall as its trader would" on.click={hint()}>
         <Icon name={icons.lightbulb}/>"Hint"
@@ -49,6 +54,13 @@ pub view Bench() {
         on.click={workshop.start_over()}
       >
         <Icon name={icons.rotate_ccw}/>"Start over"
+      </button>
+      <button
+        class="ghost"
+        disabled={workshop.best_rig is none or workshop.best_rig?.settings == workshop.rig.settings}
+        on.click={workshop.restore_best_rig()}
+      >
+        <Icon name={icons.trophy}/>"Best rig"
       </button>
     </div>
   </div>

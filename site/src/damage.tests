@@ -115,3 +115,15 @@ test "whatever is saved for one street's stars, the other streets keep theirs" (
   tab = open_with("records", object([member("least", object(least))]))
   expect tab.count(css("[role=tab]:not(:nth-child({Int(market) + 1})) .earned")) == 2 * 5
 }
+
+test "whatever is wrong with a street's best rig, that street alone has none" {
+  set_time_limit(120s)
+  damage = each(
+    Damage.missing_value, :fraction, :too_high, :off_its_steps, :bucket_in_the_roll, :missing_stall,
+  )
+  tab = open_with("best", answers_but(:big_market, damaged(:big_market, damage, 0, :slope)))
+  for market in Market.all {
+    visit(tab, market)
+    expect tab.is_disabled("Best rig") == (market == :big_market)
+  }
+}

@@ -38,6 +38,7 @@ live settled =
 pub live puzzle = @market.puzzle()
 pub live rig = @drag?.draft else @settled
 pub live drips = plan.drips(@rig)
+pub live best_rig = records.best_rig(@market)
 
 pub fn open(market: Market) {
   @market = market
@@ -102,6 +103,11 @@ pub fn nudge(stall: Int, grip: Grip, right: Int, up: Int) {
 }
 
 pub fn start_over() { settle(@puzzle.first_rig()) }
+
+pub fn restore_best_rig() {
+  records.read_best_rigs_again()
+  if @best_rig is some(best) { settle(best) }
+}
 
 // Rigs the chosen stall as it is in the puzzle's answer. Returns false if that won't fit.
 pub fn take_hint() -> Bool {
