@@ -1,4 +1,4 @@
-import test_tabs { open_tab, role }
+import test_tabs { css, open_tab, role }
 import ./rules/markets { Market }
 
 with test_tabs
@@ -26,4 +26,22 @@ test "a hint that won't fit says so, and changes nothing" {
   tab.click("Hint")
   expect tab.is_visible("Another stall’s bucket or roll is in Momoh’s way. Move it, and ask again.")
   expect tab.is_disabled("Undo")
+}
+
+fn hinted(trader: Str) -> Text {
+  "That’s how {trader} would rig this stall. The neighbors have to match it."
+}
+
+test "after two quick hints only the second's message shows, and no control is under it" {
+  tab = open_tab("/")
+  tab.resize(each(1280, 390), 800)
+  tab.click("Hint")
+  expect tab.is_visible(hinted("Fatmata"))
+  tab.click(role(:button, "Sorie"))
+  tab.click("Hint")
+  expect not tab.is_visible(hinted("Fatmata"))
+
+  message = tab.bounding_box(css("main *", text: hinted("Sorie")))
+  expect 0.0 <= message.y and message.y + message.height <= 800.0
+  expect not tab.bounding_boxes(css("button, input")).any(control => control.overlaps(message))
 }
