@@ -52,6 +52,7 @@ These are only tested, by examples:
 - If two awnings want the same place in the same tick, the one whose stall is further left gets it.
 - An awning that touches two things at once names an awning before a bucket, goods or a fixture, in that order. Two awnings that blocked each other are one incident, at the time when the second of them stopped.
 - One drag, slide or arrow key is one step to undo. A slider that would put a bucket or a roll inside something takes it to the far side.
+- Only the newest hint's message shows, for five seconds, where it covers no control.
 - The canvas that counts toward the second star is the reach that you set, whether or not it all unrolls.
 - The plan says so if a tip would be inside a bucket, goods or a fixture. It doesn't warn of canvas that would pass through something, since finding that out is the puzzle.
 - A star is saved when the storm's first showing ends or is left, so that it doesn't spoil the ending. After a reload in the middle, the storm has to be run again.
@@ -71,4 +72,4 @@ These are only tested, by examples:
 - site/src/picture/ has the SVG drawings, which are given all that they show.
 - site/src/ has the state (workshop, playback and records) and the page's views.
 
-The page uses Stet's look, icons, tabs, dialog, toasts, tooltips, shortcuts, data_table and undo. It leaves out extra/zoomable, which uses drags and the arrow keys to pan, since here those move the rigging. On a narrow screen the street scrolls sideways instead.
+The page uses Stet's look, icons, tabs, dialog, tooltips, shortcuts, data_table and undo. It leaves out extra/zoomable, which uses drags and the arrow keys to pan, since here those move the rigging. On a narrow screen the street scrolls sideways instead. It also leaves out toasts, which pile up and float over whatever is under them, so a hint's message has a line of its own in the panel.

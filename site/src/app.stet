@@ -1,7 +1,6 @@
 import icons { Icon }
 import widgets/shortcuts
 import widgets/tabs
-import widgets/toasts
 import widgets/tooltips
 import ./bench { Bench }
 import ./commands
@@ -57,14 +56,13 @@ view Page() {
       </div>
       <Theater/>
       <div class="panel">
-        if playback.is_watching { <Transport/> } else { <Bench/> }
+        if playback.is_watching { <Transport/> } else { <Bench key={workshop.market}/> }
       </div>
       if playback.replay is some(replay) and not playback.is_first_showing {
         <Report end={replay.end} is_outdated={replay.end.rig.settings != workshop.rig.settings}/>
       }
     </tabs.Panel>
     if commands.shows_help { <Help/> }
-    <toasts.ToastList/>
     <tooltips.Tooltips/>
   </main>
 }

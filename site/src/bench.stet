@@ -1,21 +1,33 @@
 // The panel for rigging: which stall, its sliders, and the tools that act on the whole rig.
 import icons { Icon }
-import widgets/toasts
 import ./dials { Dials, StallPicker }
 import ./words
 import ./workshop
 
-fn hint() {
-  trader = workshop.rig.street.stalls[workshop.selected].trader
-  if workshop.take_hint() {
-    toasts.show("That’s how {trader} would rig this stall. The neighbors have to match it.")
-  } else {
-    toasts.show("Another stall’s bucket or roll is in {trader}’s way. Move it, and ask again.")
-  }
-}
-
 pub view Bench() {
-  <div class="row amounts">
+  var message = ""
+
+  action hint() {
+    restart if running
+
+    trader = workshop.rig.street.stalls[workshop.selected].trader
+    @message = if workshop.take_hint() {
+      "That’s how {trader} would rig this stall. The neighbors have to match it."
+    } else {
+      "Another stall’s bucket or roll is in {trader}’s way. Move it, and ask again."
+    }
+
+    await sleep(5s)
+    @message = ""
+  }
+
+  <div class="notes">
+    <div class="advice">
+      if @message.is_empty() {
+        <p>"Stuck? Hint rigs the chosen stall for you."</p>
+      }
+      <p role="status">{@message}</p>
+    </div>
     <p class="canvas-used">
       <b>{words.length(workshop.rig.total_reach())}</b>
       " of canvas, {words.length(workshop.puzzle.thrifty)} for a second star"

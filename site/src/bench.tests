@@ -1,4 +1,4 @@
-import test_tabs { BrowserTab, css, open_tab, role }
+import test_tabs { BrowserTab, css, open_tab, role, wait }
 import ./rules/markets { Market }
 
 with test_tabs
@@ -45,9 +45,21 @@ test "after two quick hints only the second's message shows, and no control is u
   tab.click("Hint")
   expect not tab.is_visible(hinted("Fatmata"))
 
-  message = tab.bounding_box(css("main *", text: hinted("Sorie")))
+  message = tab.bounding_boxes(css("main *", text: hinted("Sorie")))[0]
   expect 0.0 <= message.y and message.y + message.height <= 800.0
   expect not tab.bounding_boxes(css("button, input")).any(control => control.overlaps(message))
+}
+
+test "a hint's message goes five seconds after the newest hint, or with its street" {
+  tab = open_tab("/")
+  for _ in 0..2 {
+    tab.click("Hint")
+    wait(4s)
+    expect tab.is_visible(hinted("Fatmata"))
+  }
+
+  if each(true, false) { wait(1s) } else { tab.click("Big Market") }
+  expect not tab.is_visible(hinted("Fatmata"))
 }
 
 // Where each control of the panel is, wherever the page has scrolled to.
@@ -75,7 +87,7 @@ test "in any window, a hint's message shows alone and whole, and covers or moves
       .filter(it => tab.is_visible(it))
     expect messages.size == 1 and messages[0].contains(stall.trader)
 
-    message = tab.bounding_box(css("main *", text: messages[0]))
+    message = tab.bounding_boxes(css("main *", text: messages[0]))[0]
     expect 0.0 <= message.x and message.x + message.width <= F64(width)
     expect 0.0 <= message.y and message.y + message.height <= F64(height)
     expect not tab.bounding_boxes(css("button, input")).any(control => control.overlaps(message))
