@@ -1,4 +1,4 @@
-import test_tabs { css, open_tab, role }
+import test_tabs { BrowserTab, css, open_tab, role, wait }
 
 with test_tabs
 
@@ -50,4 +50,22 @@ test "the help opens by its button or its key, and closes again" {
   expect not tab.is_visible("Got it")
   tab.press("?")
   expect tab.is_visible("Got it")
+}
+
+fn hold(tab: BrowserTab, key: Str, repeats: Int) {
+  tab.key_down(key)
+  for _ in 0..repeats { tab.key_repeat(key) }
+  tab.key_up(key)
+}
+
+test "holding R starts one storm, and holding P pauses it" {
+  tab = open_tab("/")
+  tab.set_frame_rate(10)
+  hold(tab, "r", 3)
+  wait(1s)
+  expect tab.is_visible("Pause") and tab.value("Time") != "0"
+  hold(tab, "p", 3)
+  paused_at = tab.value("Time")
+  wait(1s)
+  expect tab.is_visible("Play") and tab.value("Time") == paused_at
 }
