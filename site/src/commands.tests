@@ -69,3 +69,40 @@ test "holding R starts one storm, and holding P pauses it" {
   wait(1s)
   expect tab.is_visible("Play") and tab.value("Time") == paused_at
 }
+
+// Whether the storm is showing, whether it's playing, and whether the help is open.
+fn modes(tab: BrowserTab) -> List<Bool> {
+  ["Back to the rigging", "Pause", "Got it"].map(button => tab.is_visible(button))
+}
+
+test "no shortcut switches a mode by being held" {
+  set_time_limit(120s)
+  tab = open_tab("/")
+  if each(false, true) { tab.press("r") }
+  keys = each(all).keys.replace("mod", "ctrl").split('+').list()
+  for key in keys { tab.key_down(key) }
+  pressed = modes(tab)
+  for _ in 0..3 {
+    tab.key_repeat(keys[keys.size - 1])
+    expect modes(tab) == pressed
+  }
+}
+
+test "the arrow keys, Undo, Redo, the comma and the full stop all repeat" {
+  tab = open_tab("/")
+  tab.focus(role(:button, "Fatmata’s awning tip"))
+  hold(tab, "left", 4)
+  expect tab.value("Reach") == "23"
+  tab.key_down("ctrl")
+  hold(tab, "z", 3)
+  expect tab.value("Reach") == "27"
+  tab.key_down("shift")
+  hold(tab, "z", 2)
+  expect tab.value("Reach") == "24"
+  for key in ["shift", "ctrl"] { tab.key_up(key) }
+
+  tab.press("r")
+  hold(tab, ".", 5)
+  hold(tab, ",", 1)
+  expect tab.value("Time") == "4"
+}
