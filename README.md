@@ -52,6 +52,7 @@ These are only tested, by examples:
 - If two awnings want the same place in the same tick, the one whose stall is further left gets it.
 - An awning that touches two things at once names an awning before a bucket, goods or a fixture, in that order. Two awnings that blocked each other are one incident, at the time when the second of them stopped.
 - One drag, slide or arrow key is one step to undo. A slider that would put a bucket or a roll inside something takes it to the far side.
+- R and P act once for each press. The arrow keys, comma, full stop, Undo and Redo repeat while they're held.
 - Only the newest hint's message shows, for five seconds, where it covers no control.
 - The canvas that counts toward the second star is the reach that you set, whether or not it all unrolls.
 - The plan says so if a tip would be inside a bucket, goods or a fixture. It doesn't warn of canvas that would pass through something, since finding that out is the puzzle.

@@ -31,7 +31,12 @@ view Page() {
 
   <main
     class="dark"
-    on.keydown={if @listener.press(event, commands.available) is some(id) { commands.run(id) }}
+    on.keydown={
+      if @listener.press(event, commands.available) is some(id)
+          and (id.repeats or not event.repeat) {
+        commands.run(id)
+      }
+    }
   >
     <header>
       <h1>"Awnings " <em>"before the"</em> " Rain"</h1>

@@ -3,7 +3,16 @@ import widgets/shortcuts { Command }
 import ./playback
 import ./workshop
 
-pub type Action = switch_mode | undo | redo | play_or_pause | earlier | later | help
+// An action that doesn't repeat acts once for each press, however long its key is held.
+pub table Action | repeats: Bool {
+  switch_mode    | false
+  undo           | true
+  redo           | true
+  play_or_pause  | false
+  earlier        | true
+  later          | true
+  help           | false
+}
 
 const always: List<Command<Action>> = [
   Command { id: :switch_mode, label: "Let the rain come, or go back", keys: "r" },
