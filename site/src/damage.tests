@@ -1,6 +1,6 @@
 // What the page makes of saved text that has been damaged.
 import json
-import test_tabs { BrowserTab, css, open_blank_tab, role }
+import test_tabs { BrowserTab, css, open_blank_tab }
 import ./rules/markets { Market }
 import ./rules/rig { Dial, Setting }
 import ./words
@@ -126,4 +126,23 @@ test "whatever is wrong with a street's best rig, that street alone has none" {
     visit(tab, market)
     expect tab.is_disabled("Best rig") == (market == :big_market)
   }
+}
+
+test "a text that can't be read as a whole starts afresh, and costs the other two nothing" {
+  lost = each("rigs", "records", "best")
+  tab = open_blank_tab()
+  answers = answers_but(:bombay, "[]")
+  for (key, text) in [
+    ("rigs", answers),
+    ("records", `{"least":{"sani_abacha":80}}`),
+    ("best", answers),
+  ] {
+    tab.store(:local, key, if key == lost { text[..text.size - 1] } else { text[..] })
+  }
+
+  tab.visit("/")
+  visit(tab, :sani_abacha)
+  expect tab.is_disabled("Start over") == (lost == "rigs")
+  expect tab.count(css("[role=tab] .earned")) == if lost == "records" { 0 } else { 1 }
+  expect tab.is_visible("Your best rig uses 8.0 m") == (lost != "best")
 }

@@ -216,3 +216,17 @@ test "a damaged best rig counts as none, costs no stars, and gives way to the ne
   win(tab)
   expect (stars_shown(tab), best_canvas(tab)) == (2, "8.0 m")
 }
+
+test "a win that couldn't be saved doesn't later replace another tab's leaner one" {
+  set_time_limit(120s)
+  tab = open_tab("/")
+  take_every_hint(tab)
+  tab.set_storage_full(true)
+  win(tab)
+  tab.set_storage_full(false)
+  sleep_through_a_lean_win(tab)
+  take_every_hint(tab)
+  win(tab)
+  reload(tab)
+  expect (stars_shown(tab), best_canvas(tab)) == (2, "6.7 m")
+}
