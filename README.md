@@ -27,6 +27,7 @@ The street is cut into columns of 10 cm, and time into fortieths of a second. Al
 - **Every stall's wetness is the exact count of drops that hit its goods.** It's proved that wetness starts at zero and grows in each tick by exactly the drops that land on that stall's goods, each recorded with its time, column and source. No drop is lost or counted twice: those that have fallen always equal those that are moving, in buckets, on goods and drained. A replay doesn't end while a drop is moving, an open bucket has water or an awning is unrolling.
 - **The report tells what happened.** It's proved that its incidents are in order of time, and include every release, blocked awning and drop on the goods. Each release and blockage is a real one, at its real time, and two awnings "blocked each other" exactly if each stopped against the other. Each soaking counts exactly the drops that have its cause. Rain is never called runoff, nor runoff rain, and runoff is blamed on the last thing that it touched.
 - **Only a wholly dry street earns a star.** It's proved that noting a storm gives no star if any stall is wet, and otherwise one, or two if the reaches add up to no more than the street's target. A street keeps its best, and no other street's stars change. That the storm is over, and was on that street, is checked on every call.
+- **A street's best rig really keeps it dry.** Its storm is run again whenever it's read from the browser, and it counts as none unless that's dry. It's proved that a rig that's offered becomes the best if, and only if, it fits, keeps the street wholly dry, and either there was none or it uses less canvas. No other street's best rig changes. That each dry storm's rig is offered, and against the newest save, is only tested.
 
 These are only tested, by comparing whole storms on generated rigs with a slow model that shares no code with the rules (rules/model.tests):
 
@@ -35,13 +36,15 @@ These are only tested, by comparing whole storms on generated rigs with a slow m
 - Which of two awnings gets a place that both want, and which of two obstacles is named.
 - Whether runoff is called a spill, and which cause is given for rain that has two. Also a soaking's time, each incident's place, and that none is told twice, so that they add up to each stall's wetness.
 
+It's only tested, on generated damage, that one street's damaged rig or stars cost no other street anything (damage.tests).
+
 These are only tested, by examples:
 
 - Each moment of the replay is the storm as it was then. Only its rig and its tick are proved.
 - The page draws everything where the rules have it, and shows the right counts and words.
 - The dotted lines show where water would drip. It's only proved that none goes through a bucket, goods or a fixture.
 - Every street starts wet, can be kept dry, and has a second star that can be won.
-- Sliders, dragging, keys, undo, saving, a second tab and a phone's screen.
+- Sliders, dragging, keys, hints, undo, Best rig, saving, a second tab and a phone's screen.
 
 ## Where the brief was silent
 
@@ -63,8 +66,8 @@ These are only tested, by examples:
 - Each street keeps its latest rig, its stars and its best rig. Undo is forgotten on a reload, on leaving the street, and when another tab rigs any street.
 - A street's best rig is the one with the least canvas of those that kept it wholly dry. On a tie, the earlier stays. It's saved at the same moment as a star, and another tab never replaces it with a worse one.
 - A street with stars from before best rigs were kept has none until its next dry storm, whatever canvas that takes.
-- A saved rig is damaged if a value is missing, isn't a whole number, is beyond its limits or off its steps, or if the rig doesn't fit. Only that street goes back to its first rig. Likewise, if one street's stars can't be read, the others keep theirs.
-- If the saved text of the rigs can't be read as a whole, every street starts afresh from its first rig. The stars are a separate text, of which the same is true, so losing one never costs the other.
+- A saved rig is damaged if a value is missing, isn't a whole number, is beyond its limits or off its steps, or if the rig doesn't fit. Only that street goes back to its first rig. A best rig that's damaged, or that lets the rain in, counts as none and costs no stars. Likewise, if one street's stars can't be read, the others keep theirs.
+- If the saved text of the rigs can't be read as a whole, every street starts afresh from its first rig. The stars and the best rigs are two more texts. Either starts afresh in the same way, and losing one of the three never costs the others.
 
 ## The code
 
