@@ -61,6 +61,33 @@ These are only tested, by examples:
 - The plan says so if a tip would be inside a bucket, goods or a fixture. It doesn't warn of canvas that would pass through something, since finding that out is the puzzle.
 - A star is saved when the storm's first showing ends or is left, so that it doesn't spoil the ending. After a reload in the middle, the storm has to be run again.
 
+## Making a street, and sharing it
+
+**Make a street** copies the open street and its present rig, but not its best rig. **Edit** and **Rig** switch between building it and rigging it. It has a best rig, but no stars, Hint or Start over.
+
+- A street has 1 to 6 stalls, whose goods are 0.5 to 2.5 m wide. A stall's mark is 1 to 300, its post is 1.7 to 4.0 m high, its longest reach is 0.5 to 3.0 m, and its cord is 0.5 to 4.4 m. The post stands three columns beyond one end, and opens over the goods.
+- It has up to 6 gutters and signs, which are 0.5 to 6.0 m long, with their highest point at 1.2 to 4.3 m. The shop's roof stays. The pace is 2 to 6 ticks a column. Names and words have 1 to 20 characters.
+- An edit is refused, saying why, if it breaks one of those limits, if anything solid would overlap or leave the street, or if the rig would be beyond its limits. Each edit is one step to undo.
+- An edit drops the best rig, unless it only changes names, words or wares. Undoing that edit brings it back. Undoing anything else leaves the best rig alone.
+- **Share** needs a best rig, and a present rig that lets the rain in. Its link holds the whole puzzle. A link is refused if it can't be read, breaks a limit, starts dry or has a solution that isn't dry.
+- A received street plays like the six, without Hint. Its first rig is its maker's present rig, and its second star's target is the canvas of its maker's best rig. It can be copied, but not edited.
+
+These always have to hold:
+
+- Every street that a link adds can be kept wholly dry within its target, and gives each rig exactly the storm that it would give its maker.
+- A best rig always keeps its street dry, as that street now stands.
+- Making, opening or deleting a street never changes another street, or its storms, rigs or stars.
+
+Where the ticket was silent:
+
+- A stall keeps its color wherever it moves. Stalls, gutters and signs count from left to right, whatever order they were built in.
+- When a post moves, its roll and bucket go just as far the same way, even if the post changes ends.
+- An awning counts as its roll until the storm. So its canvas may be planned through something, as in the six, or past the end of the street.
+- A drag that ends where its edit is refused changes nothing.
+- A character is a Unicode code point, and names are kept exactly as they're typed. Two traders can have the same name.
+- Two links are the same street if their name, backdrop, layout, first rig and target are all the same. Each of your streets has a number, so that two with one name can be told apart.
+- The page checks a link's solution and then forgets it. It isn't secret from somebody who decodes the link by hand.
+
 ## What's kept in the browser
 
 - Each street keeps its latest rig, its stars and its best rig. Undo is forgotten on a reload, on leaving the street, and when another tab rigs any street.
@@ -68,6 +95,7 @@ These are only tested, by examples:
 - A street with stars from before best rigs were kept has none until its next dry storm, whatever canvas that takes.
 - A saved rig is damaged if a value is missing, isn't a whole number, is beyond its limits or off its steps, or if the rig doesn't fit. Only that street goes back to its first rig. A best rig that's damaged, or that lets the rain in, counts as none and costs no stars. Likewise, if one street's stars can't be read, the others keep theirs.
 - If the saved text of the rigs can't be read as a whole, every street starts afresh from its first rig. The stars and the best rigs are two more texts. Either starts afresh in the same way, and losing one of the three never costs the others.
+- There's room for twenty made and received streets in all. A damaged one is left out, takes none of that room, and costs the others nothing. Another tab's save never loses a street or brings back a deleted one.
 
 ## The code
 
