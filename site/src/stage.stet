@@ -49,7 +49,7 @@ pub view Stage() {
         role="group"
         aria-label="The market street"
       >
-        <Backdrop>
+        <Backdrop market={workshop.market}>
           if playback.is_at_end and @storm.is_dry() { <Rainbow/> }
         </Backdrop>
         <Bunting/>

@@ -136,3 +136,16 @@ test "every incident's label is whole, in every street" {
     expect are_labels_whole(tab)
   }
 }
+
+test "no two streets have the same sky, or the same things under it" {
+  tab = open_tab("/")
+  var skies = Set<Text?>(), shapes = Set<Int>()
+  for market in Market.all {
+    tab.click(market.title)
+    expect tab.attribute(css(".backdrop"), "data-market") == market.name
+    skies.add(tab.attribute(css("#sky :first-child"), "stop-color"))
+    shapes.add(tab.count(css(".backdrop *")))
+  }
+
+  expect (skies.size, shapes.size) == (6, 6)
+}
