@@ -20,6 +20,7 @@
 .stall-2 { --stall: #8a4fc7 }
 .stall-3 { --stall: #dd7a0b }
 .stall-4 { --stall: #d23c8b }
+.stall-5 { --stall: #3563d9 }
 
 /* The width follows the window's height, so that the street and its controls fit together. */
 main {

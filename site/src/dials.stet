@@ -45,7 +45,7 @@ pub view StallPicker() {
   <div class="picker" role="group" aria-label="Stall to rig">
     for index, each_stall in @street.stalls key index {
       <button
-        class="ghost swatch stall-{index}"
+        class="ghost swatch stall-{each_stall.color}"
         aria-pressed={index == workshop.selected}
         on.click={workshop.select(index)}
       >
@@ -56,7 +56,7 @@ pub view StallPicker() {
 }
 
 pub view Dials() {
-  <div class="dials stall-{workshop.selected}" key={(workshop.market, workshop.selected)}>
+  <div class="dials stall-{@stall.color}" key={(workshop.market, workshop.selected)}>
     <div class="group awning-dials" role="group" aria-label="{@stall.trader}’s awning">
       <Slider dial={:height}/>
       <Slider dial={:reach}/>

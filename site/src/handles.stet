@@ -58,7 +58,7 @@ view Handle(index: Int, grip: Grip) {
 
   <button
     id="grip-{grip.name}-{index}"
-    class="plain grip-{grip.name} stall-{index}"
+    class="plain grip-{grip.name} stall-{stall.color}"
     class.chosen={index == workshop.selected}
     aria-label="{stall.trader}’s {grip.label}"
     style.left="{100.0 * F64(frame.middle_x(spot.column)) / F64(frame.width)}%"

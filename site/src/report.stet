@@ -67,7 +67,7 @@ view Ledger(end: Storm) {
   <data_table.Table table={@table} label="Drops on the goods" cards={false}>
     view cell(tally, field) {
       match field {
-        "trader" => <span class="swatch stall-{tally.stall}">{tally.trader}</span>
+        "trader" => <span class="swatch stall-{end.rig.street.stalls[tally.stall].color}">{tally.trader}</span>
         "wetness" => <b class={if tally.wetness == 0 { "dry" } else { "wet" }}>
           "{tally.wetness.with_commas()}"
         </b>

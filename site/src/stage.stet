@@ -72,7 +72,7 @@ pub view Stage() {
 view Stalls() {
   for index, stall in @street.stalls key index {
     wetness = @storm.wetness(index)
-    <g class="stall-{index}">
+    <g class="stall-{stall.color}">
       <PostAndCord
         stall={stall}
         setting={@settings[index]}
@@ -86,17 +86,18 @@ view Stalls() {
 
 view Guides() {
   if workshop.drag is some(drag) and drag.grip == :bucket {
-    <g class="stall-{drag.stall}"><CordRange stall={@street.stalls[drag.stall]}/></g>
+    stall = @street.stalls[drag.stall]
+    <g class="stall-{stall.color}"><CordRange stall={stall}/></g>
   }
   for index, setting in @settings key index {
-    <g class="stall-{index}"><PlannedCanvas canvas={@storm.rig.canvas(index, setting.reach)}/></g>
+    <g class="stall-{@street.stalls[index].color}"><PlannedCanvas canvas={@storm.rig.canvas(index, setting.reach)}/></g>
   }
   for index, drip in workshop.drips key index { <DripLine drip={drip}/> }
 }
 
 view AwningsAndBuckets() {
   for index, setting in @settings key index {
-    <g class="stall-{index}">
+    <g class="stall-{@street.stalls[index].color}">
       <AwningArt
         canvas={@storm.scene.solids[index]}
         post={@street.stalls[index].post}

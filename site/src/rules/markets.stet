@@ -51,6 +51,10 @@ fn set(height: Int, reach: Int, slope: Slope, bucket: (Int, Int)) -> Setting {
   Setting { height, reach, slope, bucket_column: bucket.0, bucket_height: bucket.1 }
 }
 
+fn colored(stalls: [Stall]) -> List<Stall> {
+  List.filled_by(stalls.size, color => Stall { ..stalls[color], color })
+}
+
 // Every street begins with a shop, whose roof gathers the first water.
 fn roof(right: Int) -> Fixture {
   Fixture { kind: :roof, left: 0, right, left_top: 420, slope: -3 }
@@ -67,7 +71,7 @@ fn sign(words: Str, left: Int, right: Int, left_top: Int) -> Fixture {
 const sani_abacha = Puzzle {
   story: "Hang Sorie’s bucket under the drip from Fatmata’s awning, and let Isatu’s canvas out past her rice.",
   street: Street {
-    stalls: [
+    stalls: colored([
       Stall { trader: "Fatmata", wares: :peppers, left: 35, right: 51, post: 32, mark: 40 },
       Stall {
         trader: "Sorie",
@@ -79,7 +83,7 @@ const sani_abacha = Puzzle {
         mark: 45,
       },
       Stall { trader: "Isatu", wares: :rice, left: 107, right: 123, post: 104, mark: 45 },
-    ],
+    ]),
     fixtures: [roof(13), gutter(12, 27, 360)],
   },
   start: [set(300, 28, -3, (27, 300)), set(300, 28, -3, (64, 250)), set(300, 14, -3, (95, 180))],
@@ -90,7 +94,7 @@ const sani_abacha = Puzzle {
 const kroo_town = Puzzle {
   story: "These catches are stiff, and water dawdles on slack canvas. Hurry it along, and mind the sign.",
   street: Street {
-    stalls: [
+    stalls: colored([
       Stall { trader: "Kadiatu", wares: :bonga, left: 20, right: 34, post: 17, mark: 15 },
       Stall {
         trader: "Alusine",
@@ -111,7 +115,7 @@ const kroo_town = Puzzle {
         post: 107,
         mark: 70,
       },
-    ],
+    ]),
     fixtures: [roof(12), sign("COOKERY", 59, 70, 320)],
   },
   start: [
@@ -128,7 +132,7 @@ const kroo_town = Puzzle {
 const big_market = Puzzle {
   story: "No awning can reach across the junction, but the gutter does. Its own rain isn’t enough, so feed it.",
   street: Street {
-    stalls: [
+    stalls: colored([
       Stall { trader: "Mariama", wares: :gara, left: 17, right: 31, post: 14, mark: 10 },
       Stall {
         trader: "Santigie",
@@ -149,7 +153,7 @@ const big_market = Puzzle {
         cord: 24,
         mark: 80,
       },
-    ],
+    ]),
     fixtures: [roof(10), gutter(37, 72, 270), gutter(100, 114, 240)],
   },
   start: [set(250, 20, -2, (10, 340)), set(250, 20, -2, (72, 190)), set(250, 18, -2, (114, 180))],
@@ -160,7 +164,7 @@ const big_market = Puzzle {
 const dove_cot = Puzzle {
   story: "Two tables are pushed together, with nowhere between them to drip. Canvas can also slope back to its post.",
   street: Street {
-    stalls: [
+    stalls: colored([
       Stall {
         trader: "Adama",
         wares: :peppers,
@@ -183,7 +187,7 @@ const dove_cot = Puzzle {
         mark: 20,
       },
       Stall { trader: "Finda", wares: :bonga, left: 103, right: 121, post: 100, mark: 240 },
-    ],
+    ]),
     fixtures: [roof(11), gutter(10, 19, 370), gutter(60, 92, 200), sign("GOD DEY", 112, 124, 310)],
   },
   start: [set(280, 25, 0, (19, 330)), set(280, 25, 0, (19, 270)), set(300, 24, -1, (92, 140))],
@@ -194,7 +198,7 @@ const dove_cot = Puzzle {
 const bombay = Puzzle {
   story: "Goats ate half of Brima’s canvas, so a neighbor has to cover the rest. One bucket can empty into another.",
   street: Street {
-    stalls: [
+    stalls: colored([
       Stall { trader: "Zainab", wares: :gari, left: 21, right: 32, post: 18, mark: 15 },
       Stall {
         trader: "Brima",
@@ -219,7 +223,7 @@ const bombay = Puzzle {
         longest_reach: 24,
         mark: 80,
       },
-    ],
+    ]),
     fixtures: [roof(13), gutter(55, 75, 200), sign("TOP UP", 92, 102, 300)],
   },
   start: [
@@ -236,7 +240,7 @@ const bombay = Puzzle {
 const king_jimmy = Puzzle {
   story: "A squall off the estuary, and a quick one. Pass the water from canvas to bucket to canvas.",
   street: Street {
-    stalls: [
+    stalls: colored([
       Stall {
         trader: "Aminata",
         wares: :bonga,
@@ -283,7 +287,7 @@ const king_jimmy = Puzzle {
         cord: 22,
         mark: 45,
       },
-    ],
+    ]),
     fixtures: [roof(9), gutter(53, 68, 190)],
     pace: 3,
   },

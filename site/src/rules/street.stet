@@ -21,6 +21,8 @@ pub table Wares | label: Str {
 pub data Stall {
   trader: Text,
   wears_cap: Bool = false,
+  // Which of the page's colors it has. It keeps that if it's moved past another stall.
+  color: Int = 0,
   wares: Wares,
   // The first and last columns of its goods.
   left: Int,
