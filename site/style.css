@@ -48,7 +48,7 @@ dialog { width: min(36rem, 100% - 20px); max-width: none; background: var(--pane
 .swatch::before { content: ""; width: 12px; height: 12px; border-radius: 50%; background: var(--stall) }
 
 /* The banner hangs in the sky where there's room, and otherwise goes under the street. */
-.theater { position: relative }
+.theater { position: relative; container: theater / inline-size }
 .banner:not(:empty) { margin-top: 10px }
 
 @media (width >= 900px) {

@@ -1,5 +1,6 @@
 // The picture of the street, with its layers in order from back to front.
 import ./handles { Handles }
+import ./overview { Overview }
 import ./picture/backdrop { Backdrop, Bunting }
 import ./picture/callouts { Callouts }
 import ./picture/fixtures { FixtureArt }
@@ -36,9 +37,27 @@ task keep_interest_in_view {
   restart on @interesting_x
 
   // The street mustn't slide away under a finger that has just picked something up.
-  if workshop.drag is not none { return }
+  if workshop.drag is not none or @is_looking_away { return }
+  scroll_to(@interesting_x)
+}
+
+// After a tap on the small picture, a storm that's playing doesn't pull the street back.
+var is_looking_away = false
+
+task look_back {
+  restart on playback.is_playing
+
+  @is_looking_away = false
+}
+
+fn look_at(x: Int) {
+  @is_looking_away = playback.is_playing
+  scroll_to(x)
+}
+
+fn scroll_to(x: Int) {
   (window_width, _) = Window.size()
-  Window.scroll("stage", @interesting_x * least_pixels / frame.width - window_width / 2, 0)
+  Window.scroll("stage", x * least_pixels / frame.width - window_width / 2, 0)
 }
 
 pub view Stage() {
@@ -67,6 +86,7 @@ pub view Stage() {
       if not playback.is_watching { <Handles/> }
     </div>
   </div>
+  <Overview storm={@storm} shows_plans={not playback.is_watching} on.choose={look_at(value)}/>
 }
 
 view Stalls() {

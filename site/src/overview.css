@@ -1,0 +1,13 @@
+.overview { display: none; width: min(100%, 19rem); margin: 8px auto 0; border-radius: 8px; background: #cdd9d6; cursor: pointer }
+
+/* That's the least width of the large picture (stage.stet). */
+@container theater (width < 860px) {
+  .overview { display: block }
+}
+
+.road { fill: #9c4f2e }
+.fixture { fill: #47657a; stroke: #47657a; stroke-width: 6 }
+.pitch { fill: var(--stall); stroke: var(--stall); stroke-width: 8 }
+.goods { stroke: none }
+.pole { stroke: #a67c3d }
+.window { fill: rgb(255 255 255 / 0.3); stroke: var(--gold); stroke-width: 16 }

@@ -1,0 +1,55 @@
+// A small picture of the whole street, for windows in which the large one scrolls.
+import page
+import ./picture/frame { middle_x, outline }
+import ./rules/solid { Part }
+import ./rules/storm { Storm }
+
+// The sky above the highest post is left out, to save room.
+const top = -450
+const height = 480
+
+// `on.choose` gets the place that was tapped, in centimeters along the street.
+pub view Overview(storm: Storm, shows_plans: Bool, on.choose: Int) {
+  // The part that the large picture shows: where it begins and how wide it is, in centimeters.
+  var window = (0.0, 0.0)
+
+  task follow_scrolling {
+    await page.watch_rect("#stage .street", found => {
+      (some(street), some(stage)) = (found, page.rect("#stage")) else return
+      scale = F64(frame.width) / street.width
+      @window = ((stage.x - street.x) * scale, stage.width * scale)
+    })
+  }
+
+  <svg
+    class="overview"
+    viewBox="0 {top} {frame.width} {height}"
+    role="img"
+    aria-label="The whole street"
+    on.pointerdown={on.choose(
+      (event.x * F64(frame.width) / event.width).to_int_clamped(0, frame.width)
+    )}
+  >
+    <rect class="road" width={frame.width} height={height + top}/>
+    for index, fixture in storm.rig.street.fixtures key index {
+      <path class="fixture" d={outline(fixture.solid(index))}/>
+    }
+    for index, stall in storm.rig.street.stalls key index {
+      length = if shows_plans {
+        storm.rig.settings[index].reach
+      } else {
+        storm.awnings[index].length
+      }
+      <g class="pitch stall-{stall.color}">
+        <path class="pole" d="M{middle_x(stall.post)} 0 V{-stall.post_height}"/>
+        <path d={outline(storm.rig.canvas(index, length))}/>
+        for solid in storm.scene.solids key solid.part {
+          if solid.part == Part.goods(index) or solid.part == Part.bucket(index) {
+            <path class.goods={solid.part is :goods(_)} d={outline(solid)}/>
+          }
+        }
+      </g>
+    }
+    <rect class="window" x={@window.0} y={top} width={@window.1} height={height}/>
+  </svg>
+}
