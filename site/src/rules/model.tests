@@ -5,7 +5,7 @@ import random
 import ./incidents { Cause, Event, incidents_of }
 import ./markets { Market }
 import ./rig { Dial, Rig, Setting }
-import ./samples { first_setting, first_stall, rig_of, weathered }
+import ./samples { any_street, first_setting, first_stall, rig_of, weathered }
 import ./solid { Part }
 import ./street { Stall, Street }
 
@@ -302,6 +302,11 @@ test "whatever the rig, the storm and its report agree with the model" (market: 
 test "awnings that compete for room agree with the model" (seed: u64) {
   set_time_limit(5m)
   expect_agreement(scrambled(crowded(), seed))
+}
+
+test "whatever street is made, the storm and its report agree with the model" (seed: u64) {
+  set_time_limit(5m)
+  expect_agreement(any_street(seed).1)
 }
 
 test "scrambled rigs meet every kind of trouble" {

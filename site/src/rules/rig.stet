@@ -78,10 +78,12 @@ spec fn is_allowed(setting: Setting, stall: Stall) -> Bool {
 fn Setting.suits(self, stall: Stall) -> Bool {
   claim result == is_allowed(self, stall)
 
-  Dial.all.all(dial => {
-    (limits, value) = (dial.limits(stall), @get(dial))
-    limits.least <= value <= limits.most and value % dial.step == 0
-  })
+  Dial.all.all(dial => dial.allows(@get(dial), stall))
+}
+
+fn Dial.allows(self, value: Int, stall: Stall) -> Bool {
+  limits = @limits(stall)
+  limits.least <= value <= limits.most and value % @step == 0
 }
 
 // Canvas starts on its post at the set height, and goes `length` columns the way that its stall
@@ -189,6 +191,29 @@ pub fn Rig.of(street: Street, settings: List<Setting>) -> Rig? {
   }
 
   Rig { street, settings, furled: try Scene.of(furled_solids(street, settings)) }
+}
+
+pub type Misfit = miscounted | past_limit(stall: Int, dial: Dial, value: Int) | overlap(Part, Part)
+
+// Says why `Rig.of` gave none for these.
+pub fn misfit(street: Street, settings: [Setting]) -> Misfit {
+  if settings.size != street.stalls.size { return :miscounted }
+  for index, setting in settings {
+    for dial in Dial.all {
+      value = setting.get(dial)
+      if not dial.allows(value, street.stalls[index]) { return :past_limit(index, dial, value) }
+    }
+  }
+
+  // The goods and fixtures are last, and they're the likeliest to be what was moved.
+  solids = furled_solids(street, settings)
+  for at, solid in reverse solids {
+    if solids[..at].last_where(other => solid.overlaps(other)) is some(other) {
+      return :overlap(solid.part, other.part)
+    }
+  }
+
+  panic("this rig fits")
 }
 
 fn furled_solids(street: Street, settings: [Setting]) -> List<Solid> {

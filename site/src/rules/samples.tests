@@ -1,7 +1,10 @@
 // A small street for the rules' tests, whose numbers are easy to work out by hand.
+import random
+import ./design { Design, FixtureDesign, Measure, Shape, StallDesign }
+import ./markets { Market }
 import ./rig { Dial, Rig, Setting }
 import ./storm { Storm }
-import ./street { Stall, Street }
+import ./street { Stall, Street, Wares }
 
 pub const first_stall = Stall {
   trader: "Ada",
@@ -65,4 +68,76 @@ pub fn tinkered(start: Rig, turns: [Turn]) -> Rig {
   }
 
   rig
+}
+
+// The ticket's lean rig for Sani Abacha Street, which keeps it dry while Isatu's reach is 21.
+pub fn lean_rig(isatus_reach: Int = 21) -> List<Setting> {
+  var lean = copy Market.sani_abacha.puzzle().start
+  lean[0].reach = 23
+  lean[1] = Setting { ..lean[1], reach: 23, bucket_column: 54, bucket_height: 180 }
+  lean[2] = Setting { ..lean[2], reach: isatus_reach, bucket_column: 90 }
+  lean
+}
+
+// Half of these are at one limit or the other.
+fn pick(edit rng: random.Rng, least: Int, most: Int, step: Int = 1) -> Int {
+  between = least + rng.below((most - least) / step + 1) * step
+  [least, most, between, between][rng.below(4)]
+}
+
+fn pick_measure(edit rng: random.Rng, measure: Measure) -> Int {
+  pick(edit rng, measure.least, measure.most, step: measure.step)
+}
+
+// Any street that a player could make. Things are offered from left to right, and kept if they fit.
+pub fn any_street(seed: u64) -> (Design, Rig) {
+  var rng = random.new(seed), settings = List<Setting>()
+  market = Market.all[rng.below(6)]
+  pace = pick_measure(edit rng, :pace)
+  var design = Design { name: "Any", market, pace, stalls: [], fixtures: [] }
+  var rig: Rig? = none
+  while rig is none {
+    for left in 0..136 {
+      var next = design, next_settings = settings
+      if rng.below(4) == 0 and (left < 4 or left > 130 or rng.below(3) == 0) {
+        stall = any_stall(edit rng, left, design.stalls.size)
+        next.stalls.push(stall)
+        next_settings.push(Setting {
+          height: pick(edit rng, 170, stall.post_height, step: 10),
+          reach: pick(edit rng, 5, stall.longest_reach),
+          slope: [-5, -2, -1, 0, 1, 5][rng.below(6)],
+          bucket_column: stall.post() + pick(edit rng, -stall.cord, stall.cord),
+          bucket_height: pick(edit rng, 50, 430, step: 10),
+        })
+      } else if rng.below(10) == 0 {
+        shape = [Shape.gutter(:left), Shape.gutter(:right), Shape.sign("OPEN")][rng.below(3)]
+        (length, top) = (pick_measure(edit rng, :length), pick_measure(edit rng, :top))
+        next.fixtures.push(FixtureDesign { shape, left, length, top })
+      } else {
+        continue
+      }
+
+      rig = next.rigged(next_settings) catch _ { continue }
+      design = next
+      settings = next_settings
+    }
+  }
+
+  (design, rig else panic("the loop has ended"))
+}
+
+fn any_stall(edit rng: random.Rng, left: Int, color: Int) -> StallDesign {
+  StallDesign {
+    trader: "Sia",
+    wears_cap: false,
+    color,
+    wares: Wares.all[rng.below(Wares.all.size)],
+    left,
+    width: pick_measure(edit rng, :width),
+    opens: if rng.below(2) == 0 { :left } else { :right },
+    mark: pick(edit rng, 1, [20, 20, 300][rng.below(3)]),
+    post_height: pick_measure(edit rng, :post_height),
+    longest_reach: pick_measure(edit rng, :longest_reach),
+    cord: pick_measure(edit rng, :cord),
+  }
 }
