@@ -1,4 +1,6 @@
-const street = Market.sani_abacha
+import ./markets { Market }
+
+const sani = Market.sani_abacha
 
 // Rigs for Sani Abacha Street, with their canvas and whether they keep it dry.
 table Attempt | canvas: Int | is_dry: Bool {
@@ -11,13 +13,13 @@ table Attempt | canvas: Int | is_dry: Bool {
 }
 
 fn Attempt.settings(self) -> List<Setting> {
-  var lean = copy street.puzzle().start
+  var lean = copy sani.puzzle().start
   lean[0].reach = 23
   lean[1] = Setting { ..lean[1], reach: 23, bucket_column: 54, bucket_height: 180 }
   lean[2] = Setting { ..lean[2], reach: 21, bucket_column: 90 }
   match self {
-    :first => return street.puzzle().start
-    :hinted => return street.puzzle().answer
+    :first => return sani.puzzle().start
+    :hinted => return sani.puzzle().answer
     :lean => {}
     :longer => lean[2].reach = 22
     :shorter => lean[2].reach = 14
@@ -30,28 +32,30 @@ fn Attempt.settings(self) -> List<Setting> {
 test "of any three rigs, the best is the earliest dry one with the least canvas" {
   attempts = [each(Attempt.all), each(Attempt.all), each(Attempt.all)]
   var saved = Map<Text, List<Setting>>()
-  for attempt in attempts { offer(edit saved, street, attempt.settings()) }
+  for attempt in attempts {
+    offer(edit saved, sani.name, sani.puzzle().street, attempt.settings())
+  }
 
   ranked = attempts.filter(it => it.is_dry).sorted_by(it => it.canvas)
-  expect rig(saved, street)?.settings == ranked.first()?.settings()
+  expect rig(saved, sani.name, sani.puzzle().street)?.settings == ranked.first()?.settings()
 }
 
 test "a saved rig that lets the rain in counts as none, and any dry one replaces it" {
   var saved = Map<Text, List<Setting>>()
-  saved[street.name] = Attempt.shorter.settings()
-  expect rig(saved, street) is none
-  offer(edit saved, street, Attempt.hinted.settings())
-  expect rig(saved, street)?.total_reach() == 80
+  saved[sani.name] = Attempt.shorter.settings()
+  expect rig(saved, sani.name, sani.puzzle().street) is none
+  offer(edit saved, sani.name, sani.puzzle().street, Attempt.hinted.settings())
+  expect rig(saved, sani.name, sani.puzzle().street)?.total_reach() == 80
 }
 
 test "every street keeps a best rig of its own" {
   var saved = Map<Text, List<Setting>>()
   for market in Market.all {
-    expect rig(saved, market) is none
-    offer(edit saved, market, market.puzzle().answer)
+    expect rig(saved, market.name, market.puzzle().street) is none
+    offer(edit saved, market.name, market.puzzle().street, market.puzzle().answer)
   }
 
   for market in Market.all {
-    expect rig(saved, market)?.settings == market.puzzle().answer
+    expect rig(saved, market.name, market.puzzle().street)?.settings == market.puzzle().answer
   }
 }

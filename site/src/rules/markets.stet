@@ -14,6 +14,11 @@ pub table Market | title: Str {
   king_jimmy     | "King Jimmy Wharf"
 }
 
+// A market's name is the key that its rigs and stars are saved under.
+pub proof fn each_has_its_own_key(one: Market, other: Market) {
+  claim (one.name == other.name) == (one == other)
+}
+
 pub data Puzzle {
   story: Text,
   street: Street,

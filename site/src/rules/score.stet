@@ -1,16 +1,16 @@
 // Which storms earn stars, and the least canvas that has kept each street dry.
 import json { Json, RawJson }
-import ./markets { Market }
+import ./markets { Puzzle }
 import ./saved
 import ./storm { Storm }
 
-// Each street is under its name. The field is private, so only `note` can give a new star.
+// Each street is under its key. The field is private, so only `note` can give a new star.
 pub type Records { least: Map<Text, Int> = Map() }
 
 pub Records is Json
 
 pub fn Records.new() -> Records {
-  claim every market: Market { result.stars(market) == 0 }
+  claim every key: Text { every puzzle: Puzzle { result.stars(key, puzzle) == 0 } }
 
   Records {}
 }
@@ -25,25 +25,27 @@ pub fn Records.read(text: Str) -> Records? {
   }
 }
 
-pub fn Records.stars(self, market: Market) -> Int {
-  @least.get(market.name).map(canvas => market.puzzle().stars(canvas)) else 0
+pub fn Records.stars(self, key: Str, puzzle: Puzzle) -> Int {
+  @least.get(key).map(canvas => puzzle.stars(canvas)) else 0
 }
 
 // One star for keeping every stall dry, and another if the reaches add up to little enough.
-spec fn earned(market: Market, end: Storm) -> Int {
+spec fn earned(puzzle: Puzzle, end: Storm) -> Int {
   if any stall: Int { end.wetness(stall) > 0 } { return 0 }
-  if end.rig.settings.sum(setting => setting.reach) <= market.puzzle().thrifty { 2 } else { 1 }
+  if end.rig.settings.sum(setting => setting.reach) <= puzzle.thrifty { 2 } else { 1 }
 }
 
-pub fn Records.note(edit self, market: Market, end: Storm) {
+pub fn Records.note(edit self, key: Str, puzzle: Puzzle, end: Storm) {
   // Every street is dry before the rain has got there.
-  require end.is_over() and end.rig.street == market.puzzle().street
+  require end.is_over() and end.rig.street == puzzle.street
 
   // A street keeps the most stars that it has earned, and no other street's change.
-  claim @stars(market) == max(old @stars(market), earned(market, end))
-  claim every other: Market { other == market or @stars(other) == old @stars(other) }
+  claim @stars(key, puzzle) == max(old @stars(key, puzzle), earned(puzzle, end))
+  claim every other: Text {
+    every theirs: Puzzle { other == key or @stars(other, theirs) == old @stars(other, theirs) }
+  }
 
   if not end.is_dry() { return }
   canvas = end.rig.total_reach()
-  @least[market.name] = min(canvas, @least.get(market.name) else canvas)
+  @least[key] = min(canvas, @least.get(key) else canvas)
 }
