@@ -1,0 +1,57 @@
+import ./samples { any_street, lean_rig }
+
+fn lumley() -> Draft {
+  Draft.of(Design.of(:sani_abacha), lean_rig(), best: lean_rig())
+}
+
+fn lumleys_text() -> Text { Entry { number: 1, holding: :made(lumley()) }.text() }
+
+test "any street reads back as it was saved" (seed: u64) {
+  (design, rig) = any_street(seed)
+  entry = Entry { number: 20, holding: :made(Draft.of(design, rig.settings, best: rig.settings)) }
+  expect Entry.read(entry.text()) == entry
+}
+
+test "a street that's damaged isn't read" {
+  (sound, damaged) = each(
+    (`"pace":4`, `"pace":0`),
+    (`"mark":40`, `"mark":"40"`),
+    (`"left":71`, `"left":40`),
+    (`"reach":21`, `"reach":99`),
+    (`"number":1`, `"number":0`),
+    (`"rice"`, `"gold"`),
+    (`"height":300`, `"height":9223372036854775807`),
+    ("}", ""),
+  )
+  expect Entry.read(lumleys_text().replace(sound, damaged)) is none
+}
+
+test "a damaged best rig counts as none, and its street stays" {
+  (street, best) = lumleys_text().cut_text(`"best":`)
+  damaged = (best else "").replace(`"reach":21`, each(`"reach":2.1`, `"reach":99`, `"reach":14`))
+  expect Entry.read(street + `"best":` + damaged)?.holding is some(:made(draft))
+    and draft.rig == lumley().rig
+    and draft.best_rig() is none
+}
+
+test "there's room for twenty, each with a number of its own" {
+  var shelf = Shelf()
+  for key in 1..=20 { expect shelf.add("{key}", :made(lumley())) }
+  expect not shelf.add("one more", :made(lumley())) and shelf.add("20", :made(lumley()))
+  shelf.remove("7")
+  expect shelf.add("one more", :made(lumley()))
+  expect Set.of(shelf.entries.values().map(it => it.number)).size == 20
+}
+
+test "a change that couldn't be saved lasts until another tab saves or deletes that street" {
+  var shelf = Shelf(), stored = Map.of(["a", "b"], key => (Text(key), lumleys_text()))
+  shelf.catch_up(stored)
+  shelf.put_draft("a", lumley().edited(:rename("Unsaved")))
+  stored["b"] = "damage"
+  shelf.catch_up(stored)
+  expect shelf.entries.values().map(it => it.design().name) == ["Unsaved"]
+  _ = stored.swap_remove("a")
+  shelf.catch_up(stored)
+  shelf.put_draft("a", lumley())
+  expect shelf.entries.is_empty()
+}
