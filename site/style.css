@@ -38,7 +38,9 @@ h1 em { font-weight: 400; color: var(--gold) }
 .market { display: grid; grid-template-columns: minmax(0, 1fr); gap: 12px; margin: 0; padding: 10px 0 0 }
 .story { margin: 0; color: #d5dfe6 }
 .lead { display: flex; flex-wrap: wrap; align-items: center; gap: 10px 16px }
-.lead .story { flex: 1 1 20rem; font-size: 1.05rem }
+.lead .story { flex: 1 1 20rem; font-size: 1.05rem; line-height: 1.22 }
+.story b { color: var(--cream); white-space: pre-wrap }
+.actions { gap: 0 }
 .lead > .primary { min-width: 12.5rem; min-height: 2.6rem; font-size: 1rem; font-weight: 700 }
 .panel { padding: 12px 16px; border-radius: 14px; background: var(--panel) }
 

@@ -1,30 +1,21 @@
 import icons { Icon }
+import widgets/dialog
 import widgets/shortcuts
 import widgets/tabs
 import widgets/tooltips
 import ./bench { Bench }
 import ./commands
 import ./help { Help }
+import ./lists { Markets, OwnStreets }
+import ./notice { Notice }
 import ./playback
-import ./records
 import ./report { Report }
 import ./rules/markets { Market }
 import ./stage { Stage }
+import ./streets
 import ./transport { Transport }
-import ./verdict { Stars, Verdict }
+import ./verdict { Verdict }
 import ./workshop
-
-fn go_to(market: Market) {
-  if market == workshop.market { return }
-  playback.forget()
-  workshop.open(market)
-}
-
-// The button that was pressed goes with the verdict, so the focus needs a new place.
-fn move_on(market: Market) {
-  go_to(market)
-  Window.focus("mode")
-}
 
 view Page() {
   var listener = shortcuts.Listener()
@@ -40,36 +31,43 @@ view Page() {
   >
     <header>
       <h1>"Awnings " <em>"before the"</em> " Rain"</h1>
-      <tabs.Tabs
-        id="markets"
-        aria-label="Streets"
-        items={Market.all}
-        selected={workshop.market}
-        on.select={go_to(value)}
-      >
-        view label(market) {
-          {market.title}
-          <Stars count={records.stars(market)}/>
-        }
-      </tabs.Tabs>
+      <Markets/>
     </header>
+    <OwnStreets/>
     <tabs.Panel id="markets" class="market">
-      <div class="lead">
-        <p class="story">{workshop.puzzle.story}</p>
-        <button class="ghost" on.click={commands.run(:help)}>"How to play"</button>
-        <ModeButton/>
-      </div>
+      <Lead/>
       <Theater/>
       <div class="panel">
-        if playback.is_watching { <Transport/> } else { <Bench key={workshop.market}/> }
+        if playback.is_watching { <Transport/> } else { <Bench key={workshop.key}/> }
       </div>
       if playback.replay is some(replay) and not playback.is_first_showing {
-        <Report end={replay.end} is_outdated={replay.end.rig.settings != workshop.rig.settings}/>
+        <Report end={replay.end} is_outdated={replay.end.rig != workshop.rig}/>
       }
     </tabs.Panel>
     if commands.shows_help { <Help/> }
+    <Notice/>
+    <dialog.ConfirmDialog/>
     <tooltips.Tooltips/>
   </main>
+}
+
+view Lead() {
+  <div class="lead">
+    <p class="story">
+      if workshop.place is :own(_, entry) { <b>{entry.design().name}</b> " " }
+      {workshop.puzzle?.story else "is yours to build, keep dry and share."}
+    </p>
+    <div class="row actions">
+      if workshop.place is :own(key, entry) {
+        <button class="ghost" on.click={streets.ask_to_delete(key, entry.design().name)}>
+          "Delete"
+        </button>
+      }
+      <button class="ghost" on.click={streets.make()}>"Make a street"</button>
+      <button class="ghost" on.click={commands.run(:help)}>"How to play"</button>
+    </div>
+    <ModeButton/>
+  </div>
 }
 
 view Theater() {
@@ -77,8 +75,8 @@ view Theater() {
     <Stage/>
     <div class="banner" role="status">
       if playback.is_at_end and playback.replay is some(replay) {
-        <Verdict end={replay.end} market={workshop.market} on.next={move_on(value)}/>
-      } else if not playback.is_watching and workshop.market == Market.all[0] {
+        <Verdict end={replay.end} place={workshop.place} on.next={streets.move_on(:market(value))}/>
+      } else if not playback.is_watching and workshop.place.as_market() == Market.all[0] {
         <p class="welcome">
           <b>"Keep every stall dry."</b>
           " A full bucket opens the awning of its color. Drag any bucket, roll or tip."

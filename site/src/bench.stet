@@ -1,17 +1,18 @@
 // The panel for rigging: which stall, its sliders, and the tools that act on the whole rig.
 import icons { Icon }
 import ./dials { Dials, StallPicker }
+import ./rules/markets { Market }
 import ./words
 import ./workshop
 
 pub view Bench() {
   var message = ""
 
-  action hint() {
+  action hint(market: Market) {
     restart if running
 
     trader = workshop.rig.street.stalls[workshop.selected].trader
-    @message = if workshop.take_hint() {
+    @message = if workshop.take_hint(market) {
       "That’s how {trader} would rig this stall. The neighbors have to match it."
     } else {
       "Another stall’s bucket or roll is in {trader}’s way. Move it, and ask again."
@@ -23,14 +24,15 @@ pub view Bench() {
 
   <div class="notes">
     <div class="advice">
-      if @message.is_empty() {
+      if @message.is_empty() and workshop.place is :market(_) {
         <p>"Stuck? Hint rigs the chosen stall for you."</p>
       }
       <p role="status">{@message}</p>
     </div>
     <p class="canvas-used">
       <b>{words.length(workshop.rig.total_reach())}</b>
-      " of canvas, {words.length(workshop.puzzle.thrifty)} for a second star"
+      " of canvas"
+      if workshop.puzzle is some(puzzle) { ", {words.length(puzzle.thrifty)} for a second star" }
     </p>
     if workshop.best_rig is some(best) {
       <p class="best-used">"Your best rig uses " <b>{words.length(best.total_reach())}</b></p>
@@ -39,34 +41,21 @@ pub view Bench() {
   <div class="row">
     <StallPicker/>
     <div class="row tools">
-      <button class="ghost" data-tip="Rig this stall as its trader would" on.click={hint()}>
-        <Icon name={icons.lightbulb}/>"Hint"
-      </button>
-      <button
-        class="ghost icon"
-        aria-label="Undo"
-        data-tip="Undo"
-        disabled={not workshop.history.can_undo()}
-        on.click={workshop.step_back()}
-      >
-        <Icon name={icons.undo_2}/>
-      </button>
-      <button
-        class="ghost icon"
-        aria-label="Redo"
-        data-tip="Redo"
-        disabled={not workshop.history.can_redo()}
-        on.click={workshop.step_forward()}
-      >
-        <Icon name={icons.redo_2}/>
-      </button>
-      <button
-        class="ghost"
-        disabled={workshop.rig.settings == workshop.puzzle.start}
-        on.click={workshop.start_over()}
-      >
-        <Icon name={icons.rotate_ccw}/>"Start over"
-      </button>
+      if workshop.place is :market(market) {
+        <button class="ghost" data-tip="Rig this stall as its trader would" on.click={hint(market)}>
+          <Icon name={icons.lightbulb}/>"Hint"
+        </button>
+      }
+      <UndoAndRedo/>
+      if workshop.puzzle is some(puzzle) {
+        <button
+          class="ghost"
+          disabled={workshop.rig.settings == puzzle.start}
+          on.click={workshop.start_over()}
+        >
+          <Icon name={icons.rotate_ccw}/>"Start over"
+        </button>
+      }
       <button
         class="ghost"
         disabled={workshop.best_rig is none or workshop.best_rig?.settings == workshop.rig.settings}
@@ -77,4 +66,25 @@ pub view Bench() {
     </div>
   </div>
   <Dials/>
+}
+
+pub view UndoAndRedo() {
+  <button
+    class="ghost icon"
+    aria-label="Undo"
+    data-tip="Undo"
+    disabled={not workshop.history.can_undo()}
+    on.click={workshop.step_back()}
+  >
+    <Icon name={icons.undo_2}/>
+  </button>
+  <button
+    class="ghost icon"
+    aria-label="Redo"
+    data-tip="Redo"
+    disabled={not workshop.history.can_redo()}
+    on.click={workshop.step_forward()}
+  >
+    <Icon name={icons.redo_2}/>
+  </button>
 }

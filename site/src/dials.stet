@@ -56,7 +56,7 @@ pub view StallPicker() {
 }
 
 pub view Dials() {
-  <div class="dials stall-{@stall.color}" key={(workshop.market, workshop.selected)}>
+  <div class="dials stall-{@stall.color}" key={(workshop.key, workshop.selected)}>
     <div class="group awning-dials" role="group" aria-label="{@stall.trader}’s awning">
       <Slider dial={:height}/>
       <Slider dial={:reach}/>

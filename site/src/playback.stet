@@ -57,7 +57,7 @@ pub fn stop_watching() {
 }
 
 fn give_away_the_ending() {
-  if @is_first_showing and @replay is some(replay) { records.note(workshop.market, replay.end) }
+  if @is_first_showing and @replay is some(replay) { records.note(workshop.place, replay.end) }
   @is_first_showing = false
 }
 

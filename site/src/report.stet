@@ -62,12 +62,14 @@ view Ledger(end: Storm) {
     data_table.column("runoff", "Runoff", sortable: false),
     data_table.column("wetness", "Wetness", sortable: false),
   ]
-  live table = data_table.table(tallies(end), tally => tally.trader, @columns)
+  live table = data_table.table(tallies(end), tally => "{tally.stall}", @columns)
 
   <data_table.Table table={@table} label="Drops on the goods" cards={false}>
     view cell(tally, field) {
       match field {
-        "trader" => <span class="swatch stall-{end.rig.street.stalls[tally.stall].color}">{tally.trader}</span>
+        "trader" => <span class="swatch stall-{end.rig.street.stalls[tally.stall].color}">
+          {tally.trader}
+        </span>
         "wetness" => <b class={if tally.wetness == 0 { "dry" } else { "wet" }}>
           "{tally.wetness.with_commas()}"
         </b>

@@ -68,7 +68,7 @@ pub view Stage() {
         role="group"
         aria-label="The market street"
       >
-        <Backdrop market={workshop.market}>
+        <Backdrop market={workshop.place.backdrop()}>
           if playback.is_at_end and @storm.is_dry() { <Rainbow/> }
         </Backdrop>
         <Bunting/>
@@ -110,7 +110,9 @@ view Guides() {
     <g class="stall-{stall.color}"><CordRange stall={stall}/></g>
   }
   for index, setting in @settings key index {
-    <g class="stall-{@street.stalls[index].color}"><PlannedCanvas canvas={@storm.rig.canvas(index, setting.reach)}/></g>
+    <g class="stall-{@street.stalls[index].color}">
+      <PlannedCanvas canvas={@storm.rig.canvas(index, setting.reach)}/>
+    </g>
   }
   for index, drip in workshop.drips key index { <DripLine drip={drip}/> }
 }

@@ -1,6 +1,7 @@
 // How the storm ended, in a line or two.
 import icons { Icon }
-import ./rules/markets { Market, most_stars }
+import ./rules/markets { Market, Puzzle, most_stars }
+import ./rules/place { Place }
 import ./rules/storm { Storm }
 import ./words
 
@@ -15,12 +16,12 @@ pub view Stars(count: Int) {
   }
 }
 
-pub view Verdict(end: Storm, market: Market, on.next: Market) {
+pub view Verdict(end: Storm, place: Place, on.next: Market) {
   <div class="verdict">
     if end.is_dry() {
-      <Stars count={market.puzzle().stars(end.rig.total_reach())}/>
-      <div><h2>"Tɛnki! Every stall is dry."</h2><p>{thrift(end, market)}</p></div>
-      if market.next() is some(next) {
+      if place.puzzle() is some(puzzle) { <Stars count={puzzle.stars(end.rig.total_reach())}/> }
+      <div><h2>"Tɛnki! Every stall is dry."</h2><p>{thrift(end, place.puzzle())}</p></div>
+      if place.as_market()?.next() is some(next) {
         <button class="primary" on.click={on.next(next)}>
           "Next street"<Icon name={icons.arrow_right}/>
         </button>
@@ -31,8 +32,9 @@ pub view Verdict(end: Storm, market: Market, on.next: Market) {
   </div>
 }
 
-fn thrift(end: Storm, market: Market) -> Text {
-  (used, puzzle) = (end.rig.total_reach(), market.puzzle())
+fn thrift(end: Storm, played: Puzzle?) -> Text {
+  used = end.rig.total_reach()
+  puzzle = played else return "That took {words.length(used)} of canvas."
   if puzzle.stars(used) == most_stars { return "And with only {words.length(used)} of canvas." }
   "That took {words.length(used)} of canvas. Do it with {words.length(puzzle.thrifty)} for a second star."
 }
@@ -40,5 +42,5 @@ fn thrift(end: Storm, market: Market) -> Text {
 fn damage(end: Storm) -> Text {
   stalls = end.buckets.size
   wet = Set.of(end.hits.map(hit => hit.stall)).size
-  "{stalls - wet} of {stalls} stalls stayed dry. See what happened below."
+  "{stalls - wet} of {stalls.with_noun("stall", "stalls")} stayed dry. See what happened below."
 }

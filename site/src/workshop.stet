@@ -2,11 +2,15 @@
 import storage
 import extra/undo
 import ./records
+import ./rules/best { winning_rig }
+import ./rules/draft { Draft }
 import ./rules/grip { Grip }
 import ./rules/markets { Market }
+import ./rules/place { Place }
 import ./rules/plan
 import ./rules/rig { Dial, Rig, Setting }
 import ./rules/saved { read_settings }
+import ./shelf
 
 // A drag has its own draft of the rig, so that one that's interrupted leaves nothing behind.
 pub data Drag { stall: Int, grip: Grip, draft: Rig }
@@ -14,16 +18,18 @@ pub data Drag { stall: Int, grip: Grip, draft: Rig }
 // A slider that a pointer is holding, and the rig when it took hold.
 data Slide { stall: Int, dial: Dial, start: Rig, has_moved: Bool = false }
 
-// The page opens at the first street that has never been kept dry.
-pub var market = Market.all.first_where(it => records.stars(it) == 0) else Market.all[0]
+// What Undo goes back to.
+pub type Version = rigged(Rig) | drafted(Draft)
 
-// The stall that the sliders belong to.
-pub var selected = 0
+// The street as it was when it was opened.
+var opened = Place.market(records.first_unwon())
+
+var chosen = 0
 pub var drag: Drag? = none
-pub var history = undo.History<Rig>.new()
+pub var history = undo.History<Version>.new()
 var slide: Slide? = none
 
-// Each street's settings are saved under its name.
+// Each puzzle's settings are saved under its key.
 live saved = storage.slot(
   "rigs",
   Map<Text, List<Setting>>(),
@@ -31,19 +37,45 @@ live saved = storage.slot(
   on.outside_change: forget_history(),
 )
 
-// Saved settings that don't fit the street are passed over.
-live settled =
-  Rig.of(@puzzle.street, @saved.value.get(@market.name) else []) else @puzzle.first_rig()
+pub live key = @opened.key()
+pub live place = shelf.find(@key) else @opened
+pub live is_lost = @opened is :own(_, _) and shelf.find(@key) is none
+pub live puzzle = @place.puzzle()
+pub live draft = @place.draft()
 
-pub live puzzle = @market.puzzle()
+live settled = find_rig()
+live street = @settled.street
 pub live rig = @drag?.draft else @settled
 pub live drips = plan.drips(@rig)
-pub live best_rig = records.best_rig(@market)
 
-pub fn open(market: Market) {
-  @market = market
-  @selected = 0
+// The stall that the sliders belong to. The one that was chosen may since have been removed.
+pub live selected = min(@chosen, @street.stalls.size - 1)
+
+// It takes a storm to check a best rig, so this mustn't follow the present rig, as `draft` does.
+live drafts_best = @draft?.best
+
+pub live best_rig = if @drafts_best is some(best) {
+  winning_rig(@street, best)
+} else {
+  records.best_rig(@key, @street)
+}
+
+// Saved settings that don't fit the street are passed over.
+fn find_rig() -> Rig {
+  if @draft is some(draft) { return draft.rig }
+  played = @puzzle else panic("a street has a draft or a puzzle")
+  Rig.of(played.street, @saved.value.get(@key) else []) else played.first_rig()
+}
+
+pub fn open(place: Place) {
+  @opened = place
+  @chosen = 0
   forget_history()
+}
+
+// Another tab has changed or deleted one of the player's own streets.
+pub fn hear_of_change(key: Str) {
+  if key == @key { forget_history() }
 }
 
 fn forget_history() {
@@ -56,35 +88,66 @@ pub fn end_gesture() {
   @slide = none
 }
 
-pub fn select(stall: Int) { @selected = stall }
+pub fn select(stall: Int) { @chosen = stall }
 
-// A tab that was asleep may have missed another's saves, so every change starts from this.
-fn newest() -> Rig {
+pub fn catch_up() {
   @saved.read_again()
+  shelf.read_again()
+}
+
+// A tab that was asleep may have missed another's saves, so every change starts from this. It's
+// none if the stalls are no longer those that were showing, since the change was meant for them.
+fn newest() -> Rig? {
+  colors = @street.stalls.map(stall => stall.color)
+  catch_up()
+  if @is_lost or @street.stalls.map(stall => stall.color) != colors { return none }
   @settled
 }
 
+fn version() -> Version {
+  if @draft is some(draft) { :drafted(draft) } else { :rigged(@settled) }
+}
+
 fn save(rig: Rig) {
-  name = @market.name
-  @saved.change(it => it[name] = copy rig.settings)
+  name = copy @key
+  if @draft is none {
+    @saved.change(it => it[name] = copy rig.settings)
+  } else {
+    shelf.change_draft(name, it => it.set_rig(rig))
+  }
+
   end_gesture()
+}
+
+fn restore(version: Version) {
+  match version {
+    :rigged(rig) => save(rig)
+    :drafted(draft) => {
+      shelf.change_draft(@key, it => it.restore(draft))
+      end_gesture()
+    }
+  }
 }
 
 // Makes a change that can be undone.
 fn settle(rig: Rig) {
-  before = newest()
-  if rig != before { @history.record(before) }
+  before = newest() else return
+  if rig.street != before.street { return end_gesture() }
+  if rig != before { @history.record(version()) }
   save(rig)
 }
 
-pub fn begin_slide(dial: Dial) { @slide = Slide { stall: @selected, dial, start: newest() } }
+pub fn begin_slide(dial: Dial) {
+  start = newest() else return
+  @slide = Slide { stall: @selected, dial, start }
+}
 
 pub fn end_slide() { @slide = none }
 
 pub fn turn(dial: Dial, wanted: Int) {
   if @slide is some(held) and (held.stall, held.dial) == (@selected, dial) {
     slide_to(held, wanted)
-  } else if newest().turned(@selected, dial, wanted) is some(turned) {
+  } else if newest()?.turned(@selected, dial, wanted) is some(turned) {
     settle(turned)
   }
 }
@@ -99,35 +162,42 @@ fn slide_to(held: Slide, wanted: Int) {
 }
 
 pub fn nudge(stall: Int, grip: Grip, right: Int, up: Int) {
-  if grip.nudged(newest(), stall, right, up) is some(nudged) { settle(nudged) }
+  start = newest() else return
+  if grip.nudged(start, stall, right, up) is some(nudged) { settle(nudged) }
 }
 
-pub fn start_over() { settle(@puzzle.first_rig()) }
+pub fn start_over() {
+  if @puzzle is some(puzzle) { settle(puzzle.first_rig()) }
+}
 
 pub fn restore_best_rig() {
   records.read_best_rigs_again()
+  shelf.read_again()
   if @best_rig is some(best) { settle(best) }
 }
 
 // Rigs the chosen stall as it is in the puzzle's answer. Returns false if that won't fit.
-pub fn take_hint() -> Bool {
-  settle(newest().with_setting(@selected, @puzzle.answer[@selected]) else return false)
+pub fn take_hint(market: Market) -> Bool {
+  settle(newest()?.with_setting(@selected, market.puzzle().answer[@selected]) else return false)
   true
 }
 
 pub fn step_back() {
-  var restored = newest()
-  if @history.undo(edit restored) { save(restored) }
+  catch_up()
+  var restored = version()
+  if @history.undo(edit restored) { restore(restored) }
 }
 
 pub fn step_forward() {
-  var restored = newest()
-  if @history.redo(edit restored) { save(restored) }
+  catch_up()
+  var restored = version()
+  if @history.redo(edit restored) { restore(restored) }
 }
 
 pub fn pick_up(stall: Int, grip: Grip) {
-  @selected = stall
-  @drag = Drag { stall, grip, draft: newest() }
+  start = newest() else return
+  @chosen = stall
+  @drag = Drag { stall, grip, draft: start }
 }
 
 // Where the grip won't fit, it waits at the last place that it did.

@@ -10,11 +10,11 @@ data Light { zenith: Literal, horizon: Literal, haze: Literal, sun: (Int, Int) }
 
 table light(market: Market) -> Light {
   :sani_abacha => Light { zenith: "#9fcbd6", horizon: "#fbe6b8", haze: "#fcefd6", sun: (1270, -440) }
-  :kroo_town => Light { zenith: "#b7b4e6", horizon: "#ffd3c4", haze: "#ffe9e4", sun: (1180, -330) }
-  :big_market => Light { zenith: "#4fa8ea", horizon: "#d6f0ff", haze: "#eef8ff", sun: (1000, -500) }
-  :dove_cot => Light { zenith: "#dcc07a", horizon: "#fff0bd", haze: "#fbeec4", sun: (980, -400) }
-  :bombay => Light { zenith: "#c98fc4", horizon: "#ffbf80", haze: "#ffe3cf", sun: (1120, -300) }
-  :king_jimmy => Light { zenith: "#5fb9bd", horizon: "#e6f8e8", haze: "#e9faf4", sun: (620, -390) }
+  :kroo_town   => Light { zenith: "#b7b4e6", horizon: "#ffd3c4", haze: "#ffe9e4", sun: (1180, -330) }
+  :big_market  => Light { zenith: "#4fa8ea", horizon: "#d6f0ff", haze: "#eef8ff", sun: (1000, -500) }
+  :dove_cot    => Light { zenith: "#dcc07a", horizon: "#fff0bd", haze: "#fbeec4", sun: (980, -400) }
+  :bombay      => Light { zenith: "#c98fc4", horizon: "#ffbf80", haze: "#ffe3cf", sun: (1120, -300) }
+  :king_jimmy  => Light { zenith: "#5fb9bd", horizon: "#e6f8e8", haze: "#e9faf4", sun: (620, -390) }
 }
 
 // The children are drawn between the distance and the buildings.

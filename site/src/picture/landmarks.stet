@@ -19,7 +19,10 @@ pub view CottonTree() {
 pub view ClockTower() {
   <g transform="translate(720 0)">
     <path fill="#efe6d2" d="M-44 0 L-32 -260 H-42 V-345 H42 V-260 H32 L44 0z"/>
-    <path fill="#4f8a9e" d="M-52 -345 L0 -392 L52 -345z M-46 -262 h92 v9 h-92z M-12 -220 h24 v70 h-24z"/>
+    <path
+      fill="#4f8a9e"
+      d="M-52 -345 L0 -392 L52 -345z M-46 -262 h92 v9 h-92z M-12 -220 h24 v70 h-24z"
+    />
     <circle cy="-303" r="29" fill="white"/>
     <path d="M0 -324 v21 l14 9" fill="none" stroke="#4a3a30" stroke-width="4"/>
   </g>
@@ -46,7 +49,11 @@ pub view Palm(x: Int, height: Int) {
     <path fill="#8a7358" d="M-4 0 Q-26 {height / 2} -22 {height} h16 Q-14 {height / 2} 4 0z"/>
     for side in [-1, 1] {
       for lean in [-50, -15, 25] {
-        <path transform="scale({side} 1) rotate({lean})" fill="#4f8a5e" d="M0 0 Q50 -34 92 14 Q48 -8 0 0z"/>
+        <path
+          transform="scale({side} 1) rotate({lean})"
+          fill="#4f8a5e"
+          d="M0 0 Q50 -34 92 14 Q48 -8 0 0z"
+        />
       }
     }
   </g>
@@ -55,7 +62,9 @@ pub view Palm(x: Int, height: Int) {
 // It has brought produce from upcountry.
 pub view Lorry(x: Int, hue: Int) {
   <g transform="translate({x} 0)">
-    for sack in 0..5 { <ellipse cx={26 + sack * 42} cy="-178" rx="25" ry="22" fill="#e3cf9f"/> }
+    for sack in 0..5 {
+      <ellipse cx={26 + sack * 42} cy="-178" rx="25" ry="22" fill="#e3cf9f"/>
+    }
     <path fill="hsl({hue} 45% 60%)" d="M0 -175 H220 V-150 h58 l22 55 h20 V-35 H0z"/>
     <rect y="-175" width="220" height="110" fill="url(#boards)"/>
     <path fill="#e4f2f5" d="M232 -138 h38 l17 43 h-55z"/>
@@ -81,7 +90,10 @@ pub view Mosque() {
     }
     for x in [-255, 255] {
       <g transform="translate({x} 0)">
-        <path fill="#f6ecdc" d="M-24 0 L-17 -290 h-11 v-14 h13 V-365 h30 V-304 h13 v14 h-11 L24 0z"/>
+        <path
+          fill="#f6ecdc"
+          d="M-24 0 L-17 -290 h-11 v-14 h13 V-365 h30 V-304 h13 v14 h-11 L24 0z"
+        />
         <path fill="#4f9e86" d="M-17 -365 Q-24 -392 0 -412 Q24 -392 17 -365z"/>
       </g>
     }

@@ -1,7 +1,6 @@
 import random
 import ./design { Flaw, Shape }
 import ./incidents { incidents_of }
-import ./markets { Market }
 import ./samples { any_street, lean_rig, weathered }
 
 // Sani Abacha Street with the lean rig, which is also its best.

@@ -10,7 +10,9 @@ pub type Records { least: Map<Text, Int> = Map() }
 pub Records is Json
 
 pub fn Records.new() -> Records {
-  claim every key: Text { every puzzle: Puzzle { result.stars(key, puzzle) == 0 } }
+  claim every key: Text {
+    every puzzle: Puzzle { result.stars(key, puzzle) == 0 }
+  }
 
   Records {}
 }
@@ -42,7 +44,9 @@ pub fn Records.note(edit self, key: Str, puzzle: Puzzle, end: Storm) {
   // A street keeps the most stars that it has earned, and no other street's change.
   claim @stars(key, puzzle) == max(old @stars(key, puzzle), earned(puzzle, end))
   claim every other: Text {
-    every theirs: Puzzle { other == key or @stars(other, theirs) == old @stars(other, theirs) }
+    every theirs: Puzzle {
+      other == key or @stars(other, theirs) == old @stars(other, theirs)
+    }
   }
 
   if not end.is_dry() { return }

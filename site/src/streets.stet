@@ -1,0 +1,68 @@
+// Going to a street, and making and deleting the player's own.
+import page
+import widgets/dialog
+import ./notice
+import ./playback
+import ./records
+import ./rules/design { Design }
+import ./rules/draft { Draft }
+import ./rules/kept { Holding, room }
+import ./rules/place { Place }
+import ./shelf
+import ./workshop
+
+pub fn go_to(place: Place) {
+  if place.key() == workshop.place.key() { return }
+  playback.forget()
+  workshop.open(place)
+}
+
+// For when the button that was pressed goes with its street, so that the focus needs a new place.
+pub fn move_on(place: Place) {
+  go_to(place)
+  Window.focus("mode")
+}
+
+pub fn make() {
+  workshop.catch_up()
+  if workshop.is_lost { return }
+  design = match workshop.place {
+    :market(market) => Design.of(market)
+    :own(_, entry) => entry.design()
+  }
+
+  draft = Draft.of(design, workshop.rig.settings) catch _ {
+    panic("an open street keeps the limits")
+  }
+
+  add(page.uuid(), :made(draft))
+}
+
+fn add(key: Str, holding: Holding) {
+  place = shelf.add(key, holding) else return notice.show(
+    "There’s no room for another street",
+    "You can keep {room} made and received streets in all. Delete one, and try again.",
+  )
+  go_to(place)
+}
+
+pub action ask_to_delete(key: Text, name: Text) {
+  skip if running
+
+  is_sure = await dialog.confirm(
+    "Delete {name}?",
+    detail: "Its rigs and any stars go with it, and this can’t be undone.",
+    accept: "Delete it",
+    is_destructive: true,
+  )
+  if not is_sure { return }
+  if workshop.place.key() == key { move_on(:market(records.first_unwon())) }
+  shelf.remove(key)
+}
+
+task leave_a_lost_street {
+  run while workshop.is_lost
+
+  move_on(:market(records.first_unwon()))
+  notice.show("That street has gone", "Another tab deleted it, or what was saved of it is damaged.")
+}
