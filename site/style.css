@@ -24,10 +24,12 @@
 
 /* The width follows the window's height, so that the street and its controls fit together. */
 main {
-  width: min(100%, clamp(1080px, (100dvh - 270px) * 2.22, 1700px));
+  width: min(100%, clamp(1080px, (100dvh - var(--controls, 270px)) * 2.22, 1700px));
   margin-inline: auto;
   padding: 12px 20px 40px;
 }
+
+main:has(.own-streets) { --controls: 300px }
 
 main > header { display: flex; flex-wrap: wrap; align-items: center; gap: 4px 20px }
 main > header [role="tablist"] { margin-inline-start: auto; border: 0; box-shadow: none }
@@ -63,4 +65,24 @@ dialog { width: min(36rem, 100% - 20px); max-width: none; background: var(--pane
   main { padding-inline: 10px }
   main > header [role="tablist"] { display: grid; grid-template-columns: repeat(3, auto); gap: 2px 6px; width: 100% }
   .lead > .primary { flex: 1 }
+}
+
+/* The panels for rigging and for editing both begin with these. */
+.notes { display: flex; flex-wrap: wrap; gap: 0 20px; margin-bottom: 4px }
+.notes p { margin: 0; color: #a9bac7 }
+.notes b { color: white }
+
+/* There's always room for a message, so that no control moves when it comes or goes. */
+.advice { flex: 1 1 34rem }
+.advice [role="status"] { color: var(--gold) }
+
+@media (width < 620px) {
+  .advice { min-height: 2lh }
+}
+
+.picker { --stall: #7f9db3; display: flex; flex-wrap: wrap; gap: 4px; margin-inline-end: auto }
+.picker [aria-pressed="true"] {
+  background: color-mix(in srgb, var(--stall) 28%, transparent);
+  box-shadow: inset 0 0 0 2px var(--stall);
+  color: white;
 }

@@ -5,6 +5,8 @@ import widgets/tabs
 import widgets/tooltips
 import ./bench { Bench }
 import ./commands
+import ./drafting { Drafting }
+import ./editor
 import ./help { Help }
 import ./lists { Markets, OwnStreets }
 import ./notice { Notice }
@@ -38,7 +40,13 @@ view Page() {
       <Lead/>
       <Theater/>
       <div class="panel">
-        if playback.is_watching { <Transport/> } else { <Bench key={workshop.key}/> }
+        if playback.is_watching {
+          <Transport/>
+        } else if editor.is_on and workshop.draft is some(draft) {
+          <Drafting design={draft.design} key={workshop.key}/>
+        } else {
+          <Bench key={workshop.key}/>
+        }
       </div>
       if playback.replay is some(replay) and not playback.is_first_showing {
         <Report end={replay.end} is_outdated={replay.end.rig != workshop.rig}/>
@@ -66,6 +74,17 @@ view Lead() {
       <button class="ghost" on.click={streets.make()}>"Make a street"</button>
       <button class="ghost" on.click={commands.run(:help)}>"How to play"</button>
     </div>
+    if workshop.draft is not none {
+      <div class="segmented" role="group" aria-label="Mode">
+        <button aria-pressed={editor.is_on} on.click={editor.begin()}>"Edit"</button>
+        <button
+          aria-pressed={not editor.is_on and not playback.is_watching}
+          on.click={commands.go_rigging()}
+        >
+          "Rig"
+        </button>
+      </div>
+    }
     <ModeButton/>
   </div>
 }

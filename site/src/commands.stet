@@ -1,5 +1,6 @@
 // What the keyboard can do.
 import widgets/shortcuts { Command }
+import ./editor
 import ./playback
 import ./workshop
 
@@ -49,8 +50,13 @@ pub fn run(action: Action) {
 }
 
 fn switch_mode() {
-  workshop.end_gesture()
+  editor.end()
   if playback.is_watching { playback.stop_watching() } else { playback.begin() }
+}
+
+pub fn go_rigging() {
+  editor.end()
+  playback.stop_watching()
 }
 
 pub fn close_help() { @shows_help = false }

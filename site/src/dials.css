@@ -1,10 +1,3 @@
-.picker { display: flex; flex-wrap: wrap; gap: 4px; margin-inline-end: auto }
-.picker [aria-pressed="true"] {
-  background: color-mix(in srgb, var(--stall) 28%, transparent);
-  box-shadow: inset 0 0 0 2px var(--stall);
-  color: white;
-}
-
 .dials { display: flex; flex-wrap: wrap; gap: 14px 40px; margin-top: 10px }
 .group { flex: 2 1 20rem; display: flex; flex-wrap: wrap; align-content: start; gap: 2px 18px }
 .awning-dials { flex: 3 1 24rem }

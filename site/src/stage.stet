@@ -1,4 +1,5 @@
 // The picture of the street, with its layers in order from back to front.
+import ./editor
 import ./handles { Handles }
 import ./overview { Overview }
 import ./picture/backdrop { Backdrop, Bunting }
@@ -83,7 +84,7 @@ pub view Stage() {
         <AwningsAndBuckets/>
         <Callouts incidents={playback.incidents} tick={playback.tick}/>
       </svg>
-      if not playback.is_watching { <Handles/> }
+      if not playback.is_watching and not editor.is_on { <Handles/> }
     </div>
   </div>
   <Overview storm={@storm} shows_plans={not playback.is_watching} on.choose={look_at(value)}/>

@@ -55,3 +55,25 @@ pub fn sleep_through(tab: BrowserTab, steps: fn(BrowserTab)) {
 
   other.close()
 }
+
+// Types in a field, and leaves it.
+pub fn enter(tab: BrowserTab, field: Str, text: Str) {
+  tab.type(role(:field, field), text)
+  tab.press("tab")
+}
+
+// A street made from Sani Abacha Street, with the lean rig as its present rig and its best.
+pub fn lumley() -> BrowserTab {
+  tab = open_tab("/")
+  tab.click("Make a street")
+  enter(tab, "Street’s name", "Lumley")
+  tab.click("Rig")
+  rig_lean(tab)
+  expect storm(tab) == "0 0 0"
+  tab.click("Edit")
+  tab
+}
+
+pub fn refusal(tab: BrowserTab) -> Text { tab.texts(css(".advice [role=status]")).join("") }
+
+pub fn advice(tab: BrowserTab) -> Text { tab.texts(css(".advice p")).join("") }

@@ -1,6 +1,7 @@
 // Going to a street, and making and deleting the player's own.
 import page
 import widgets/dialog
+import ./editor
 import ./notice
 import ./playback
 import ./records
@@ -14,6 +15,7 @@ import ./workshop
 pub fn go_to(place: Place) {
   if place.key() == workshop.place.key() { return }
   playback.forget()
+  editor.end()
   workshop.open(place)
 }
 
@@ -35,15 +37,21 @@ pub fn make() {
     panic("an open street keeps the limits")
   }
 
-  add(page.uuid(), :made(draft))
+  if add(page.uuid(), :made(draft)) { editor.begin() }
 }
 
-fn add(key: Str, holding: Holding) {
-  place = shelf.add(key, holding) else return notice.show(
-    "There’s no room for another street",
-    "You can keep {room} made and received streets in all. Delete one, and try again.",
-  )
+// Returns false if there's no room.
+fn add(key: Str, holding: Holding) -> Bool {
+  place = shelf.add(key, holding) else {
+    notice.show(
+      "There’s no room for another street",
+      "You can keep {room} made and received streets in all. Delete one, and try again.",
+    )
+    return false
+  }
+
   go_to(place)
+  true
 }
 
 pub action ask_to_delete(key: Text, name: Text) {

@@ -5,6 +5,10 @@ import ./steps {
 
 with test_tabs
 
+fn make_to_rig(tab: BrowserTab) {
+  for button in ["Make a street", "Rig"] { tab.click(button) }
+}
+
 fn make_from(tab: BrowserTab, market: Str) {
   tab.click(role(:tab, market))
   tab.click("Make a street")
@@ -39,7 +43,7 @@ test "a made street's best rig is its own, outlasts a reload and Undo, and isn't
   open_own(tab, 1)
   tab.click("Best rig")
   expect storm(tab) == "0 0 0"
-  tab.click("Make a street")
+  make_to_rig(tab)
   expect best_canvas(tab) == "" and tab.texts(css(".canvas-used b")) == ["6.7 m"]
 }
 
@@ -50,7 +54,7 @@ test "deleting asks first, and making and deleting a street change nothing else 
   _ = storm(tab)
   tab.click("Make a street")
   before = all_saved(tab)
-  tab.click("Make a street")
+  make_to_rig(tab)
   set_reach(tab, "Isatu", 22)
   _ = storm(tab)
   tab.click("Delete")
@@ -110,7 +114,7 @@ test "a sleeping tab neither loses another's street nor brings back a deleted on
 test "whatever a sleeping tab does to a street that has been deleted, nothing is saved" {
   set_time_limit(120s)
   tab = open_tab("/")
-  tab.click("Make a street")
+  make_to_rig(tab)
   rig_lean(tab)
   sleep_through(tab, other => {
     open_own(other, 1)
@@ -129,7 +133,7 @@ test "whatever a sleeping tab does to a street that has been deleted, nothing is
 test "two tabs that are awake see each other's streets and rigs, and Undo can't erase them" {
   set_time_limit(120s)
   (first, second) = (open_tab("/"), open_tab("/"))
-  first.click("Make a street")
+  make_to_rig(first)
   first.type("Reach", "25")
   make_from(second, "Dove Cot")
   expect listed(first).size == 2 and first.is_enabled("Undo")
@@ -145,7 +149,7 @@ test "two tabs that are awake see each other's streets and rigs, and Undo can't 
 test "a street that can't be saved says so, and is saved with its next change" {
   tab = open_tab("/")
   tab.set_storage_full(true)
-  tab.click("Make a street")
+  make_to_rig(tab)
   tab.type("Reach", "25")
   expect tab.has_text(role(:alert), "wouldn’t save") and tab.value("Reach") == "25"
   tab.set_storage_full(false)

@@ -1,4 +1,6 @@
 // How the page writes its measures, and what it calls things.
+import ./rules/design { Design }
+import ./rules/edits { Piece }
 import ./rules/solid { Part, column_cm }
 import ./rules/storm { ticks_per_second }
 import ./rules/street { Street }
@@ -25,6 +27,16 @@ pub fn name(part: Part, street: Street) -> Text {
       :gutter => "the gutter"
       :sign(words) => "the {words} sign"
     }
+  }
+}
+
+// Gutters are numbered from the left, if there are several.
+pub fn piece(design: Design, which: Piece) -> Text {
+  match which {
+    :stall(index) => "{design.stalls[index].trader}’s stall"
+    :fixture(index) if design.fixtures[index].shape is :sign(words) => "{words} sign"
+    :fixture(_) if design.fixtures.count(it => it.shape is :gutter(_)) == 1 => "Gutter"
+    :fixture(index) => "Gutter {design.fixtures[..index].count(it => it.shape is :gutter(_)) + 1}"
   }
 }
 

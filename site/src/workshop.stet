@@ -4,6 +4,7 @@ import extra/undo
 import ./records
 import ./rules/best { winning_rig }
 import ./rules/draft { Draft }
+import ./rules/edits { Edit }
 import ./rules/grip { Grip }
 import ./rules/markets { Market }
 import ./rules/place { Place }
@@ -34,7 +35,7 @@ live saved = storage.slot(
   "rigs",
   Map<Text, List<Setting>>(),
   from_text: read_settings,
-  on.outside_change: forget_history(),
+  on.outside_change: if @draft is none { forget_history() },
 )
 
 pub live key = @opened.key()
@@ -135,6 +136,15 @@ fn settle(rig: Rig) {
   if rig.street != before.street { return end_gesture() }
   if rig != before { @history.record(version()) }
   save(rig)
+}
+
+// Edits the street as one step to undo, or fails with the Flaw that it would have.
+pub fn revise(change: Edit) {
+  before = @draft else return
+  after = before.edited(change)
+  if after.design == before.design { return }
+  @history.record(:drafted(before))
+  shelf.change_draft(@key, it => it = after)
 }
 
 pub fn begin_slide(dial: Dial) {

@@ -90,10 +90,8 @@ fn stall_places(design: Design) -> List<Edit> {
       left => -min(gap(design, left, width), min(left - shop_front, columns - left - width))
     )
     for hanging in hangings {
-      for left in roomiest {
-        for opens in [Side.right, Side.left] {
-          places.push(new_stall(design, left, width, opens, hanging))
-        }
+      for opens in [Side.right, Side.left] {
+        for left in roomiest { places.push(new_stall(design, left, width, opens, hanging)) }
       }
     }
   }
