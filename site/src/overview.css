@@ -10,4 +10,6 @@
 .pitch { fill: var(--stall); stroke: var(--stall); stroke-width: 8 }
 .goods { stroke: none }
 .pole { stroke: #a67c3d }
-.window { fill: rgb(255 255 255 / 0.3); stroke: var(--gold); stroke-width: 16 }
+
+/* It marks what the large picture shows, which is as many pixels as the theater is wide. */
+.window { width: calc(100cqw * var(--scale)); fill: rgb(255 255 255 / 0.3); stroke: var(--gold); stroke-width: 16 }

@@ -1,5 +1,4 @@
 // A small picture of the whole street, for windows in which the large one scrolls.
-import page
 import ./picture/frame { middle_x, outline }
 import ./rules/solid { Part }
 import ./rules/storm { Storm }
@@ -8,18 +7,10 @@ import ./rules/storm { Storm }
 const top = -450
 const height = 480
 
-// `on.choose` gets the place that was tapped, in centimeters along the street.
-pub view Overview(storm: Storm, shows_plans: Bool, on.choose: Int) {
-  // The part that the large picture shows: where it begins and how wide it is, in centimeters.
-  var window = (0.0, 0.0)
-
-  task follow_scrolling {
-    await page.watch_rect("#stage .street", found => {
-      (some(street), some(stage)) = (found, page.rect("#stage")) else return
-      scale = F64(frame.width) / street.width
-      @window = ((stage.x - street.x) * scale, stage.width * scale)
-    })
-  }
+// The large picture is `pixels` wide, and has been scrolled by `scrolled` of them. `on.choose` gets
+// the place that was tapped, in centimeters along the street.
+pub view Overview(storm: Storm, shows_plans: Bool, pixels: Int, scrolled: F64, on.choose: Int) {
+  scale = F64(frame.width) / F64(pixels)
 
   <svg
     class="overview"
@@ -50,6 +41,6 @@ pub view Overview(storm: Storm, shows_plans: Bool, on.choose: Int) {
         }
       </g>
     }
-    <rect class="window" x={@window.0} y={top} width={@window.1} height={height}/>
+    <rect class="window" x={scrolled * scale} y={top} height={height} style.--scale={scale}/>
   </svg>
 }

@@ -33,6 +33,9 @@ test "on a phone, the small picture shows all five stalls, and scrolls to where 
   expect is_in_view(tab, 4) and not is_in_view(tab, 0)
   wait(100ms)
   expect tab.attribute(css(".overview .window"), "x")?.to_float() is some(x) and 790.0 < x < 805.0
+  marked = tab.bounding_box(css(".overview .window"))
+  expect goods.map(it => it.overlaps(marked)) == [false, false, true, true, true]
+  expect (marked.x + marked.width - 195.0 - 152.0).abs() < 4.0
   tap_at(tab, 800.0)
   expect is_in_view(tab, 2) and not is_in_view(tab, 4)
 }

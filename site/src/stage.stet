@@ -62,7 +62,9 @@ fn scroll_to(x: Int) {
 }
 
 pub view Stage() {
-  <div class="stage" id="stage">
+  var scrolled = 0.0
+
+  <div class="stage" id="stage" on.scroll={@scrolled = event.left}>
     <div class="street" style.min-width="{least_pixels}px">
       <svg
         viewBox="0 {frame.top} {frame.width} {frame.height}"
@@ -87,7 +89,7 @@ pub view Stage() {
       if not playback.is_watching and not editor.is_on { <Handles/> }
     </div>
   </div>
-  <Overview storm={@storm} shows_plans={not playback.is_watching} on.choose={look_at(value)}/>
+  <Overview storm={@storm} shows_plans={not playback.is_watching} pixels={least_pixels} scrolled={@scrolled} on.choose={look_at(value)}/>
 }
 
 view Stalls() {
