@@ -95,6 +95,11 @@ view Theater() {
     <div class="banner" role="status">
       if playback.is_at_end and playback.replay is some(replay) {
         <Verdict end={replay.end} place={workshop.place} on.next={streets.move_on(:market(value))}/>
+      } else if editor.is_on {
+        <p class="welcome wide-only">
+          <b>"Drag"</b>
+          " anything, or its ends. Drag a new one in from its button, or an old one out to Remove."
+        </p>
       } else if not playback.is_watching and workshop.place.as_market() == Market.all[0] {
         <p class="welcome">
           <b>"Keep every stall dry."</b>

@@ -1,8 +1,7 @@
 .tools { gap: 0 }
-.tools button { text-transform: capitalize }
 
 /* On a phone the fields run past the window, and a refusal has to show beside any of them. */
-.notes { position: sticky; top: 0; z-index: 1; background: var(--panel) }
+.notes { position: sticky; top: 0; z-index: 3; background: var(--panel) }
 
 .fields, .fields > div { display: flex; flex-wrap: wrap; gap: 6px }
 .fields { justify-content: space-between; column-gap: 16px; margin-top: 6px }

@@ -2,6 +2,7 @@
 import icons { Icon }
 import ./bench { UndoAndRedo }
 import ./editor
+import ./holds { AddButton }
 import ./rules/additions { Kind }
 import ./rules/design { Design, FixtureDesign, Measure, StallDesign }
 import ./rules/edits { Piece }
@@ -13,7 +14,7 @@ import ./workshop
 pub view Drafting(design: Design) {
   <div class="notes">
     <div class="advice">
-      if editor.message.is_empty() { <p>{extent(design, editor.piece)}</p> }
+      if editor.message.is_empty() { <p>{extent(editor.proposed else design, editor.piece)}</p> }
       <p role="status">{editor.message}</p>
     </div>
     if workshop.best_rig is some(best) {
@@ -24,11 +25,11 @@ pub view Drafting(design: Design) {
     <PiecePicker design={design}/>
     <div class="row tools">
       for kind in Kind.all {
-        <button class="ghost" aria-label="Add a {kind.name}" on.click={editor.add(kind)}>
-          <Icon name={icons.plus}/>{kind.name}
-        </button>
+        <AddButton kind={kind}><Icon name={icons.plus}/>{kind.name}</AddButton>
       }
-      <button class="ghost" on.click={editor.remove()}><Icon name={icons.trash_2}/>"Remove"</button>
+      <button id="remove" class={if holds.is_about_to_remove { "danger" } else { "ghost" }} on.click={editor.remove()}>
+        <Icon name={icons.trash_2}/>"Remove"
+      </button>
       <UndoAndRedo/>
     </div>
   </div>

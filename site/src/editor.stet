@@ -4,6 +4,7 @@ import ./refusals
 import ./rules/additions { Kind }
 import ./rules/design { Design, FixtureDesign, StallDesign }
 import ./rules/edits { Edit, Piece }
+import ./rules/hold { Hold }
 import ./workshop
 
 // It's only shown while the street is still as it was.
@@ -12,6 +13,10 @@ data Refusal { design: Design, reason: Text }
 pub var is_on = false
 var fixture: Int? = none
 var refusal: Refusal? = none
+
+// The edit that a drag would make if it ended now. It only counts while the workshop has a preview,
+// so whatever ends a gesture there also ends this one.
+var proposal: Edit? = none
 
 // This changes whenever another thing is chosen, and not when the chosen one passes its neighbor.
 pub var choices = 0
@@ -22,6 +27,15 @@ pub live piece: Piece = if @fixture is some(index) and index < (@design?.fixture
   :fixture(index)
 } else {
   :stall(workshop.selected)
+}
+
+pub live is_dragging = workshop.preview is not none
+
+// The street as a drag would have it, even if that's refused. Each thing keeps its index.
+pub live proposed = if @is_dragging and @proposal is some(change) {
+  workshop.draft?.sketch().with_edit(change).design
+} else {
+  @design
 }
 
 pub live message = if @refusal is some(it) and it.design == @design { copy it.reason } else { "" }
@@ -79,6 +93,7 @@ fn newest_with_piece() -> Design? {
 }
 
 fn apply(change: Edit) {
+  workshop.end_gesture()
   @refusal = none
   workshop.revise(change) catch flaw { return refuse(refusals.reason(flaw)) }
   if change is :add_stall(_, _) | :add_fixture(_) | :remove(_) { @choices += 1 }
@@ -111,4 +126,54 @@ pub fn add(kind: Kind) {
 
 pub fn remove() {
   if newest_with_piece() is not none { apply(:remove(@piece)) }
+}
+
+pub fn nudge(hold: Hold, right: Int, up: Int) {
+  if not @is_dragging and newest_with_piece() is some(now) { apply(hold.moved(now, @piece, right, up)) }
+}
+
+// Returns false if the street wasn't as it was shown, since the drag was meant for what showed.
+pub fn pick_up() -> Bool {
+  shown = copy @design
+  if newest() != shown { return false }
+  @proposal = none
+  workshop.show_preview(workshop.rig)
+  true
+}
+
+pub fn drag(hold: Hold, right: Int, up: Int) {
+  if @design is some(now) { propose(hold.moved(now, @piece, right, up)) }
+}
+
+pub fn drag_in(kind: Kind, middle: Int, top: Int) {
+  if @design is some(now) { propose(kind.at(now, middle, top)) }
+}
+
+// Takes back what the drag has done so far, though it goes on.
+pub fn withdraw() {
+  if not @is_dragging { return }
+  @proposal = none
+  @refusal = none
+  if workshop.draft is some(draft) { workshop.show_preview(draft.rig) }
+}
+
+fn propose(change: Edit) {
+  if not @is_dragging or @proposal == change { return }
+  draft = workshop.draft else return
+  @proposal = change
+  @refusal = none
+  after = draft.edited(change) catch flaw { return refuse(refusals.reason(flaw)) }
+  workshop.show_preview(after.rig)
+}
+
+pub fn put_down() {
+  workshop.catch_up()
+  if not @is_dragging { return }
+  workshop.end_gesture()
+  if @proposal.take() is some(change) { apply(change) }
+}
+
+pub fn cancel_drag() {
+  withdraw()
+  workshop.end_gesture()
 }

@@ -1,6 +1,7 @@
 // The picture of the street, with its layers in order from back to front.
 import ./editor
 import ./handles { Handles }
+import ./holds { Holds }
 import ./overview { Overview }
 import ./picture/backdrop { Backdrop, Bunting }
 import ./picture/callouts { Callouts }
@@ -23,8 +24,14 @@ live settings = @storm.rig.settings
 
 live interesting_x = find_interest()
 
-// That's the stall being rigged, the incident that the replay is paused at, or the storm's front.
+// That's the thing being edited or rigged, the incident that the replay is paused at, or the storm's
+// front.
 fn find_interest() -> Int {
+  if editor.piece is :fixture(index) and workshop.draft is some(draft) {
+    fixture = draft.design.fixtures[index]
+    return frame.left_x(fixture.left + fixture.length / 2)
+  }
+
   if not playback.is_watching { return center_x(@street.stalls[workshop.selected]) }
   if not playback.is_playing
       and playback.incidents.first_where(it => it.tick == playback.tick) is some(incident) {
@@ -38,7 +45,7 @@ task keep_interest_in_view {
   restart on @interesting_x
 
   // The street mustn't slide away under a finger that has just picked something up.
-  if workshop.drag is not none or @is_looking_away { return }
+  if workshop.drag is not none or editor.is_dragging or @is_looking_away { return }
   scroll_to(@interesting_x)
 }
 
@@ -86,7 +93,11 @@ pub view Stage() {
         <AwningsAndBuckets/>
         <Callouts incidents={playback.incidents} tick={playback.tick}/>
       </svg>
-      if not playback.is_watching and not editor.is_on { <Handles/> }
+      if editor.is_on and editor.proposed is some(design) {
+        <Holds design={design}/>
+      } else if not playback.is_watching {
+        <Handles/>
+      }
     </div>
   </div>
   <Overview storm={@storm} shows_plans={not playback.is_watching} pixels={least_pixels} scrolled={@scrolled} on.choose={look_at(value)}/>

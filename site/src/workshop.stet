@@ -30,6 +30,9 @@ pub var drag: Drag? = none
 pub var history = undo.History<Version>.new()
 var slide: Slide? = none
 
+// While a part of the street is being dragged, this is the last version of it that fit.
+pub var preview: Rig? = none
+
 // Each puzzle's settings are saved under its key.
 live saved = storage.slot(
   "rigs",
@@ -46,7 +49,7 @@ pub live draft = @place.draft()
 
 live settled = find_rig()
 live street = @settled.street
-pub live rig = @drag?.draft else @settled
+pub live rig = @drag?.draft else @preview else @settled
 pub live drips = plan.drips(@rig)
 
 // The stall that the sliders belong to. The one that was chosen may since have been removed.
@@ -87,7 +90,10 @@ fn forget_history() {
 pub fn end_gesture() {
   @drag = none
   @slide = none
+  @preview = none
 }
+
+pub fn show_preview(rig: Rig) { @preview = rig }
 
 pub fn select(stall: Int) { @chosen = stall }
 

@@ -9,7 +9,7 @@ pub const most_stalls = 6
 pub const most_fixtures = 6
 pub const longest_name = 20
 const post_gap = 3
-const sign_depth = 40
+pub const sign_depth = 40
 
 pub data StallDesign {
   trader: Text,
