@@ -24,7 +24,7 @@ pub data Puzzle {
   street: Street,
   // How the traders left things, which always gets somebody wet.
   start: List<Setting>,
-  // One way to keep everyone dry. It's generous with canvas.
+  // One way to keep everyone dry. It's generous with canvas. A received street has none.
   answer: List<Setting>,
   // A total reach, in columns, that takes some thought to stay dry with.
   thrifty: Int,
