@@ -13,6 +13,7 @@ import ./notice { Notice }
 import ./playback
 import ./report { Report }
 import ./rules/markets { Market }
+import ./sharing { ShareDialog }
 import ./stage { Stage }
 import ./streets
 import ./transport { Transport }
@@ -54,6 +55,7 @@ view Page() {
     </tabs.Panel>
     if commands.shows_help { <Help/> }
     <Notice/>
+    <ShareDialog/>
     <dialog.ConfirmDialog/>
     <tooltips.Tooltips/>
   </main>
@@ -66,8 +68,11 @@ view Lead() {
       {workshop.puzzle?.story else "is yours to build, keep dry and share."}
     </p>
     <div class="row actions">
+      if workshop.draft is not none {
+        <button class="ghost" on.click={sharing.share()}>"Share"</button>
+      }
       if workshop.place is :own(key, entry) {
-        <button class="ghost" on.click={streets.ask_to_delete(key, entry.design().name)}>
+        <button class="ghost" on.click={streets.ask_to_delete(key, entry)}>
           "Delete"
         </button>
       }

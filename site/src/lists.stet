@@ -47,7 +47,14 @@ pub view OwnStreets() {
           on.click={streets.go_to(place)}
         >
           <span class="name">{entry.design().name}</span>
-          <small>"No. {entry.number}, made here"</small>
+          <small>
+            if place.puzzle() is some(puzzle) {
+              "No. {entry.number}, received"
+              <Stars count={records.stars(key, puzzle)}/>
+            } else {
+              "No. {entry.number}, made here"
+            }
+          </small>
         </button>
       }
     </nav>

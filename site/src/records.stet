@@ -29,6 +29,11 @@ pub fn read_best_rigs_again() { @best_rigs.read_again() }
 
 pub fn note(place: Place, end: Storm) {
   key = place.key()
+
+  // Nothing is kept for a street that another tab has deleted during the storm.
+  shelf.read_again()
+  if place is :own(_, _) and shelf.find(key) is none { return }
+
   if place.puzzle() is some(puzzle) {
     // allow(slow-guard): it compares two small streets, once for each storm.
     @saved.change(it => it.note(key, puzzle, end))
@@ -38,4 +43,9 @@ pub fn note(place: Place, end: Storm) {
   } else if end.is_dry() {
     shelf.change_draft(key, it => it.offer(end.rig.settings))
   }
+}
+
+pub fn forget(key: Str) {
+  @saved.change(it => it.forget(key))
+  @best_rigs.change(it => _ = it.swap_remove(key))
 }

@@ -77,3 +77,12 @@ pub fn lumley() -> BrowserTab {
 pub fn refusal(tab: BrowserTab) -> Text { tab.texts(css(".advice [role=status]")).join("") }
 
 pub fn advice(tab: BrowserTab) -> Text { tab.texts(css(".advice p")).join("") }
+
+// Shares the open street, and returns the link's address within the site.
+pub fn share(tab: BrowserTab) -> Text {
+  tab.click("Share")
+  link = tab.value("Link")
+  expect tab.copied() == link and tab.is_visible("The link is copied.")
+  tab.click("Done")
+  "/#{link.cut('#').1 else ""}"
+}

@@ -7,7 +7,7 @@ import ./playback
 import ./records
 import ./rules/design { Design }
 import ./rules/draft { Draft }
-import ./rules/kept { Holding, room }
+import ./rules/kept { Entry, Holding, room }
 import ./rules/place { Place }
 import ./shelf
 import ./workshop
@@ -41,7 +41,7 @@ pub fn make() {
 }
 
 // Returns false if there's no room.
-fn add(key: Str, holding: Holding) -> Bool {
+pub fn add(key: Str, holding: Holding) -> Bool {
   place = shelf.add(key, holding) else {
     notice.show(
       "There’s no room for another street",
@@ -54,11 +54,11 @@ fn add(key: Str, holding: Holding) -> Bool {
   true
 }
 
-pub action ask_to_delete(key: Text, name: Text) {
+pub action ask_to_delete(key: Text, entry: Entry) {
   skip if running
 
   is_sure = await dialog.confirm(
-    "Delete {name}?",
+    "Delete {entry.design().name}?",
     detail: "Its rigs and any stars go with it, and this can’t be undone.",
     accept: "Delete it",
     is_destructive: true,
@@ -66,6 +66,10 @@ pub action ask_to_delete(key: Text, name: Text) {
   if not is_sure { return }
   if workshop.place.key() == key { move_on(:market(records.first_unwon())) }
   shelf.remove(key)
+  if entry.holding is :received(_) {
+    workshop.forget_rig(key)
+    records.forget(key)
+  }
 }
 
 task leave_a_lost_street {

@@ -77,6 +77,8 @@ pub fn open(place: Place) {
   forget_history()
 }
 
+pub fn forget_rig(key: Str) { @saved.change(it => _ = it.swap_remove(key)) }
+
 // Another tab has changed or deleted one of the player's own streets.
 pub fn hear_of_change(key: Str) {
   if key == @key { forget_history() }

@@ -3,38 +3,45 @@
 import json { Json }
 import ./design { Design }
 import ./draft { Draft }
+import ./link { Challenge }
 import ./rig { Setting }
 
 pub const room = 20
 
-pub type Holding = made(Draft)
+pub type Holding = made(Draft) | received(Challenge)
 
 // The number tells two streets with one name apart.
 pub type Number = Int where 1 <= it <= room
 pub data Entry { number: Number, holding: Holding }
 
-type SavedHolding = made(design: Design, settings: List<Setting>)
+type SavedHolding =
+  | made(design: Design, settings: List<Setting>)
+  // Its rig, stars and best rig are saved with those of the six.
+  | received(design: Design, start: List<Setting>, target: Int)
+
 data Saved is Json { number: Number, street: SavedHolding, best: List<Setting>? = none }
 data SavedWithoutBest is Json { number: Number, street: SavedHolding }
 
 pub fn Entry.design(self) -> Design {
   match @holding {
     :made(draft) => draft.design
+    :received(challenge) => challenge.design
   }
 }
 
 pub fn Entry.text(self) -> Text {
+  number = @number
   json.encode(match @holding {
-    :made(draft) => Saved {
-      number: @number,
-      street: :made(draft.design, draft.rig.settings),
-      best: draft.best,
+    :made(it) => Saved { number, street: :made(it.design, it.rig.settings), best: it.best }
+    :received(it) => Saved {
+      number,
+      street: :received(it.design, it.first_rig.settings, it.target),
     }
   })
 }
 
 // Returns none if the street is damaged. Damage to its best rig only costs it that.
-fn Entry.read(text: Str) -> Entry? {
+fn Entry.read(key: Str, text: Str) -> Entry? {
   saved = json.decode_saved<Saved>(text) catch _ {
     rest = try json.try_decode<SavedWithoutBest>(text)
     Saved { number: rest.number, street: rest.street }
@@ -43,6 +50,13 @@ fn Entry.read(text: Str) -> Entry? {
   holding = match saved.street {
     :made(design, settings) =>
       Holding.made(Draft.of(design, settings, best: saved.best) catch _ { return none })
+    :received(design, start, target) => {
+      // The key shows that it's still the puzzle whose solution was checked, at the cost of no
+      // storm.
+      challenge = try Challenge.of(design, start, target)
+      if challenge.key() != key { return none }
+      Holding.received(challenge)
+    }
   }
 
   Entry { number: saved.number, holding }
@@ -66,7 +80,7 @@ pub fn Shelf.catch_up(edit self, stored: Map<Text, Text>) {
       == if stored.get(key) == (old @seen).get(key) {
         (old @entries).get(key)
       } else if stored.get(key) is some(text) {
-        Entry.read(text)
+        Entry.read(key, text)
       } else {
         none
       }
@@ -77,7 +91,7 @@ pub fn Shelf.catch_up(edit self, stored: Map<Text, Text>) {
   seen = replace(edit @seen, stored)
   @entries.retain((key, _) => stored.get(key) == seen.get(key))
   for key, text in stored {
-    if seen.get(key) != stored.get(key) and Entry.read(text) is some(entry) {
+    if seen.get(key) != stored.get(key) and Entry.read(key, text) is some(entry) {
       @entries[key] = entry
     }
   }
@@ -104,7 +118,7 @@ pub fn Shelf.add(edit self, key: Str, holding: Holding) -> Bool {
   true
 }
 
-// Does nothing if the street has been deleted.
+// Does nothing if the street has been deleted, or was received.
 pub fn Shelf.put_draft(edit self, key: Str, draft: Draft) {
   claim every other: Text {
     other == key or @entries.get(other) == (old @entries).get(other)
@@ -112,7 +126,9 @@ pub fn Shelf.put_draft(edit self, key: Str, draft: Draft) {
 
   claim @entries.has(key) == (old @entries).has(key)
 
-  if edit @entries.get(key) is some(entry) { entry.holding = :made(draft) }
+  if edit @entries.get(key) is some(entry) and entry.holding is :made(_) {
+    entry.holding = :made(draft)
+  }
 }
 
 pub fn Shelf.remove(edit self, key: Str) {

@@ -9,7 +9,7 @@ fn lumleys_text() -> Text { Entry { number: 1, holding: :made(lumley()) }.text()
 test "any street reads back as it was saved" (seed: u64) {
   (design, rig) = any_street(seed)
   entry = Entry { number: 20, holding: :made(Draft.of(design, rig.settings, best: rig.settings)) }
-  expect Entry.read(entry.text()) == entry
+  expect Entry.read("a", entry.text()) == entry
 }
 
 test "a street that's damaged isn't read" {
@@ -23,13 +23,13 @@ test "a street that's damaged isn't read" {
     (`"height":300`, `"height":9223372036854775807`),
     ("}", ""),
   )
-  expect Entry.read(lumleys_text().replace(sound, damaged)) is none
+  expect Entry.read("a", lumleys_text().replace(sound, damaged)) is none
 }
 
 test "a damaged best rig counts as none, and its street stays" {
   (street, best) = lumleys_text().cut_text(`"best":`)
   damaged = (best else "").replace(`"reach":21`, each(`"reach":2.1`, `"reach":99`, `"reach":14`))
-  expect Entry.read(street + `"best":` + damaged)?.holding is some(:made(draft))
+  expect Entry.read("a", street + `"best":` + damaged)?.holding is some(:made(draft))
     and draft.rig == lumley().rig
     and draft.best_rig() is none
 }
@@ -54,4 +54,14 @@ test "a change that couldn't be saved lasts until another tab saves or deletes t
   shelf.catch_up(stored)
   shelf.put_draft("a", lumley())
   expect shelf.entries.is_empty()
+}
+
+test "a received street reads back, but not if it has become another puzzle" {
+  challenge =
+    link.read(link.write(Draft.of(lumley().design, lean_rig(isatus_reach: 14), best: lean_rig())))
+  entry = Entry { number: 3, holding: :received(challenge) }
+  expect Entry.read(challenge.key(), entry.text()) == entry
+  (sound, damaged) =
+    each((`"mark":45`, `"mark":150`), ("],67]", "],6]"), (`"reach":14`, `"reach":21`))
+  expect Entry.read(challenge.key(), entry.text().replace(sound, damaged)) is none
 }

@@ -20,15 +20,12 @@ pub fn Place.as_market(self) -> Market? {
 pub fn Place.puzzle(self) -> Puzzle? {
   match self {
     :market(market) => market.puzzle()
-    :own(_, _) => none
+    :own(_, entry) => if entry.holding is :received(challenge) { challenge.puzzle() } else { none }
   }
 }
 
 pub fn Place.draft(self) -> Draft? {
-  :own(_, entry) = self else return none
-  match entry.holding {
-    :made(draft) => draft
-  }
+  if self is :own(_, entry) and entry.holding is :made(draft) { draft } else { none }
 }
 
 pub fn Place.backdrop(self) -> Market {

@@ -53,3 +53,11 @@ pub fn Records.note(edit self, key: Str, puzzle: Puzzle, end: Storm) {
   canvas = end.rig.total_reach()
   @least[key] = min(canvas, @least.get(key) else canvas)
 }
+
+pub fn Records.forget(edit self, key: Str) {
+  claim every other: Text {
+    every theirs: Puzzle { @stars(other, theirs) == if other == key { 0 } else { old @stars(other, theirs) } }
+  }
+
+  _ = @least.swap_remove(key)
+}
