@@ -14,11 +14,15 @@ import ./playback
 import ./report { Report }
 import ./rules/markets { Market }
 import ./sharing { ShareDialog }
+import ./shelf
 import ./stage { Stage }
 import ./streets
 import ./transport { Transport }
 import ./verdict { Verdict }
 import ./workshop
+
+// No street is deleted without asking.
+claim before shelf.remove(_) { dialog.confirm returned true }
 
 view Page() {
   var listener = shortcuts.Listener()
@@ -72,9 +76,7 @@ view Lead() {
         <button class="ghost" on.click={sharing.share()}>"Share"</button>
       }
       if workshop.place is :own(key, entry) {
-        <button class="ghost" on.click={streets.ask_to_delete(key, entry)}>
-          "Delete"
-        </button>
+        <button class="ghost" on.click={streets.ask_to_delete(key, entry)}>"Delete"</button>
       }
       <button class="ghost" on.click={streets.make()}>"Make a street"</button>
       <button class="ghost" on.click={commands.run(:help)}>"How to play"</button>

@@ -27,7 +27,11 @@ pub view Drafting(design: Design) {
       for kind in Kind.all {
         <AddButton kind={kind}><Icon name={icons.plus}/>{kind.name}</AddButton>
       }
-      <button id="remove" class={if holds.is_about_to_remove { "danger" } else { "ghost" }} on.click={editor.remove()}>
+      <button
+        id="remove"
+        class={if holds.is_about_to_remove { "danger" } else { "ghost" }}
+        on.click={editor.remove()}
+      >
         <Icon name={icons.trash_2}/>"Remove"
       </button>
       <UndoAndRedo/>

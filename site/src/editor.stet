@@ -129,7 +129,9 @@ pub fn remove() {
 }
 
 pub fn nudge(hold: Hold, right: Int, up: Int) {
-  if not @is_dragging and newest_with_piece() is some(now) { apply(hold.moved(now, @piece, right, up)) }
+  if not @is_dragging and newest_with_piece() is some(now) {
+    apply(hold.moved(now, @piece, right, up))
+  }
 }
 
 // Returns false if the street wasn't as it was shown, since the drag was meant for what showed.

@@ -73,6 +73,9 @@ pub fn remove(key: Str) {
 }
 
 fn save(key: Str) {
+  // Saving or deleting one street writes nothing but its own text.
+  claim before Storage.set(_, name, _) { name == prefix + key }
+
   text = @shelf.entries.get(key).map(entry => entry.text())
   if Storage.set(:local, prefix + key, text) {
     @shelf.note_saved(key, text)

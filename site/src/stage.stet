@@ -24,8 +24,8 @@ live settings = @storm.rig.settings
 
 live interesting_x = find_interest()
 
-// That's the thing being edited or rigged, the incident that the replay is paused at, or the storm's
-// front.
+// That's the thing being edited or rigged, the incident that the replay is paused at, or the
+// storm's front.
 fn find_interest() -> Int {
   if editor.piece is :fixture(index) and workshop.draft is some(draft) {
     fixture = draft.design.fixtures[index]
@@ -100,7 +100,13 @@ pub view Stage() {
       }
     </div>
   </div>
-  <Overview storm={@storm} shows_plans={not playback.is_watching} pixels={least_pixels} scrolled={@scrolled} on.choose={look_at(value)}/>
+  <Overview
+    storm={@storm}
+    shows_plans={not playback.is_watching}
+    pixels={least_pixels}
+    scrolled={@scrolled}
+    on.choose={look_at(value)}
+  />
 }
 
 view Stalls() {

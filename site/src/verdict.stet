@@ -34,7 +34,8 @@ pub view Verdict(end: Storm, place: Place, on.next: Market) {
 
 fn thrift(end: Storm, played: Puzzle?) -> Text {
   used = end.rig.total_reach()
-  puzzle = played else return "That took {words.length(used)} of canvas. To share it, set a rig that gets wet."
+  puzzle = played
+    else return "That took {words.length(used)} of canvas. To share it, set a rig that gets wet."
   if puzzle.stars(used) == most_stars { return "And with only {words.length(used)} of canvas." }
   "That took {words.length(used)} of canvas. Do it with {words.length(puzzle.thrifty)} for a second star."
 }

@@ -101,6 +101,15 @@ fn only_labels_differ(a: Design, b: Design) -> Bool {
 }
 
 pub fn Draft.edited(self, change: Edit) -> Draft {
+  spec wanted = @sketch().with_edit(change).sorted()
+
+  // An edit is refused exactly if the street would break a limit, or its rig wouldn't fit.
+  claim succeeds
+    == (keeps_limits(wanted.design) and Rig.of(wanted.design.street(), wanted.settings) is not none)
+  claim if succeeds {
+    result.design == wanted.design and result.rig.settings == wanted.settings
+  }
+
   // An edit drops the best rig, unless it only changes names, words or wares.
   claim if succeeds {
     result.best == if is_same_layout(@design, result.design) { @best } else { none }

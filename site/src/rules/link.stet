@@ -67,14 +67,15 @@ pub fn write(draft: Draft) -> Text {
 
   // The friend gets the maker's own street, with the present rig as its first and the best rig's
   // canvas as its target.
-  claim if succeeds {
-    read(result) returns got
-      and got.design == draft.design
-      and got.first_rig.street == draft.rig.street
-      and got.first_rig.settings == draft.rig.settings
+  claim if succeeds and read(result) returns got {
+    got.design == draft.design
+      and got.first_rig == draft.rig
       and draft.best_rig() is some(best)
       and got.target == canvas(best)
   }
+
+  // And the friend's page doesn't refuse it.
+  claim if succeeds { read(result) never fails _ }
 
   best = draft.best_rig() else fail Unready.never_dry
   if is_dry(draft.rig) { fail Unready.already_dry }
@@ -90,6 +91,19 @@ pub fn read(code: Str) -> Challenge {
       and Rig.of(result.first_rig.street, letter.solution) is some(solved)
       and keeps_dry(solved)
       and canvas(solved) == result.target
+  }
+
+  // No sound link is refused, and its street is just as it says.
+  claim if unseal(code) is some(letter)
+      and keeps_limits(letter.design)
+      and Rig.of(letter.design.street(), letter.start) is some(first)
+      and Rig.of(letter.design.street(), letter.solution) is some(solved)
+      and not keeps_dry(first)
+      and keeps_dry(solved) {
+    succeeds
+      and result.design == letter.design
+      and result.first_rig == first
+      and result.target == canvas(solved)
   }
 
   letter = unseal(code) else fail Rejection.unreadable

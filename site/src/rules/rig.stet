@@ -173,6 +173,8 @@ pub type Rig {
   pub readonly furled: Scene,
 }
   claim are_allowed(@settings, @street)
+  // So the same street and settings always make the same rig.
+  claim @furled.solids == furled_solids(@street, @settings)
   claim has_fixed_parts(@furled.solids, @street, @settings)
   claim every i in 0..@settings.size {
     is_canvas(@furled.solids[i], @settings[i], @street.stalls[i], i, 1)

@@ -56,7 +56,9 @@ pub fn Records.note(edit self, key: Str, puzzle: Puzzle, end: Storm) {
 
 pub fn Records.forget(edit self, key: Str) {
   claim every other: Text {
-    every theirs: Puzzle { @stars(other, theirs) == if other == key { 0 } else { old @stars(other, theirs) } }
+    every theirs: Puzzle {
+      @stars(other, theirs) == if other == key { 0 } else { old @stars(other, theirs) }
+    }
   }
 
   _ = @least.swap_remove(key)
