@@ -2,6 +2,7 @@
 // take the focus and the arrow keys, and so that a finger anywhere else scrolls the street.
 import ./picture/frame
 import ./rules/grip { Grip }
+import ./rules/street { columns }
 import ./workshop
 
 data Press { pointer: Int, x: F64, y: F64 }
@@ -43,6 +44,9 @@ view Handle(index: Int, grip: Grip) {
   stall = workshop.rig.street.stalls[index]
   spot = grip.spot(workshop.rig.settings[index], stall)
 
+  // On a made street a tip can be past the end, and its handle waits at the edge.
+  column = spot.column.clamp(0, columns - 1)
+
   // In a narrow window the street scrolls sideways, and a handle can be far from its stall.
   action bring_into_view() {
     restart if running
@@ -61,7 +65,7 @@ view Handle(index: Int, grip: Grip) {
     class="plain grip-{grip.name} stall-{stall.color}"
     class.chosen={index == workshop.selected}
     aria-label="{stall.trader}’s {grip.label}"
-    style.left="{100.0 * F64(frame.middle_x(spot.column)) / F64(frame.width)}%"
+    style.left="{100.0 * F64(frame.middle_x(column)) / F64(frame.width)}%"
     style.top="{100.0 * F64(-spot.height - frame.top) / F64(frame.height)}%"
     on.pointerdown={begin_drag(event, index, grip)}
     on.pointermove={}

@@ -29,6 +29,10 @@ pub view Help() {
         <b>"Dotted lines"</b>
         " show where water would drip if every awning opened fully. A red one ends on somebody’s goods."
       </li>
+      <li>
+        <b>"Make a street"</b>
+        " copies the open one for you to edit, by dragging, with the arrow keys and Delete, or in its fields. A lower pace is a quicker storm. Keep it dry once, set a rig that gets wet, and share it."
+      </li>
     </ul>
     <details>
       <summary>"Keyboard shortcuts"</summary>

@@ -21,6 +21,8 @@
   cursor: grab;
 }
 
+.falls { transform: skewY(5.7deg) }
+.rises { transform: skewY(-5.7deg) }
 .holds .hold-whole:hover { background: rgb(255 255 255 / 0.2) }
 .holds .hold-whole:active { cursor: grabbing }
 .holds .hold-whole.chosen { z-index: 1; border: 2px solid var(--gold); box-shadow: 0 0 0 1.5px var(--ink) }

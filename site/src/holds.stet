@@ -124,8 +124,9 @@ pub view Holds(design: Design) {
   </div>
 }
 
-// A handle's middle and its size, in the picture's centimeters.
-data Area { x: Int, y: Int, width: Int = 0, height: Int = 0 }
+// A handle's middle and its size, in the picture's centimeters. A gutter's slopes with it, so that
+// it doesn't cover what's near.
+data Area { x: Int, y: Int, width: Int = 0, height: Int = 0, fall: Int = 0 }
 
 fn area(design: Design, piece: Piece, hold: Hold) -> Area {
   // The heights are those of its left end and its right.
@@ -157,7 +158,8 @@ fn area(design: Design, piece: Piece, hold: Hold) -> Area {
       x: (from + to) / 2,
       y: (depth - heights.0 - heights.1) / 2,
       width: to - from,
-      height: depth + (heights.0 - heights.1).abs(),
+      height: depth,
+      fall: heights.0 - heights.1,
     }
   }
 }
@@ -166,7 +168,7 @@ fn percent(part: Int, whole: Int) -> F64 { 100.0 * F64(part) / F64(whole) }
 
 view Handle(design: Design, piece: Piece, hold: Hold) {
   place = area(design, piece, hold)
-  is_chosen = piece == editor.piece
+  is_chosen = piece == editor.in_hand
 
   action keep_in_hand() {
     restart if running
@@ -193,6 +195,8 @@ view Handle(design: Design, piece: Piece, hold: Hold) {
     id={if is_chosen { chosen_id(hold) }}
     class="plain hold-{hold.name}"
     class.chosen={is_chosen}
+    class.falls={place.fall > 0}
+    class.rises={place.fall < 0}
     aria-label="{words.piece(design, piece)}, {hold.label}"
     style.--x="{percent(place.x, frame.width)}%"
     style.top="{percent(place.y - frame.top, frame.height)}%"

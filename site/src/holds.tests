@@ -104,6 +104,7 @@ test "things are added by dragging them in, and removed by dragging them out" {
   ] {
     grab(tab, "Add a {kind}")
     tab.point_at(picture, x, -height)
+    expect advice(tab).lower_ascii().contains(kind)
     tab.pointer_up()
   }
 

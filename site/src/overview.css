@@ -12,4 +12,4 @@
 .pole { stroke: #a67c3d }
 
 /* It marks what the large picture shows, which is as many pixels as the theater is wide. */
-.window { width: calc(100cqw * var(--scale)); fill: rgb(255 255 255 / 0.3); stroke: var(--gold); stroke-width: 16 }
+.window { width: calc(100cqw * var(--scale)); fill: none; stroke: var(--gold); stroke-width: 16 }

@@ -17,7 +17,7 @@ pub view Overview(storm: Storm, shows_plans: Bool, pixels: Int, scrolled: F64, o
     viewBox="0 {top} {frame.width} {height}"
     role="img"
     aria-label="The whole street"
-    on.pointerdown={on.choose(
+    on.pointerup={on.choose(
       (event.x * F64(frame.width) / event.width).to_int_clamped(0, frame.width)
     )}
   >

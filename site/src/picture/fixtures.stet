@@ -25,7 +25,14 @@ pub view FixtureArt(fixture: Fixture, index: Int) {
         <path class="chain" d="M{middle_x(column)} {frame.line_y} V{-solid.left_top}"/>
       }
       <path class="solid sign" d={outline(solid)}/>
-      <text x={(middle_x(solid.left) + middle_x(solid.right)) / 2} y={27 - solid.left_top}>
+      // Words that are too long for their sign are squeezed onto it.
+      room = left_x(solid.width()) - 8
+      <text
+        x={(middle_x(solid.left) + middle_x(solid.right)) / 2}
+        y={27 - solid.left_top}
+        textLength={if words.char_count() * 15 > room { room }}
+        lengthAdjust="spacingAndGlyphs"
+      >
         {words}
       </text>
     }

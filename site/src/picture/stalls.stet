@@ -124,10 +124,32 @@ view Basin() {
   <path fill="#e6edf0" d="M-18 -16 H18 L13 0 H-13z"/>
 }
 
-// There's no wetness to show before the storm.
-pub view Nameplate(stall: Stall, wetness: Int?) {
-  <g class="nameplate" transform="translate({center_x(stall)} 0)">
-    <text class="name" y="31">{stall.trader}</text>
+// How wide a stall's nameplate can be without meeting a neighbor's, or leaving the picture.
+fn room_for_name(stall: Stall, stalls: [Stall]) -> Int {
+  x = center_x(stall)
+  var room = 2 * min(x, frame.width - x)
+  for other in stalls {
+    if other.left != stall.left { room = min(room, (center_x(other) - x).abs()) }
+  }
+
+  room - 4
+}
+
+// There's no wetness to show before the storm. Where it's crowded, it shrinks, and then squeezes
+// its name.
+pub view Nameplate(stall: Stall, neighbors: [Stall], wetness: Int?) {
+  room = F64(room_for_name(stall, neighbors))
+  scale = min(room / 112.0, 1.0)
+
+  <g class="nameplate" transform="translate({center_x(stall)} 0) scale({scale})">
+    <text
+      class="name"
+      y="31"
+      textLength={if F64(stall.trader.char_count() * 12) * scale > room { room / scale }}
+      lengthAdjust="spacingAndGlyphs"
+    >
+      {stall.trader}
+    </text>
     match wetness {
       none => <text y="55">{stall.wares.label}</text>
       some(0) => <text class="wetness dry" y="55">"dry"</text>
