@@ -1,6 +1,6 @@
 # Awnings Before the Rain
 
-A puzzle in six Freetown market streets. A storm is coming up the street, and you rig the awnings so that the runoff from each one trips the next before the rain gets there.
+A puzzle in six Freetown market streets. A storm is coming up the street, and you rig the awnings so that the runoff from each one trips the next before the rain gets there. You can also make a street of your own, and send it to a friend as a link.
 
     stet run --watch    # serves the page, and prints its address
     stet prove          # proves the claims
@@ -16,6 +16,8 @@ It's HTML and SVG, written in Stet. Stet's pages are experimental, and this one 
 
 A street that stays wholly dry earns a star, and doing it with little canvas earns a second. **Hint** rigs the chosen stall for you. **Best rig** puts back the street's best rig, as one step to undo. It's disabled if the street has none, or is already rigged that way.
 
+In a narrow window the street scrolls sideways. Tap the small picture under it to go to any part.
+
 ## The rules, and what's proved
 
 The street is cut into columns of 10 cm, and time into fortieths of a second. All of it is in whole numbers and nothing is random, so a rig always meets the same storm. The proofs are about calls that return, so they don't rule out a panic.
@@ -28,8 +30,12 @@ The street is cut into columns of 10 cm, and time into fortieths of a second. Al
 - **The report tells what happened.** It's proved that its incidents are in order of time, and include every release, blocked awning and drop on the goods. Each release and blockage is a real one, at its real time, and two awnings "blocked each other" exactly if each stopped against the other. Each soaking counts exactly the drops that have its cause. Rain is never called runoff, nor runoff rain, and runoff is blamed on the last thing that it touched.
 - **Only a wholly dry street earns a star.** It's proved that noting a storm gives no star if any stall is wet, and otherwise one, or two if the reaches add up to no more than the street's target. A street keeps its best, and no other street's stars change. That the storm is over, and was on that street, is checked on every call.
 - **A street's best rig really keeps it dry.** Its storm is run again whenever it's read from the browser, and it counts as none unless that's dry. It's proved that a rig that's offered becomes the best if, and only if, it fits, keeps the street wholly dry, and either there was none or it uses less canvas. No other street's best rig changes. That each dry storm's rig is offered, and against the newest save, is only tested.
+- **A made street always keeps the limits.** It's proved that an edit is accepted if, and only if, the street that it asks for keeps every limit below and its rig fits. Its stalls are then in order from left to right, each in its own color. What each control asks for, such as a bucket that moves with its post, is only tested. So are the reasons for a refusal, and that each thing is built to the measures that it was given.
+- **A made street's best rig keeps it dry as it now stands.** Its storm is run again, on the present street, before it counts. It's proved that it's replaced by the same rule as any other, that an edit drops it unless only names, words or wares change, and that going back over such a dropping edit restores the one that it had. That names, words and wares make no difference to a storm is only tested.
+- **A link's street can be won.** It's proved that whatever a link says, it's only accepted if its street keeps the limits, its first rig lets the rain in, and its solution keeps the street wholly dry with just the target's canvas. It's also proved that a street can be shared if, and only if, it has a best rig and a wet present rig, that its link is then accepted, and that the friend gets exactly the maker's street, that present rig and that best rig's canvas. Getting the link into and out of the address, and saving the street, are only tested.
+- **One of your streets never changes another.** It's proved that adding, changing or removing one leaves the others as they were, that a new one is refused exactly when there are twenty, and that saving one writes only its own text. What becomes of a street when the browser is read again depends on its own text alone. No street is deleted unless the player has just said yes. That the page reads again before each change, that different puzzles get different keys, and that deleting a received street removes only its own rig and best rig are only tested.
 
-These are only tested, by comparing whole storms on generated rigs with a slow model that shares no code with the rules (rules/model.tests):
+These are only tested, by comparing whole storms on generated rigs and streets with a slow model that shares no code with the rules (rules/model.tests):
 
 - Which of the 16 ticks a column's drop comes in, how long the rain lasts, how fast water runs and how fast a bucket empties.
 - Every storm ends, without a panic.
@@ -45,6 +51,7 @@ These are only tested, by examples:
 - The dotted lines show where water would drip. It's only proved that none goes through a bucket, goods or a fixture.
 - Every street starts wet, can be kept dry, and has a second star that can be won.
 - Sliders, dragging, keys, hints, undo, Best rig, saving, a second tab and a phone's screen.
+- The editor's fields and handles, the backdrops and the small picture. What Share says if the browser won't copy isn't tested.
 
 ## Where the brief was silent
 
@@ -65,6 +72,8 @@ These are only tested, by examples:
 
 **Make a street** copies the open street and its present rig, but not its best rig. **Edit** and **Rig** switch between building it and rigging it. It has a best rig, but no stars, Hint or Start over.
 
+Drag a stall, a gutter or a sign, either of its ends, or the top of a post. Drag a new one in from its button, or an old one out to **Remove**. With the keyboard, the same handles take the arrow keys and Delete, the buttons add and remove, and the fields set everything. To get past something that's in the way, type a position.
+
 - A street has 1 to 6 stalls, whose goods are 0.5 to 2.5 m wide. A stall's mark is 1 to 300, its post is 1.7 to 4.0 m high, its longest reach is 0.5 to 3.0 m, and its cord is 0.5 to 4.4 m. The post stands three columns beyond one end, and opens over the goods.
 - It has up to 6 gutters and signs, which are 0.5 to 6.0 m long, with their highest point at 1.2 to 4.3 m. The shop's roof stays. The pace is 2 to 6 ticks a column. Names and words have 1 to 20 characters.
 - An edit is refused, saying why, if it breaks one of those limits, if anything solid would overlap or leave the street, or if the rig would be beyond its limits. Each edit is one step to undo.
@@ -83,25 +92,32 @@ Where the ticket was silent:
 - A stall keeps its color wherever it moves. Stalls, gutters and signs count from left to right, whatever order they were built in.
 - When a post moves, its roll and bucket go just as far the same way, even if the post changes ends.
 - An awning counts as its roll until the storm. So its canvas may be planned through something, as in the six, or past the end of the street.
+- A new stall, gutter or sign goes wherever there's room, unless it's dragged in. A stall is made narrow if it has to be.
+- A gutter that's resized or turned round keeps the height of its highest point.
 - A drag that ends where its edit is refused changes nothing.
 - A character is a Unicode code point, and names are kept exactly as they're typed. Two traders can have the same name.
-- Two links are the same street if their name, backdrop, layout, first rig and target are all the same. Each of your streets has a number, so that two with one name can be told apart.
+- Two links are the same street if their name, backdrop, layout, first rig and target are all the same. Each of your streets has a number, the lowest that was free, so that two with one name can be told apart.
+- A link leaves the address bar once it's been opened, so that a reload can't bring back a deleted street. Your own link adds a received street, like anyone's.
 - The page checks a link's solution and then forgets it. It isn't secret from somebody who decodes the link by hand.
 
 ## What's kept in the browser
 
-- Each street keeps its latest rig, its stars and its best rig. Undo is forgotten on a reload, on leaving the street, and when another tab rigs any street.
+- Each street keeps its latest rig, its stars and its best rig. Undo is forgotten on a reload, and on leaving the street. On a made street it's also forgotten when another tab saves that street, and elsewhere when another tab rigs any street but a made one.
 - A street's best rig is the one with the least canvas of those that kept it wholly dry. On a tie, the earlier stays. It's saved at the same moment as a star, and another tab never replaces it with a worse one.
 - A street with stars from before best rigs were kept has none until its next dry storm, whatever canvas that takes.
 - A saved rig is damaged if a value is missing, isn't a whole number, is beyond its limits or off its steps, or if the rig doesn't fit. Only that street goes back to its first rig. A best rig that's damaged, or that lets the rain in, counts as none and costs no stars. Likewise, if one street's stars can't be read, the others keep theirs.
 - If the saved text of the rigs can't be read as a whole, every street starts afresh from its first rig. The stars and the best rigs are two more texts. Either starts afresh in the same way, and losing one of the three never costs the others.
 - There's room for twenty made and received streets in all. A damaged one is left out, takes none of that room, and costs the others nothing. Another tab's save never loses a street or brings back a deleted one.
+- Each of those is a text of its own. A made street's text has its rig and best rig, and a received street's rig, stars and best rig are kept with those of the six. A received street is damaged if it's no longer the very puzzle that arrived, and opening its link again mends it.
+- If another tab deletes the open street, this one says so and leaves it. If a tab slept while the thing that it's changing was removed, the change is dropped and the newest street is shown.
+- Browsers have no lock on this storage. So if two tabs save the same street within a few milliseconds, the later save wins, even over a deletion.
+- If the browser won't save one of your streets, the page says so, and the street lasts until the tab is closed.
 
 ## The code
 
-- site/src/rules/ has the rules, with no vars or views. Start at storm.stet. The six streets are in markets.stet.
+- site/src/rules/ has the rules, with no vars or views. Start at storm.stet. The six streets are in markets.stet. For a street of your own, read design.stet, draft.stet, link.stet and kept.stet.
 - proofs/found/ has the proofs that took `stet prove` a long search.
 - site/src/picture/ has the SVG drawings, which are given all that they show.
-- site/src/ has the state (workshop, playback and records) and the page's views.
+- site/src/ has the state (workshop, editor, playback, records and shelf) and the page's views.
 
-The page uses Stet's look, icons, tabs, dialog, tooltips, shortcuts, data_table and undo. It leaves out extra/zoomable, which uses drags and the arrow keys to pan, since here those move the rigging. On a narrow screen the street scrolls sideways instead. It also leaves out toasts, which pile up and float over whatever is under them, so a hint's message has a line of its own in the panel.
+The page uses Stet's look, icons, tabs, dialog, tooltips, shortcuts, data_table and undo. It leaves out extra/zoomable, which uses drags and the arrow keys to pan, since here those move the rigging. On a narrow screen the street scrolls sideways instead, with a small picture of all of it. It also leaves out toasts, which pile up and float over whatever is under them, so a hint's message has a line of its own in the panel, as does an edit's refusal. Your own streets don't use storage.records, since it has no way to read again before a change, which a tab that has slept needs.

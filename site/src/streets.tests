@@ -1,6 +1,7 @@
 import test_tabs { BrowserTab, css, open_tab, role }
 import ./steps {
-  all_saved, best_canvas, delete, listed, open_own, rig_lean, set_reach, sleep_through, storm,
+  all_saved, best_canvas, delete, enter, listed, open_own, rig_lean, set_reach, sleep_through,
+  storm,
 }
 
 with test_tabs
@@ -106,9 +107,11 @@ test "a sleeping tab neither loses another's street nor brings back a deleted on
   })
 
   tab.type("Reach", "9")
+  tab.click("Edit")
+  enter(tab, "Street’s name", "Aberdeen")
   tab.reload()
   open_own(tab, 1)
-  expect listed(tab) == ["Dove Cot"] and tab.value("Reach") == "9"
+  expect listed(tab) == ["Aberdeen"] and tab.value("Reach") == "9"
 }
 
 test "whatever a sleeping tab does to a street that has been deleted, nothing is saved" {
