@@ -14,7 +14,9 @@ import ./workshop
 pub view Drafting(design: Design) {
   <div class="notes">
     <div class="advice">
-      if editor.message.is_empty() { <p>{extent(editor.proposed else design, editor.in_hand)}</p> }
+      if editor.message.is_empty() {
+        <p>{extent(editor.proposed else design, editor.in_hand)}</p>
+      }
       <p role="status">{editor.message}</p>
     </div>
     if workshop.best_rig is some(best) {

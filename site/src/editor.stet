@@ -39,8 +39,11 @@ pub live proposed = if @is_dragging and @proposal is some(change) {
 }
 
 // That's the chosen thing, unless a new one is being dragged in.
-pub live in_hand =
-  if @is_dragging and @proposed is some(street) { @proposal?.piece_in(street) else @piece } else { @piece }
+pub live in_hand = if @is_dragging and @proposed is some(street) {
+  @proposal?.piece_in(street) else @piece
+} else {
+  @piece
+}
 
 pub live message = if @refusal is some(it) and it.design == @design { copy it.reason } else { "" }
 

@@ -119,7 +119,11 @@ view Stalls() {
         is_released={@storm.buckets[index].is_released()}
       />
       <StallArt stall={stall} is_wet={wetness > 0}/>
-      <Nameplate stall={stall} neighbors={@street.stalls} wetness={if playback.is_watching { wetness } else { none }}/>
+      <Nameplate
+        stall={stall}
+        neighbors={@street.stalls}
+        wetness={if playback.is_watching { wetness } else { none }}
+      />
     </g>
   }
 }
