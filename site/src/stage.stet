@@ -65,6 +65,11 @@ fn look_at(x: Int) {
 
 fn scroll_to(x: Int) {
   (window_width, _) = Window.size()
+
+  // The street doesn't scroll in a window this wide, whatever its margins. Asking anyway would move
+  // a test from the simulated browser into Chromium.
+  if window_width >= least_pixels + 100 { return }
+
   Window.scroll("stage", x * least_pixels / frame.width - window_width / 2, 0)
 }
 
