@@ -74,7 +74,8 @@ These are only tested, by examples:
 
 Drag a stall, a gutter or a sign, either of its ends, or the top of a post. Drag a new one in from its button, or an old one out to **Remove**. With the keyboard, the same handles take the arrow keys and Delete, the buttons add and remove, and the fields set everything. To get past something that's in the way, type a position.
 
-- A street has 1 to 6 stalls, whose goods are 0.5 to 2.5 m wide. A stall's mark is 1 to 300, its post is 1.7 to 4.0 m high, its longest reach is 0.5 to 3.0 m, and its cord is 0.5 to 4.4 m. The post stands three columns beyond one end, and opens over the goods.
+- A street has 1 to 6 stalls, whose goods are 0.5 to 2.5 m wide. A stall's mark is 1 to 300, its post is 1.7 to 4.0 m high, its longest reach is 0.5 to 4.5 m, and its cord is 0.5 to 4.4 m. The post stands three columns beyond one end, and opens over the goods.
+- A stall's longest reach goes in steps of 10 cm, and any other entry is refused with its limits. A new stall's is 3.0 m, and the six streets keep their own. Height, slope and the bucket have the same limits whatever the reach.
 - It has up to 6 gutters and signs, which are 0.5 to 6.0 m long, with their highest point at 1.2 to 4.3 m. The shop's roof stays. The pace is 2 to 6 ticks a column. Names and words have 1 to 20 characters.
 - An edit is refused, saying why, if it breaks one of those limits, if anything solid would overlap or leave the street, or if the rig would be beyond its limits. Each edit is one step to undo.
 - An edit drops the best rig, unless it only changes names, words or wares. Undoing that edit brings it back. Undoing anything else leaves the best rig alone.
@@ -86,12 +87,17 @@ These always have to hold:
 - Every street that a link adds can be kept wholly dry within its target, and gives each rig exactly the storm that it would give its maker.
 - A best rig always keeps its street dry, as that street now stands.
 - Making, opening or deleting a street never changes another street, or its storms, rigs or stars.
+- No awning is ever rigged past its own stall's longest reach.
+- Every street, rig and link from when the longest reach was 3.0 m gives exactly the storm that it gave then, and keeps its stars and best rig.
 
-Where the ticket was silent:
+Where the tickets were silent:
 
 - A stall keeps its color wherever it moves. Stalls, gutters and signs count from left to right, whatever order they were built in.
 - When a post moves, its roll and bucket go just as far the same way, even if the post changes ends.
 - An awning counts as its roll until the storm. So its canvas may be planned through something, as in the six, or past the end of the street.
+- Rain starts 5.64 m up, and a long awning can rise to 6.2 m. Canvas that's so high is in the cloud, and its columns' rain starts on it, so it shelters what's under it like any other. Starting all the rain higher would have changed the old storms.
+- A long awning can slope down into the road. It stops there as at any obstacle, and the plan says so.
+- A street with any longest reach over 3.0 m has a taller picture, so that every tip shows and can be picked up. Its small picture is taller too.
 - A new stall, gutter or sign goes wherever there's room, unless it's dragged in. A stall is made narrow if it has to be.
 - A gutter that's resized or turned round keeps the height of its highest point.
 - A drag that ends where its edit is refused changes nothing.
