@@ -6,7 +6,7 @@ import ./incidents { Cause, Event, incidents_of }
 import ./markets { Market }
 import ./rig { Dial, Rig, Setting }
 import ./samples { any_street, first_setting, first_stall, rig_of, weathered }
-import ./solid { Part }
+import ./solid { Part, Slope }
 import ./street { Stall, Street }
 
 // One column's piece of something. Water runs `speed` cm a tick toward the side that's `downhill`.
@@ -157,7 +157,8 @@ fn Model.step(edit self) {
   for column in 0..140 {
     is_raining = (column + 1) * @street.pace <= @tick <= 140 * @street.pace + 80
     if is_raining and @tick % 16 == column * (31 * column + 17) % 97 % 16 {
-      @beads.push(Bead { column, height: 564 })
+      highest = @stacks[column].map(it => it.top).max() else panic("the road is everywhere")
+      @beads.push(Bead { column, height: if highest > 564 { highest } else { 564 } })
     }
   }
 }
@@ -275,6 +276,30 @@ fn crowded() -> Rig {
   rig_of(Street { stalls }, settings)
 }
 
+// Four of the longest awnings face each other. They rise into the cloud, or dive at the road.
+fn long_awnings(height: Int, slope: Slope) -> Rig {
+  stalls = List.filled_by(4, i => Stall {
+    ..first_stall,
+    left: [23, 30, 91, 98][i],
+    right: [28, 35, 96, 103][i],
+    post: [37, 16, 88, 104][i],
+    opens: if i < 2 { :right } else { :left },
+    post_height: 400,
+    longest_reach: 45,
+    mark: 19 - 6 * i,
+  })
+
+  settings = stalls.map(stall => Setting {
+    height,
+    reach: 45,
+    slope,
+    bucket_column: stall.post - 3 * stall.opens.step,
+    bucket_height: 430,
+  })
+
+  rig_of(Street { stalls }, settings)
+}
+
 // Throws up to 40 dials to a limit, or to anywhere between.
 fn scrambled(start: Rig, seed: u64) -> Rig {
   var rig = start, rng = random.new(seed)
@@ -302,6 +327,19 @@ test "whatever the rig, the storm and its report agree with the model" (market: 
 test "awnings that compete for room agree with the model" (seed: u64) {
   set_time_limit(5m)
   expect_agreement(scrambled(crowded(), seed))
+}
+
+test "long awnings agree with the model, in the cloud and at the road" (seed: u64) {
+  set_time_limit(5m)
+  start = if seed % 3 == 0 { long_awnings(170, -5) } else { long_awnings(400, 5) }
+  expect_agreement(scrambled(start, seed))
+}
+
+test "unscrambled, the long awnings meet in the cloud, and run into the road" {
+  (high, low) = (long_awnings(400, 5), long_awnings(170, -5))
+  expect weathered(high).awnings.any(it => it.length > 34 and it.stop?.obstacle is some(:awning(_)))
+  expect weathered(low).awnings.any(it => it.stop?.obstacle == Part.road)
+  expect_agreement(each(high, low))
 }
 
 test "whatever street is made, the storm and its report agree with the model" (seed: u64) {

@@ -53,9 +53,17 @@ pub type Storm {
   claim every i in 0..@awnings.size { @awnings[i].touches_its_obstacle(@scene.solids, @rig, i) }
 
 // Rain starts above everything, so there's no surface that it could miss.
-pub proof fn nothing_is_above_the_rain(storm: Storm, index: Int, column: Int) {
-  require 0 <= index < storm.scene.solids.size and covers(storm.scene.solids[index], column)
-  claim top_at(storm.scene.solids[index], column) <= sky_height
+pub proof fn nothing_is_above_the_rain(storm: Storm, index: Int, drop: Drop) {
+  require is_new_rain(drop, storm.rig, storm.scene.solids, storm.tick)
+  require 0 <= index < storm.scene.solids.size and covers(storm.scene.solids[index], drop.column)
+  claim top_at(storm.scene.solids[index], drop.column) <= drop.height
+}
+
+// A rig that could be made when no reach was over 3.0 m gets all its rain from where it did then.
+pub proof fn short_awnings_keep_their_rain(storm: Storm, drop: Drop) {
+  require every setting in storm.rig.settings { setting.height <= 400 and setting.reach <= 30 }
+  require is_new_rain(drop, storm.rig, storm.scene.solids, storm.tick)
+  claim drop.height == 564
 }
 
 pub fn Storm.new(rig: Rig) -> Storm {
@@ -135,10 +143,20 @@ spec fn is_just_poured(drop: Drop, rig: Rig) -> Bool {
     and drop.height == rig.settings[i].bucket_height - bucket_depth
 }
 
+// That's the sky's height, or the top of the highest thing in the column if that's higher.
+spec fn is_rains_start(height: Int, solids: [Solid], column: Int) -> Bool {
+  height >= sky_height
+    and (every solid in solids {
+      if covers(solid, column) { top_at(solid, column) <= height }
+    })
+    and (height == sky_height
+      or any solid in solids { covers(solid, column) and top_at(solid, column) == height })
+}
+
 // It's in the cloud, behind the storm's front, and has touched nothing.
-spec fn is_new_rain(drop: Drop, rig: Rig, tick: Int) -> Bool {
+spec fn is_new_rain(drop: Drop, rig: Rig, solids: [Solid], tick: Int) -> Bool {
   drop.source is none
-    and drop.height == sky_height
+    and is_rains_start(drop.height, solids, drop.column)
     and 0 <= drop.column < columns
     and drop.column < tick / rig.street.pace
 }
@@ -178,7 +196,7 @@ pub fn Storm.advance(edit self) {
 
   // The only other drops are new rain, and what the buckets have just poured.
   claim every at in carried.size..@drops.size {
-    is_just_poured(@drops[at], @rig) or is_new_rain(@drops[at], @rig, @tick)
+    is_just_poured(@drops[at], @rig) or is_new_rain(@drops[at], @rig, @scene.solids, @tick)
   }
 
   claim every i in 0..@buckets.size {
@@ -322,10 +340,22 @@ fn Storm.rain(edit self) {
     }
 
     if @tick % rain_period == beat(column) {
-      @drops.push(Drop { column, height: sky_height })
+      @drops.push(Drop { column, height: rains_start(@scene.solids, column) })
       @fallen += 1
     }
   }
+}
+
+// A long awning can rise into the cloud, and rain mustn't start under it.
+fn rains_start(solids: [Solid], column: Int) -> Int {
+  claim is_rains_start(result, solids, column)
+
+  var height = sky_height
+  for solid in solids {
+    if solid.spans(column) { height = max(height, solid.top(column)) }
+  }
+
+  height
 }
 
 // When in each period a column gets its drop. It's scattered, so that rain doesn't fall in rows.

@@ -56,3 +56,24 @@ test "facing awnings block each other at one height, and pass at different ones"
   passed = weathered(rig_of(street, [left, Setting { ..right, height: 290 }]))
   expect passed.awnings.map(awning => awning.length) == [20, 20]
 }
+
+// Its tip is in column 62, and the second stall's goods are under its last 1.3 m.
+fn highest_awning() -> Rig {
+  tall = Stall { ..first_stall, post_height: 400, longest_reach: 45 }
+  rig_of(Street { stalls: [tall, second_stall] }, [
+    Setting { ..first_setting, height: 400, slope: 5, reach: 45 },
+    second_setting,
+  ])
+}
+
+test "canvas that rises into the cloud catches all the rain of its columns" {
+  storm = weathered(highest_awning())
+  expect storm.scene.solids[0].top(62) == 620 and storm.awnings[1].length == 1
+  expect storm.hits.is_empty() and storm.drained == rain_over(0, 139)
+}
+
+test "rain starts higher only where canvas is in the cloud" {
+  solids = weathered(highest_awning()).scene.solids
+  expect [17, 50, 51, 62, 63].map(column => rains_start(solids, column))
+    == [564, 564, 565, 620, 564]
+}

@@ -1,11 +1,12 @@
 // A market street: all that a puzzle gives, and that the player can't move.
 import ./bucket { Mark }
-import ./solid { Depth, Side, Slope, Solid, steepest }
+import ./solid { Depth, Side, Slope, Solid }
 
 pub const columns = 140
 pub const goods_height = 100
 
-// Rain starts here, so it has to be above the highest canvas that can be rigged.
+// Rain starts here, unless a long awning is higher still. Every storm's timing depends on it, so it
+// can't change without spoiling links and best rigs.
 pub const sky_height = 564
 
 pub table Wares | label: Str {
@@ -17,7 +18,6 @@ pub table Wares | label: Str {
   bread         | "Fula bread"
 }
 
-// However its awning is rigged, the tip stays under the rain.
 pub data Stall {
   trader: Text,
   wears_cap: Bool = false,
@@ -35,7 +35,7 @@ pub data Stall {
   // How many columns from the post its bucket can hang.
   cord: Int = 14,
   mark: Mark,
-} where post_height + steepest * (longest_reach - 1) <= sky_height
+}
 
 pub type FixtureKind = roof | gutter | sign(words: Text)
 
