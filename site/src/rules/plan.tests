@@ -1,6 +1,6 @@
 import ./rig { Setting }
-import ./samples { first_setting, first_stall, pair, rig_of, second_setting }
-import ./street { Fixture, Street }
+import ./samples { first_setting, first_stall, pair, rig_of, second_setting, second_stall }
+import ./street { Fixture, Stall, Street }
 
 test "each awning and bucket drips on the first thing under it" {
   expect drips(pair()) == [
@@ -35,4 +35,16 @@ test "a tip inside a bucket has no drip, and one that rests on its rim fills it"
   expect obstacle_at_lip(resting, 0) is none
   expect drips(resting)[0]
     == Drip { from: :awning(0), onto: :bucket(1), column: 39, top: 190, bottom: 190 }
+}
+
+test "tips that are planned below the road would run into it, and drip on nothing" {
+  long = Stall { ..first_stall, longest_reach: 45 }
+  facing = Stall { ..second_stall, left: 90, right: 95, post: 98, opens: :left, longest_reach: 45 }
+  diving = Setting { ..first_setting, height: 170, reach: each(34, 38, 45) }
+  rig = rig_of(Street { stalls: [long, facing] }, [
+    diving,
+    Setting { ..diving, reach: 45, bucket_column: 100 },
+  ])
+  expect obstacle_at_lip(rig, 0) == Part.road and obstacle_at_lip(rig, 1) == Part.road
+  expect drips(rig).map(drip => drip.from) == [:bucket(0), :bucket(1)]
 }

@@ -122,7 +122,8 @@ pub fn Street.solids(self) -> List<Solid> {
   for index, stall in @stalls { solids.push(stall.goods(index)) }
   for index, fixture in @fixtures { solids.push(fixture.solid(index)) }
 
-  // The road goes on past both ends of the street, since an awning may drip there.
-  solids.push(Solid { part: :road, left: -columns, right: 2 * columns, left_top: 0 })
+  // The road goes on past both ends of the street, since an awning may drip there. It's deep
+  // enough that no tip can be planned under it.
+  solids.push(Solid { part: :road, left: -columns, right: 2 * columns, left_top: 0, depth: 100 })
   solids
 }
