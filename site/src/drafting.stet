@@ -3,6 +3,7 @@ import icons { Icon }
 import ./bench { UndoAndRedo }
 import ./editor
 import ./holds { AddButton }
+import ./refusals
 import ./rules/additions { Kind }
 import ./rules/design { Design, FixtureDesign, Measure, StallDesign }
 import ./rules/edits { Piece }
@@ -204,17 +205,23 @@ view Amount(label: Str, measure: Measure? = none, amount: Int, on.set: Int) {
   live unit = unit_of(measure)
   live step = measure?.step else 1
 
+  // However the longest reach is mistyped, its refusal gives its limits.
+  fn refuse(reason: Str) {
+    limits = if measure is some(:longest_reach) { " {refusals.limits(:longest_reach)}" } else { "" }
+    editor.refuse(reason + limits)
+  }
+
   fn enter(typed: F64?) {
     // The bounds keep sums from overflowing. The rules give the real limits.
-    exact = (typed else return editor.refuse("That needs a number.")).clamp(-1e6, 1e6) * @unit.scale
+    exact = (typed else return refuse("That needs a number.")).clamp(-1e6, 1e6) * @unit.scale
     if (exact - exact.round()).abs() < 1e-6
         and exact.round().to_int() is some(whole)
         and whole % @step == 0 {
       on.set(whole)
     } else if @unit.scale == 1.0 {
-      editor.refuse("That needs a whole number.")
+      refuse("That needs a whole number.")
     } else {
-      editor.refuse("Everything moves in steps of 10 cm.")
+      refuse("Everything moves in steps of 10 cm.")
     }
   }
 

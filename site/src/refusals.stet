@@ -22,7 +22,7 @@ pub fn reason(flaw: Flaw) -> Text {
   }
 }
 
-fn limits(measure: Measure) -> Text {
+pub fn limits(measure: Measure) -> Text {
   (least, most) = (measure.least, measure.most)
   lengths = "{words.length(least)} to {words.length(most)}"
   heights = "{words.meters(least)} to {words.meters(most)}"

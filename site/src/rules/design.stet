@@ -47,7 +47,7 @@ pub table Measure | least: Int | most: Int | step: Int {
   width           | 5          | 25        | 1
   mark            | 1          | 300       | 1
   post_height     | 170        | 400       | 10
-  longest_reach   | 5          | 30        | 1
+  longest_reach   | 5          | 45        | 1
   cord            | 5          | 44        | 1
   length          | 5          | 60        | 1
   top             | 120        | 430       | 10
@@ -166,7 +166,7 @@ spec fn is_fair_stall(stall: StallDesign) -> Bool {
     and 1 <= stall.mark <= 300
     and 170 <= stall.post_height <= 400
     and stall.post_height % 10 == 0
-    and 5 <= stall.longest_reach <= 30
+    and 5 <= stall.longest_reach <= 45
     and 5 <= stall.cord <= 44
     and 0 <= stall.left
     and stall.left + stall.width <= 140

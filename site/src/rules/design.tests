@@ -23,6 +23,7 @@ test "each flaw is given its own reason" {
   expect changed(it => it.stalls[1].trader = "ɛ".repeat(20)).settings.size == 3
   expect changed(it => it.pace = 7) fails Flaw.beyond(:pace)
   expect changed(it => it.stalls[0].post_height = 345) fails Flaw.beyond(:post_height)
+  expect changed(it => it.stalls[0].longest_reach = 46) fails Flaw.beyond(:longest_reach)
   expect changed(it => it.stalls[2].left = 124) fails Flaw.goods_outside("Isatu")
   expect changed(it => it.stalls[0].left = 2) fails Flaw.post_outside("Fatmata")
   expect changed(it => it.fixtures[0].left = 125) fails Flaw.fixture_outside
@@ -37,6 +38,16 @@ test "each flaw is given its own reason" {
     _,
     :overlap(:fixture(1), :bucket(0)),
   )
+}
+
+test "the highest post can have the longest reach" {
+  rig = changed(it => {
+    it.stalls[0].post_height = 400
+    it.stalls[0].longest_reach = 45
+  })
+
+  expect rig.turned(0, :reach, 99)?.settings[0].reach == 45
+  expect rig.turned(1, :reach, 99)?.settings[1].reach == 30
 }
 
 test "no number, however large, makes the check panic" {
