@@ -1,6 +1,7 @@
 // Awnings that reach further than 3.0 m, on a street of the player's own.
 import test_tabs { BrowserTab, css, open_tab, role }
-import ./steps { all_saved, best_canvas, enter, open_own, refusal, set_reach, storm }
+import ./rules/link { altered }
+import ./steps { all_saved, best_canvas, enter, open_own, refusal, set_reach, share, storm }
 
 with test_tabs
 
@@ -96,6 +97,29 @@ test "the longest reach can come down to the rigged reach and no further, as one
   tab.click("Undo")
   expect tab.value("Longest reach") == "4.5" and best_canvas(tab) == "6.9 m"
   expect all_saved(tab) == before
+}
+
+test "a link and a copy keep the longer reach, and a link with one of 4.6 m is refused" {
+  set_time_limit(120s)
+  maker = with_long_rig()
+  set_reach(maker, "Adama", 36)
+  address = share(maker)
+  friend = open_tab(address, browser: "friend")
+  expect friend.texts(css(".canvas-used")) == ["6.8 m of canvas, 6.9 m for a second star"]
+  expect storm(friend) == "0 1,061 15"
+  for (reach, canvas, stars) in [(45, "7.7 m", 1), (37, "6.9 m", 2)] {
+    set_reach(friend, "Adama", reach)
+    expect storm(friend) == "0 0 0" and best_canvas(friend) == canvas
+    expect friend.count(css(".own-streets .earned")) == stars
+  }
+
+  friend.click("Make a street")
+  expect friend.value("Longest reach") == "4.5"
+
+  before = all_saved(friend)
+  (start, some(code)) = address.cut('=') else panic("it's a link")
+  friend.visit("{start}={altered(code, it => it.stalls[0].longest_reach = 46)}")
+  expect friend.has_text(css(".notice"), "breaks the limits") and all_saved(friend) == before
 }
 
 test "a long awning stops against a neighbor's, or passes under his roll" {

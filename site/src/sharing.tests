@@ -1,4 +1,4 @@
-import test_tabs { BrowserTab, css, open_tab, role }
+import test_tabs { BrowserTab, css, open_blank_tab, open_tab, role }
 import ./rules/link { forged }
 import ./rules/samples { lean_rig }
 import ./steps {
@@ -69,6 +69,26 @@ test "a received street plays like the six, and the same link keeps its progress
   }
 
   expect tab.count(css("[role=tab] .earned")) == 0
+}
+
+// The page wrote these texts when no reach could be over 3.0 m.
+test "a link that was opened before awnings grew still has its street, stars and best rig" {
+  tab = open_blank_tab()
+  tab.store(
+    :local,
+    "street/link-6ad38f1dad34c8c993730de6e4d88db0",
+    `{"number":1,"street":{"received":[{"name":"Lumley","market":"sani_abacha","pace":4,"stalls":[{"trader":"Fatmata","wears_cap":false,"color":0,"wares":"peppers","left":35,"width":17,"opens":"right","mark":40,"post_height":340,"longest_reach":30,"cord":14},{"trader":"Sorie","wears_cap":true,"color":1,"wares":"gara","left":71,"width":17,"opens":"right","mark":45,"post_height":340,"longest_reach":30,"cord":14},{"trader":"Isatu","wears_cap":false,"color":2,"wares":"rice","left":107,"width":17,"opens":"right","mark":45,"post_height":340,"longest_reach":30,"cord":14}],"fixtures":[{"shape":{"gutter":"right"},"left":12,"length":16,"top":360}]},[{"height":300,"reach":23,"slope":-3,"bucket_column":27,"bucket_height":300},{"height":300,"reach":23,"slope":-3,"bucket_column":54,"bucket_height":180},{"height":300,"reach":14,"slope":-3,"bucket_column":90,"bucket_height":180}],67]}}`,
+  )
+  tab.store(
+    :local,
+    "best",
+    `{"link-6ad38f1dad34c8c993730de6e4d88db0":[{"height":300,"reach":23,"slope":-3,"bucket_column":27,"bucket_height":300},{"height":300,"reach":23,"slope":-3,"bucket_column":54,"bucket_height":180},{"height":300,"reach":21,"slope":-3,"bucket_column":90,"bucket_height":180}]}`,
+  )
+  tab.store(:local, "records", `{"least":{"link-6ad38f1dad34c8c993730de6e4d88db0":67}}`)
+  before = all_saved(tab)
+  tab.visit(lumleys_link())
+  expect listed(tab) == ["Lumley"] and stars(tab) == [2] and best_canvas(tab) == "6.7 m"
+  expect storm(tab) == "0 0 232" and all_saved(tab) == before
 }
 
 test "another puzzle with the same name is a separate street, in a tab that's already playing" {

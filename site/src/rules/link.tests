@@ -9,6 +9,13 @@ pub fn forged(change: fn(edit Design), start: List<Setting> = lean_rig(isatus_re
   seal(Letter { design, start, solution: lean_rig() })
 }
 
+// The same link, with a change to its street.
+pub fn altered(code: Str, change: fn(edit Design)) -> Text {
+  var letter = unseal(code) else panic("it's a link")
+  change(edit letter.design)
+  seal(letter)
+}
+
 fn sound() -> Text {
   forged(_ => {})
 }
