@@ -55,6 +55,9 @@ dialog { width: min(36rem, 100% - 20px); max-width: none; background: var(--pane
 .theater { position: relative; container: theater / inline-size }
 .banner:not(:empty) { margin-top: 10px }
 
+/* The taller picture is narrower, unless it would then scroll, so that the controls stay put. */
+.theater:has(.tall) { width: clamp(100% * 630 / 710, 860px, 100%); margin-inline: auto }
+
 @media (width >= 900px) {
   .banner { position: absolute; top: 0; left: 50%; width: max-content; translate: -50% }
 }

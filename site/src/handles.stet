@@ -41,7 +41,8 @@ pub view Handles() {
 }
 
 view Handle(index: Int, grip: Grip) {
-  stall = workshop.rig.street.stalls[index]
+  street = workshop.rig.street
+  stall = street.stalls[index]
   spot = grip.spot(workshop.rig.settings[index], stall)
 
   // On a made street a tip can be past the end, and its handle waits at the edge.
@@ -66,7 +67,7 @@ view Handle(index: Int, grip: Grip) {
     class.chosen={index == workshop.selected}
     aria-label="{stall.trader}’s {grip.label}"
     style.left="{100.0 * F64(frame.middle_x(column)) / F64(frame.width)}%"
-    style.top="{100.0 * F64(-spot.height - frame.top) / F64(frame.height)}%"
+    style.top="{100.0 * F64(-spot.height - frame.top(street)) / F64(frame.height(street))}%"
     on.pointerdown={begin_drag(event, index, grip)}
     on.pointermove={}
     on.focus={workshop.select(index)}

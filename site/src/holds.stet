@@ -9,6 +9,7 @@ import ./rules/edits { Piece }
 import ./rules/hold { Hold, holds }
 import ./rules/solid { column_cm }
 import ./words
+import ./workshop
 
 type Carried = part(Piece, Hold) | addition(Kind)
 
@@ -58,7 +59,7 @@ fn follow(event: PointerEvent) {
       editor.drag_in(
         kind,
         to_steps(event.client_x - picture.x, picture.width),
-        -frame.top - from_top,
+        -frame.top(workshop.rig.street) - from_top,
       )
     }
   }
@@ -168,6 +169,7 @@ fn percent(part: Int, whole: Int) -> F64 { 100.0 * F64(part) / F64(whole) }
 
 view Handle(design: Design, piece: Piece, hold: Hold) {
   place = area(design, piece, hold)
+  street = workshop.rig.street
   is_chosen = piece == editor.in_hand
 
   action keep_in_hand() {
@@ -199,9 +201,9 @@ view Handle(design: Design, piece: Piece, hold: Hold) {
     class.rises={place.fall < 0}
     aria-label="{words.piece(design, piece)}, {hold.label}"
     style.--x="{percent(place.x, frame.width)}%"
-    style.top="{percent(place.y - frame.top, frame.height)}%"
+    style.top="{percent(place.y - frame.top(street), frame.height(street))}%"
     style.--width="{percent(place.width, frame.width)}%"
-    style.--height="{percent(place.height, frame.height)}%"
+    style.--height="{percent(place.height, frame.height(street))}%"
     on.pointerdown={begin_drag(event, :part(piece, hold))}
     on.pointermove={}
     on.focus={editor.choose(piece)}

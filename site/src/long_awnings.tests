@@ -162,3 +162,107 @@ test "the six streets and a new stall still have their own longest reach" {
   tab.click("Add a stall")
   expect tab.value("Trader") == "Saidu" and tab.value("Longest reach") == "3.0"
 }
+
+const picture = role(:group, "The market street")
+
+// Sani Abacha Street, where Fatmata has the highest post and the longest reach.
+fn tallest() -> BrowserTab {
+  tab = open_tab("/")
+  tab.click("Make a street")
+  enter(tab, "Post’s height", "4.0")
+  enter(tab, "Longest reach", "4.5")
+  tab
+}
+
+fn is_inside(tab: BrowserTab, inner: Str, outer: Str) -> Bool {
+  (part, whole) = (tab.bounding_box(css(inner)), tab.bounding_box(css(outer)))
+  whole.y <= part.y and part.y + part.height <= whole.y + whole.height
+}
+
+test "only a street with a long awning has the taller picture" {
+  tab = tallest()
+  expect tab.attribute(picture, "viewBox") == "0 -640 1400 710"
+  enter(tab, "Longest reach", "3.0")
+  expect tab.attribute(picture, "viewBox") == "0 -560 1400 630"
+  expect tab.attribute(css(".overview"), "viewBox") == "0 -450 1400 480"
+}
+
+test "in a wide window, the taller picture moves no control, and it fits a phone" {
+  tab = tallest()
+  tab.resize(1366, 800)
+  panel = tab.bounding_box(css(".panel"))
+  enter(tab, "Longest reach", "3.0")
+  gap = tab.bounding_box(css(".panel")).y - panel.y
+  expect gap.abs() < 1.0
+  tab.click("Undo")
+  tab.resize(390, 800)
+  expect not tab.overflows_horizontally(css("html"))
+}
+
+test "the tip goes as far as the longest reach, by dragging and by the arrow keys" {
+  set_time_limit(120s)
+  tab = tallest()
+  tab.click("Rig")
+  set_awning(tab, "Fatmata", 400, 5, 43)
+  for _ in 0..3 { tab.press_in(role(:button, "Fatmata’s awning tip"), "right") }
+  expect tab.value("Reach") == "45"
+
+  // The tip starts as high as any can be, in column 76.
+  for (x, height, readings) in [(565.0, 397.0, "2.5 m, level"), (900.0, 177.0, "4.5 m, 50% down")] {
+    tab.hover(role(:button, "Fatmata’s awning tip"))
+    tab.pointer_down()
+    tab.point_at(picture, x, -height)
+    tab.pointer_up()
+    expect tab.texts(css(".reading"))[1..3].join(", ") == readings
+  }
+}
+
+test "the highest and the lowest tips show in the plan and in the small picture" {
+  set_time_limit(120s)
+  tab = tallest()
+  tab.click("Rig")
+  tab.resize(800, 800)
+  (height, slope) = each((400, 5), (170, -5))
+  set_awning(tab, "Fatmata", height, slope, 45)
+  expect is_inside(tab, ".stall-0 .planned", ".street")
+  expect is_inside(tab, ".overview .stall-0", ".overview")
+  tip = tab.bounding_box(css(".grip-tip.stall-0"))
+  street = tab.bounding_box(css(".street"))
+  expect street.y + 8.0 < tip.y + tip.height / 2.0 < street.y + street.height - 8.0
+}
+
+test "awnings that meet in the cloud show in the replay, with their label" {
+  set_time_limit(120s)
+  tab = tallest()
+  tab.click(css(".picker button", text: "Isatu"))
+  enter(tab, "From", "10.0")
+  tab.type("Post", "at right")
+  for (field, text) in [("Post’s height", "4.0"), ("Longest reach", "4.5"), ("Mark", "1")] {
+    enter(tab, field, text)
+  }
+
+  tab.click("Rig")
+  for trader in ["Isatu", "Fatmata"] { set_awning(tab, trader, 400, 5, 45) }
+  tab.click("Let the rain come")
+  tab.click("Skip to the end")
+  tab.click(
+    css(
+      ".sentence",
+      text: "Isatu’s awning stopped against Fatmata’s awning, after 4.3 m of its 4.5 m.",
+    )
+  )
+  expect tab.texts(css(".callout text")).has("Blocked")
+  top = tab.bounding_box(css(".street")).y
+  expect tab.bounding_boxes(css(".awning, .callout rect")).all(it => it.y >= top)
+}
+
+test "in the taller picture, a sign lands where it's dropped and has its handle there" {
+  tab = tallest()
+  tab.hover(role(:button, "Add a sign"))
+  tab.pointer_down()
+  tab.point_at(picture, 900.0, -400.0)
+  tab.pointer_up()
+  expect (tab.value("From"), tab.value("Top")) == ("8.5", "4.0")
+  (handle, sign) = (tab.bounding_box(css(".hold-whole.chosen")), tab.bounding_box(css(".sign")))
+  expect (handle.y + handle.height / 2.0 - sign.y - sign.height / 2.0).abs() < 2.0
+}

@@ -3,14 +3,18 @@ import ./picture/frame { middle_x, outline }
 import ./rules/solid { Part }
 import ./rules/storm { Storm }
 
-// The sky above the highest post is left out, to save room.
-const top = -450
-const height = 480
-
 // The large picture is `pixels` wide, and has been scrolled by `scrolled` of them. `on.choose` gets
 // the place that was tapped, in centimeters along the street.
 pub view Overview(storm: Storm, shows_plans: Bool, pixels: Int, scrolled: F64, on.choose: Int) {
   scale = F64(frame.width) / F64(pixels)
+  street = storm.rig.street
+
+  // Unless a long awning may be there, the sky above the highest post is left out, to save room.
+  (top, height) = if frame.is_tall(street) {
+    (frame.top(street), frame.height(street))
+  } else {
+    (-450, 480)
+  }
 
   <svg
     class="overview"
@@ -22,10 +26,10 @@ pub view Overview(storm: Storm, shows_plans: Bool, pixels: Int, scrolled: F64, o
     )}
   >
     <rect class="road" width={frame.width} height={height + top}/>
-    for index, fixture in storm.rig.street.fixtures key index {
+    for index, fixture in street.fixtures key index {
       <path class="fixture" d={outline(fixture.solid(index))}/>
     }
-    for index, stall in storm.rig.street.stalls key index {
+    for index, stall in street.stalls key index {
       length = if shows_plans {
         storm.rig.settings[index].reach
       } else {

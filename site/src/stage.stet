@@ -77,13 +77,13 @@ pub view Stage() {
   var scrolled = 0.0
 
   <div class="stage" id="stage" on.scroll={@scrolled = event.left}>
-    <div class="street" style.min-width="{least_pixels}px">
+    <div class="street" class.tall={frame.is_tall(@street)} style.min-width="{least_pixels}px">
       <svg
-        viewBox="0 {frame.top} {frame.width} {frame.height}"
+        viewBox="0 {frame.top(@street)} {frame.width} {frame.height(@street)}"
         role="group"
         aria-label="The market street"
       >
-        <Backdrop market={workshop.place.backdrop()}>
+        <Backdrop market={workshop.place.backdrop()} top={frame.top(@street)}>
           if playback.is_at_end and @storm.is_dry() { <Rainbow/> }
         </Backdrop>
         <Bunting/>
@@ -96,7 +96,7 @@ pub view Stage() {
         <Water storm={@storm}/>
         <Cloud storm={@storm}/>
         <AwningsAndBuckets/>
-        <Callouts incidents={playback.incidents} tick={playback.tick}/>
+        <Callouts incidents={playback.incidents} tick={playback.tick} top={frame.top(@street)}/>
       </svg>
       if editor.is_on and editor.proposed is some(design) {
         <Holds design={design}/>

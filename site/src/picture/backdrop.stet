@@ -18,7 +18,7 @@ table light(market: Market) -> Light {
 }
 
 // The children are drawn between the distance and the buildings.
-pub view Backdrop(market: Market, children: view()) {
+pub view Backdrop(market: Market, top: Int, children: view()) {
   day = light(market)
 
   <defs>
@@ -34,14 +34,14 @@ pub view Backdrop(market: Market, children: view()) {
     </pattern>
   </defs>
   <g class="backdrop" data-market={market.name}>
-    <rect y={frame.top} width={frame.width} height={-frame.top} fill="url(#sky)"/>
+    <rect y={top} width={frame.width} height={-top} fill="url(#sky)"/>
     <circle cx={day.sun.0} cy={day.sun.1} r="90" fill="#fff6d6" opacity="0.45"/>
     <circle cx={day.sun.0} cy={day.sun.1} r="46" fill="#fffbe8"/>
     <Distance market={market}/>
     children()
     <Buildings market={market}/>
-    <rect y={frame.top} width={frame.width} height={-frame.top} fill={day.haze} opacity="0.42"/>
-    <rect width={frame.width} height={frame.height + frame.top} fill="#9c4f2e"/>
+    <rect y={top} width={frame.width} height={-top} fill={day.haze} opacity="0.42"/>
+    <rect width={frame.width} height={frame.bottom} fill="#9c4f2e"/>
     <rect width={frame.width} height="7" fill="#6f3620"/>
   </g>
 }

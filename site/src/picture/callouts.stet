@@ -5,7 +5,7 @@ import ../telling
 import ./frame { middle_x }
 
 // Only a stall's latest incident has a label, so that they don't pile up.
-pub view Callouts(incidents: [Incident], tick: Int) {
+pub view Callouts(incidents: [Incident], tick: Int, top: Int) {
   shown = incidents.filter(
     it => it.tick <= tick and (it.is_trouble() or tick < it.tick + ticks_per_second)
   )
@@ -18,11 +18,13 @@ pub view Callouts(incidents: [Incident], tick: Int) {
     >
       <circle r="17"/>
       if shown.last_where(it => it.stall == incident.stall) == incident {
-        // A label hangs below its ring where a face or a bucket may be above it.
+        // A label hangs below its ring where a face or a bucket may be above it, or where the
+        // picture ends.
+        is_below = incident.event is :soaked(_, _) | :released or incident.spot.height + 50 > -top
         <Label
           words={telling.headline(incident.event)}
           ring_x={middle_x(incident.spot.column)}
-          y={if incident.event is :soaked(_, _) | :released { 36 } else { -36 }}
+          y={if is_below { 36 } else { -36 }}
         />
       }
     </g>

@@ -1,10 +1,20 @@
 // The picture is measured in centimeters. The road is at y = 0, so a height h is drawn at y = -h.
 import ../rules/solid { Solid, column_cm }
-import ../rules/street
+import ../rules/street { Street, columns }
 
-pub const width: Int = street.columns * column_cm
-pub const top = -560
-pub const height = 630
+pub const width: Int = columns * column_cm
+pub const bottom = 70
+
+// A tip can be 545 cm up with a reach of 3.0 m, and 620 cm with the longest. This goes by neither
+// the rig nor the posts, so that the picture never moves under a drag.
+pub fn is_tall(street: Street) -> Bool { street.stalls.any(stall => stall.longest_reach > 30) }
+
+// A dragged gutter's height is counted from here, so it has to be a multiple of 10.
+pub fn top(street: Street) -> Int {
+  if is_tall(street) { -640 } else { -560 }
+}
+
+pub fn height(street: Street) -> Int { bottom - top(street) }
 
 // The line across the street, from which the buckets hang.
 pub const line_y = -462

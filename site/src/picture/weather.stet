@@ -25,9 +25,9 @@ pub view Shadow(storm: Storm) {
     class="overcast"
     class.cleared={has_cleared(storm)}
     x={front_x(storm) - 1740}
-    y={frame.top}
+    y={frame.top(storm.rig.street)}
     width="2000"
-    height={frame.height}
+    height={frame.height(storm.rig.street)}
     fill="url(#gloom)"
   />
 }
@@ -36,7 +36,7 @@ pub view Cloud(storm: Storm) {
   <g
     class="overcast"
     class.cleared={has_cleared(storm)}
-    transform="translate({front_x(storm)} {frame.top})"
+    transform="translate({front_x(storm)} {frame.top(storm.rig.street)})"
   >
     for i in 0..cloud_puffs {
       <circle cx={120 - i * 50} cy={min(i * 12 - 6, 18)} r={38 + i * 7 % 17} fill="#5a6f86"/>
