@@ -21,6 +21,7 @@ fn crowded_street() -> Draft {
     width: 5,
     opens: if color == 0 or color >= 4 { :left } else { :right },
     mark: 300,
+    longest_reach: 45,
     cord: 44,
   })
 
@@ -35,7 +36,7 @@ fn crowded_street() -> Draft {
 
   settings = List.filled_by(6, i => Setting {
     height: 200 + 20 * i,
-    reach: 30,
+    reach: 45,
     slope: -1,
     bucket_column: [20, 24, 28, 112, 116, 120][i],
     bucket_height: 140,
