@@ -95,8 +95,18 @@ pub fn incidents_of(end: Storm) -> List<Incident> {
   for stall in 0..end.buckets.size {
     invariant every incident in incidents { really_happened(incident, end) }
     invariant every done in 0..stall {
-      (if release(end, done) is some(it) { incidents.has(it) })
-        and (if blockage(end, done) is some(it) { incidents.has(it) })
+      if release(end, done) is some(it) { incidents.has(it) }
+    }
+
+    // A blockage is told by its own stall, or by the earlier one that it blocked in turn.
+    invariant every blocked in 0..end.awnings.size {
+      if end.awnings[blocked].stop?.obstacle is some(obstacle)
+          and (blocked < stall
+            or (obstacle is :awning(other)
+              and other < stall
+              and stopped_against(end, other, blocked))) {
+        any incident in incidents { tells_of_blockage(incident, blocked) }
+      }
     }
 
     if release(end, stall) is some(incident) { incidents.push(incident) }
@@ -118,17 +128,6 @@ pub fn incidents_of(end: Storm) -> List<Incident> {
         and all.has(it)
         and it.stall == stall
         and it.event == :released
-    }
-  }
-
-  // A blockage is told by its own stall, or by the earlier one that it blocked in turn.
-  prove every stall in 0..end.awnings.size {
-    if end.awnings[stall].stop?.obstacle is some(obstacle) {
-      (blockage(end, stall) is some(own) and all.has(own) and tells_of_blockage(own, stall))
-        or (obstacle is :awning(other)
-          and blockage(end, other) is some(it)
-          and all.has(it)
-          and tells_of_blockage(it, stall))
     }
   }
 
