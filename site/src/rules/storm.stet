@@ -250,7 +250,14 @@ pub fn Storm.advance(edit self) {
   @move_drops()
   @pour_buckets()
   @unroll_awnings()
+  spec before_rain = @drops
+  prove every at in carried.size..before_rain.size { is_just_poured(before_rain[at], @rig) }
   @rain()
+  prove every at in before_rain.size..@drops.size {
+    is_new_rain(@drops[at], @rig, @scene.solids, @tick)
+  }
+
+  prove every at in carried.size..before_rain.size { is_just_poured(@drops[at], @rig) }
 }
 
 fn Storm.move_drops(edit self) {
@@ -324,6 +331,10 @@ fn Storm.unroll_awnings(edit self) {
 }
 
 fn Storm.rain(edit self) {
+  claim every at in old @drops.size..@drops.size {
+    is_new_rain(@drops[at], @rig, @scene.solids, @tick)
+  }
+
   claim every column in 0..columns {
     count_rain(@drops, column)
       == count_rain(old @drops, column)
@@ -333,6 +344,10 @@ fn Storm.rain(edit self) {
   if @tick > @rain_ends() { return }
 
   for column in 0..min(@tick / @rig.street.pace, columns) {
+    invariant every at in old @drops.size..@drops.size {
+      is_new_rain(@drops[at], @rig, @scene.solids, @tick)
+    }
+
     invariant every c in 0..columns {
       count_rain(@drops, c)
         == count_rain(old @drops, c)
