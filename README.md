@@ -22,7 +22,8 @@ In a narrow window the street scrolls sideways. Tap the small picture under it t
 
 The street is cut into columns of 10 cm, and time into fortieths of a second. All of it is in whole numbers and nothing is random, so a rig always meets the same storm. The proofs are about calls that return, so they don't rule out a panic.
 
-- **The rain meets the street that you rigged.** It's proved that a rig is accepted if, and only if, its settings are within their limits and on their steps, and nothing in it overlaps. At every tick, each awning starts on its post at your height and slope, and is as long as it has unrolled. The buckets are where you hung them, the goods, fixtures and road are where the street has them, and nothing else is solid. Nothing is ever higher than where the rain starts.
+- **The rain meets the street that you rigged.** It's proved that a rig is accepted if, and only if, its settings are within their limits and on their steps, and nothing in it overlaps. At every tick, each awning starts on its post at your height and slope, and is as long as it has unrolled. The buckets are where you hung them, the goods, fixtures and road are where the street has them, and nothing else is solid. Each new raindrop starts 5.64 m up, or on the highest thing in its column if that's higher, so nothing is ever above it. On a rig with no reach over 3.0 m and no roll over 4.0 m, it's always 5.64 m.
+- **No awning is rigged past its own stall's longest reach.** It's proved of every rig, whether it came from a control, an edit, a save or a link, and no awning unrolls past its rigged reach. That the slider, the tip and the arrow keys go all the way there is only tested.
 - **Rain lands on the first surface in its path.** It's proved that a drop falls straight down if nothing is in its path, and otherwise lands on the highest thing that is. On an awning or a fixture it keeps moving toward the low end, and drips off nowhere else. In every tick, each moving drop goes on from just where that left it. The only new drops are rain from the cloud behind the front, and a bucket's water, which leaves from its bottom as that bucket's runoff. From when the front has passed a column until the rain ends, it gets exactly one drop in every 16 ticks, and no storm ends before every column has had some.
 - **A catch releases only once, when its bucket reaches the marked weight.** It's proved that a bucket catches exactly the drops that land in it and holds them all until its own stall's mark, that the catch is released in the tick when the mark is reached, and that the time of a release never changes afterward. No awning unrolls before its own catch is released.
 - **An obstructed awning stops where it touches.** It's proved that from its release, an awning goes one column further in every second tick, until it has its full reach or something is in the place of its next column. The obstacle that it names is really there, and it never moves once it has stopped. No two solid things ever overlap or cross.
@@ -49,6 +50,7 @@ These are only tested, by examples:
 - Each moment of the replay is the storm as it was then. Only its rig and its tick are proved.
 - The page draws everything where the rules have it, and shows the right counts and words.
 - The dotted lines show where water would drip. It's only proved that none goes through a bucket, goods or a fixture.
+- A link and a save from before reaches grew still give the same street, storm, stars and best rig.
 - Every street starts wet, can be kept dry, and has a second star that can be won.
 - Sliders, dragging, keys, hints, undo, Best rig, saving, a second tab and a phone's screen.
 - The editor's fields and handles, the backdrops and the small picture. What Share says if the browser won't copy isn't tested.
@@ -65,7 +67,7 @@ These are only tested, by examples:
 - R and P act once for each press. The arrow keys, comma, full stop, Undo and Redo repeat while they're held.
 - Only the newest hint's message shows, for five seconds, where it covers no control.
 - The canvas that counts toward the second star is the reach that you set, whether or not it all unrolls.
-- The plan says so if a tip would be inside a bucket, goods or a fixture. It doesn't warn of canvas that would pass through something, since finding that out is the puzzle.
+- The plan says so if a tip would be inside a bucket, goods, a fixture or the road. It doesn't warn of canvas that would pass through something, since finding that out is the puzzle.
 - A star is saved when the storm's first showing ends or is left, so that it doesn't spoil the ending. After a reload in the middle, the storm has to be run again.
 
 ## Making a street, and sharing it
@@ -96,8 +98,9 @@ Where the tickets were silent:
 - When a post moves, its roll and bucket go just as far the same way, even if the post changes ends.
 - An awning counts as its roll until the storm. So its canvas may be planned through something, as in the six, or past the end of the street.
 - Rain starts 5.64 m up, and a long awning can rise to 6.2 m. Canvas that's so high is in the cloud, and its columns' rain starts on it, so it shelters what's under it like any other. Starting all the rain higher would have changed the old storms.
+- An incident's label hangs below its ring if the top of the picture would cut it off.
 - A long awning can slope down into the road. It stops there as at any obstacle, and the plan says so.
-- A street with any longest reach over 3.0 m has a taller picture, so that every tip shows and can be picked up. Its small picture is taller too.
+- A street with any longest reach over 3.0 m has a taller picture, so that every tip shows and can be picked up. In a wide window it's narrower too, so that the controls stay put. Its small picture shows all of that height.
 - A new stall, gutter or sign goes wherever there's room, unless it's dragged in. A stall is made narrow if it has to be.
 - A gutter that's resized or turned round keeps the height of its highest point.
 - A drag that ends where its edit is refused changes nothing.
