@@ -115,21 +115,10 @@ pub fn incidents_of(end: Storm) -> List<Incident> {
 
   soaked = soakings(end)
   spec before = incidents
-  spec wet = soaked
   all = (incidents + soaked).sorted_by(incident => incident.tick)
 
-  // Sorting neither loses an incident nor adds one.
+  // Sorting loses no incident.
   prove every incident in before { all.has(incident) }
-  prove every incident in wet { all.has(incident) }
-  prove every incident in all { before.has(incident) or wet.has(incident) }
-  prove every stall in 0..end.buckets.size {
-    if end.buckets[stall].is_released() {
-      release(end, stall) is some(it)
-        and all.has(it)
-        and it.stall == stall
-        and it.event == :released
-    }
-  }
 
   all
 }

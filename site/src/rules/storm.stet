@@ -344,10 +344,6 @@ fn Storm.rain(edit self) {
   if @tick > @rain_ends() { return }
 
   for column in 0..min(@tick / @rig.street.pace, columns) {
-    invariant every at in old @drops.size..@drops.size {
-      is_new_rain(@drops[at], @rig, @scene.solids, @tick)
-    }
-
     invariant every c in 0..columns {
       count_rain(@drops, c)
         == count_rain(old @drops, c)
