@@ -20,34 +20,43 @@ In a narrow window the street scrolls sideways. Tap the small picture under it t
 
 ## The rules, and what's proved
 
-The street is cut into columns of 10 cm, and time into fortieths of a second. All of it is in whole numbers and nothing is random, so a rig always meets the same storm. The proofs are about calls that return, so they don't rule out a panic.
+The street is cut into columns of 10 cm, and time into ticks, forty to a second. All of it is in whole numbers and nothing is random, so a rig always meets the same storm. A rig is the settings of all of a street's awnings and buckets, and a fixture is a gutter, a sign or the shop's roof.
 
-- **The rain meets the street that you rigged.** It's proved that a rig is accepted if, and only if, its settings are within their limits and on their steps, and nothing in it overlaps. At every tick, each awning starts on its post at your height and slope, and is as long as it has unrolled. The buckets are where you hung them, the goods, fixtures and road are where the street has them, and nothing else is solid. Each new raindrop starts 5.64 m up, or on the highest thing in its column if that's higher, so nothing is ever above it. On a rig with no reach over 3.0 m and no roll over 4.0 m, it's always 5.64 m.
+The proofs are about the rules, and about calls that return, so they don't rule out a panic. Three jobs that many of the rules rely on are only tested:
+
+- Handing the rules what you asked for, such as the right stall and the right step to undo, and showing their answers.
+- Building a made or received street to the measures that it was given, such as its marks, its longest reaches and where its posts stand.
+- Saving streets, rigs, stars and best rigs in the browser, and reading the newest back, whatever other tabs do.
+
+Each rule is followed by the part of it that's proved.
+
+- **The rain meets the street that you rigged.** It's proved that a rig is accepted if, and only if, its settings are within their limits and on their steps, and nothing overlaps while its awnings are rolled up. At every tick, each awning starts on its post at your height and slope, and is as long as it has unrolled. The buckets are where you hung them, the goods, fixtures and road are where the street has them, and nothing else is solid. Each new raindrop starts 5.64 m up, or on the highest thing in its column if that's higher, so nothing is ever above it. On a rig with no reach over 3.0 m and no roll over 4.0 m, it's always 5.64 m.
 - **No awning is rigged past its own stall's longest reach.** It's proved of every rig, whether it came from a control, an edit, a save or a link, and no awning unrolls past its rigged reach. That the slider, the tip and the arrow keys go all the way there is only tested.
-- **Rain lands on the first surface in its path.** It's proved that a drop falls straight down if nothing is in its path, and otherwise lands on the highest thing that is. On an awning or a fixture it keeps moving toward the low end, and drips off nowhere else. In every tick, each moving drop goes on from just where that left it. The only new drops are rain from the cloud behind the front, and a bucket's water, which leaves from its bottom as that bucket's runoff. From when the front has passed a column until the rain ends, it gets exactly one drop in every 16 ticks, and no storm ends before every column has had some.
-- **A catch releases only once, when its bucket reaches the marked weight.** It's proved that a bucket catches exactly the drops that land in it and holds them all until its own stall's mark, that the catch is released in the tick when the mark is reached, and that the time of a release never changes afterward. No awning unrolls before its own catch is released.
-- **An obstructed awning stops where it touches.** It's proved that from its release, an awning goes one column further in every second tick, until it has its full reach or something is in the place of its next column. The obstacle that it names is really there, and it never moves once it has stopped. No two solid things ever overlap or cross.
+- **Rain lands on the first surface in its path.** It's proved that a drop falls straight down if nothing is in its path, and otherwise lands on the highest thing that is. On an awning or a fixture it keeps moving toward the low end, and drips off nowhere else. Each tick takes a drop on from just where the last one left it. The only new drops are rain from behind the storm's front, and a bucket's water, which leaves from its bottom as that bucket's runoff. From when the front has passed a column until the rain ends, that column gets exactly one drop in every 16 ticks, and no storm ends before every column has had some.
+- **A catch releases only once, when its bucket reaches the marked weight.** It's proved that a bucket catches exactly the drops that land in it, and holds them all until they reach its own stall's mark. The catch is released in that tick, and the time of a release never changes afterward. No awning unrolls before its own catch is released.
+- **An obstructed awning stops where it touches.** It's proved that from its release, an awning goes one column further in every second tick, until it has its full reach or something is in the way of its next column. The obstacle that it names is really there, and an awning never moves once it has stopped. No two solid things ever overlap or cross.
 - **Every stall's wetness is the exact count of drops that hit its goods.** It's proved that wetness starts at zero and grows in each tick by exactly the drops that land on that stall's goods, each recorded with its time, column and source. No drop is lost or counted twice: those that have fallen always equal those that are moving, in buckets, on goods and drained. A replay doesn't end while a drop is moving, an open bucket has water or an awning is unrolling.
-- **The report tells what happened.** It's proved that its incidents are in order of time, and include every release, blocked awning and drop on the goods. Each release and blockage is a real one, at its real time, and two awnings "blocked each other" exactly if each stopped against the other. Each soaking counts exactly the drops that have its cause. Rain is never called runoff, nor runoff rain, and runoff is blamed on the last thing that it touched.
-- **Only a wholly dry street earns a star.** It's proved that noting a storm gives no star if any stall is wet, and otherwise one, or two if the reaches add up to no more than the street's target. A street keeps its best, and no other street's stars change. That the storm is over, and was on that street, is checked on every call.
-- **A street's best rig really keeps it dry.** Its storm is run again whenever it's read from the browser, and it counts as none unless that's dry. It's proved that a rig that's offered becomes the best if, and only if, it fits, keeps the street wholly dry, and either there was none or it uses less canvas. No other street's best rig changes. That each dry storm's rig is offered, and against the newest save, is only tested.
-- **A made street always keeps the limits.** It's proved that an edit is accepted if, and only if, the street that it asks for keeps every limit below and its rig fits. Its stalls are then in order from left to right, each in its own color. What each control asks for, such as a bucket that moves with its post, is only tested. So are the reasons for a refusal, and that each thing is built to the measures that it was given.
-- **A made street's best rig keeps it dry as it now stands.** Its storm is run again, on the present street, before it counts. It's proved that it's replaced by the same rule as any other, that an edit drops it unless only names, words or wares change, and that going back over such a dropping edit restores the one that it had. That names, words and wares make no difference to a storm is only tested.
-- **A link's street can be won.** It's proved that whatever a link says, it's only accepted if its street keeps the limits, its first rig lets the rain in, and its solution keeps the street wholly dry with just the target's canvas. It's also proved that a street can be shared if, and only if, it has a best rig and a wet present rig, that its link is then accepted, and that the friend gets exactly the maker's street, that present rig and that best rig's canvas. Getting the link into and out of the address, and saving the street, are only tested.
-- **One of your streets never changes another.** It's proved that adding, changing or removing one leaves the others as they were, that a new one is refused exactly when there are twenty, and that saving one writes only its own text. What becomes of a street when the browser is read again depends on its own text alone. No street is deleted unless the player has just said yes. That the page reads again before each change, that different puzzles get different keys, and that deleting a received street removes only its own rig and best rig are only tested.
+- **The report tells what happened.** It's proved that its incidents are in order of time, and include every release, blocked awning and drop on the goods. Each release and blockage is a real one, at its real time, and two awnings "blocked each other" exactly if each stopped against the other. An incident about wet goods counts exactly the drops on that stall that have its cause. Rain is never called runoff, nor runoff rain, and runoff is blamed on the last thing that it touched.
+- **Only a wholly dry street earns a star.** It's proved that a storm earns no star if any stall is wet. Otherwise it earns one, or two if the reaches add up to no more than the street's target. A storm never takes a star away, or changes another street's. That the storm is over, and was on that street, is checked on every call. Stars that are read back from the browser are taken on trust.
+- **A street's best rig really keeps it dry.** Its storm is run again whenever it's read from the browser, and it counts as none unless that's dry. It's proved that a rig that's put forward becomes the best if, and only if, it fits, keeps the street wholly dry, and uses less canvas than any best rig that the street has. No other street's best rig changes. That the page puts forward the rig of each dry storm is only tested.
+- **A made street always keeps the limits.** It's proved that an edit is accepted if, and only if, the changed street keeps the limits in "Making a street", below, and its rig fits. Its stalls are then in order from left to right, each in its own color. What an edit changes, such as a bucket that moves with its post, is only tested. So are the reasons for a refusal, and finding room for a new thing.
+- **A made street's best rig keeps it dry as it now stands.** Its storm is run again, on the present street, before it counts. It's proved that it's replaced by the same rule as any other best rig, and that an edit drops it unless only names, words or wares change. Going back to the version before that edit brings it back, but Undo has that version only until you reload or leave the street, or another tab saves it. That names, words and wares make no difference to a storm is only tested.
+- **A link's street can be won.** It's proved that whatever a link says, it's only accepted if its street keeps the limits, its first rig lets the rain in, and its solution keeps the street wholly dry with just the target's canvas. It's also proved that a street can be shared if, and only if, it has a best rig and its present rig lets the rain in. Its link is then accepted, and the friend gets exactly the maker's street, with that present rig to start from and that best rig's canvas as the target. Getting the link into and out of the address is only tested.
+- **One of your streets never changes another.** It's proved that adding, changing or removing one leaves the others as they were, and that a new one is refused exactly when there are twenty. Each is saved as a text of its own, and it's proved that saving it writes no other, and that damage to another can't affect it. That doesn't cover a received street's rig, stars and best rig, which share their texts with the six and with other received streets. That rigging or deleting it leaves the others' rigs and best rigs alone is only tested, as is that different puzzles are never taken for the same one.
+- **No street is deleted without asking.** It's proved that Delete removes nothing unless you've just said yes. That it removes the street that it named, and that nothing else removes one, are only tested.
 
 These are only tested, by comparing whole storms on generated rigs and streets with a slow model that shares no code with the rules (rules/model.tests):
 
 - Which of the 16 ticks a column's drop comes in, how long the rain lasts, how fast water runs and how fast a bucket empties.
 - Every storm ends, without a panic.
 - Which of two awnings gets a place that both want, and which of two obstacles is named.
-- Whether runoff is called a spill, and which cause is given for rain that has two. Also a soaking's time, each incident's place, and that none is told twice, so that they add up to each stall's wetness.
+- Whether runoff is called a spill, and which cause is given for rain that has two. Also the time that's given for wet goods, each incident's place, and that none is told twice, so that they add up to each stall's wetness.
 
 It's only tested, on generated damage, that one street's damaged rig or stars cost no other street anything (damage.tests).
 
 These are only tested, by examples:
 
-- Each moment of the replay is the storm as it was then. Only its rig and its tick are proved.
+- Each moment of the replay is the storm as it was then. It's only proved that it has the right rig and time.
 - The page draws everything where the rules have it, and shows the right counts and words.
 - The dotted lines show where water would drip. It's only proved that none goes through a bucket, goods or a fixture.
 - A link and a save from before reaches grew still give the same street, storm, stars and best rig.
