@@ -1,5 +1,5 @@
 import test_tabs { BrowserTab, css, open_blank_tab, open_tab, role }
-import ./steps { advice, all_saved, enter, open_own, refusal, sleep_through }
+import ./steps { advice, all_saved, best_canvas, enter, lumley, open_own, refusal, sleep_through }
 
 with test_tabs
 
@@ -156,4 +156,26 @@ test "on a phone a finger moves a stall, and a tap doesn't lose what was being t
   tab.finger_up()
   expect advice(tab) == "Sia’s stall is from 4.0 m to 5.6 m."
   expect not tab.overflows_horizontally(css("html"))
+}
+
+test "choosing an incident while editing shows the replay, and nothing can be edited" {
+  set_time_limit(120s)
+  tab = lumley()
+  before = all_saved(tab)
+  tab.click(role(:button, "Sorie’s stall, position"))
+  expect tab.count(css(".holds button")) == 15 and tab.has_text(css(".banner"), "Drag")
+  tab.click(css(".incidents li:nth-child(2) button"))
+  expect tab.texts(css(".clock")) == ["6.3 s"]
+  expect tab.count(css(".holds button")) == 0 and not tab.has_text(css(".banner"), "Drag")
+
+  tab.point_at(picture, 795.0, -50.0)
+  tab.pointer_down()
+  tab.point_at(picture, 845.0, -50.0)
+  tab.pointer_up()
+  for key in ["right", "delete"] { tab.press(key) }
+  expect all_saved(tab) == before
+
+  tab.click("Edit")
+  expect things(tab) == ["Fatmata", "Sorie", "Isatu", "Gutter"] and best_canvas(tab) == "6.7 m"
+  expect advice(tab) == "Sorie’s stall is from 7.1 m to 8.7 m."
 }
