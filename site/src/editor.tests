@@ -1,3 +1,4 @@
+import random
 import test_tabs { BrowserTab, css, open_tab, role }
 import ./steps {
   advice, all_saved, best_canvas, enter, listed, lumley, open_own, refusal, sleep_through, storm,
@@ -250,4 +251,28 @@ test "rigging one of the six in another tab doesn't cost an edit its Undo" {
   open_tab("/").type("Reach", "9")
   tab.click("Undo")
   expect tab.value("Pace") == "4"
+}
+
+// The claim in stage.stet is checked after each of these presses too.
+test "whatever is pressed, the editor's handles only show along with its fields" {
+  set_time_limit(120s)
+  var rng = random.new(u64(each(0..6)))
+  tab = made_from("Sani Abacha Street")
+  _ = storm(tab)
+  tab.click("Edit")
+  buttons = [
+    css(".incidents li:first-child button"),
+    css(".segmented button", text: "Edit"),
+    css(".segmented button", text: "Rig"),
+    css("#mode"),
+    css("#remove"),
+    css(".transport .play"),
+    css(".own-streets button"),
+    css("[role=tab]:first-child"),
+  ]
+  for _ in 0..25 {
+    showing = buttons.filter(button => tab.count(button) == 1)
+    tab.click(showing[rng.below(showing.size)])
+    expect tab.count(css(".holds")) == tab.count(css(".fields"))
+  }
 }

@@ -22,6 +22,9 @@ live storm = playback.moment else Storm(workshop.rig)
 live street = @storm.rig.street
 live settings = @storm.rig.settings
 
+// Whenever a street can be edited, the picture shows it as it now stands, and not in a storm.
+tested claim if editor.is_on { @storm.rig == workshop.rig and not playback.is_watching }
+
 live interesting_x = find_interest()
 
 // That's the thing being edited or rigged, the incident that the replay is paused at, or the
