@@ -81,7 +81,7 @@ These are only tested, by examples:
 
 ## Making a street, and sharing it
 
-**Make a street** copies the open street and its present rig, but not its best rig. **Edit** and **Rig** switch between building it and rigging it. It has a best rig, but no stars, Hint or Start over.
+**Make a street** copies the open street and its present rig, but not its best rig. **Edit** and **Rig** switch between building it and rigging it. It has a best rig, but no stars, Hint or Start over. Choosing an incident leaves the editor and shows the replay, and nothing can be edited until you press **Edit** again.
 
 Drag a stall, a gutter or a sign, either of its ends, or the top of a post. Drag a new one in from its button, or an old one out to **Remove**. With the keyboard, the same handles take the arrow keys and Delete, the buttons add and remove, and the fields set everything. To get past something that's in the way, type a position.
 
@@ -97,6 +97,7 @@ These always have to hold:
 
 - Every street that a link adds can be kept wholly dry within its target, and gives each rig exactly the storm that it would give its maker.
 - A best rig always keeps its street dry, as that street now stands.
+- An edit only ever goes to the thing that you chose, on the street that the picture shows.
 - Making, opening or deleting a street never changes another street, or its storms, rigs or stars.
 - No awning is ever rigged past its own stall's longest reach.
 - Every street, rig and link from when the longest reach was 3.0 m gives exactly the storm that it gave then, and keeps its stars and best rig.

@@ -1,4 +1,5 @@
 // The latest storm, and the moment of it that's being watched.
+import ./editor
 import ./records
 import ./rules/incidents { incidents_of }
 import ./rules/replay { Replay }
@@ -66,7 +67,11 @@ pub fn forget() {
   @replay = none
 }
 
-fn show(tick: Int) { @moment = @replay?.at(tick) }
+// A replay may be of the street as it once was, so nothing can be edited while one shows.
+fn show(tick: Int) {
+  editor.end()
+  @moment = @replay?.at(tick)
+}
 
 task play {
   run while @is_playing
