@@ -179,3 +179,17 @@ test "choosing an incident while editing shows the replay, and nothing can be ed
   expect things(tab) == ["Fatmata", "Sorie", "Isatu", "Gutter"] and best_canvas(tab) == "6.7 m"
   expect advice(tab) == "Sorie’s stall is from 7.1 m to 8.7 m."
 }
+
+test "undoing a move past a neighbor leaves the same thing chosen, and in hand" {
+  tab = editing()
+  enter(tab, "From", "9.0")
+  tab.click("Undo")
+  expect advice(tab) == "Fatmata’s stall is from 3.5 m to 5.1 m."
+
+  tab.click("Add a sign")
+  enter(tab, "Top", "2.0")
+  enter(tab, "From", "1.2")
+  tab.focus(role(:button, "OPEN sign, position"))
+  for key in ["right", "ctrl+z", "down"] { tab.press(key) }
+  expect advice(tab) == "OPEN sign is from 1.2 m to 2.1 m." and tab.value("Top") == "1.9"
+}
