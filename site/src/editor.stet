@@ -5,13 +5,14 @@ import ./rules/additions { Kind }
 import ./rules/design { Design, FixtureDesign, StallDesign }
 import ./rules/edits { Edit, Piece }
 import ./rules/hold { Hold }
+import ./rules/sighting { Sighting }
 import ./workshop
 
 // It's only shown while the street is still as it was.
 data Refusal { design: Design, reason: Text }
 
 pub var is_on = false
-var fixture: Int? = none
+var fixture: Sighting? = none
 var refusal: Refusal? = none
 
 // The edit that a drag would make if it ended now. It only counts while the workshop has a preview,
@@ -23,10 +24,17 @@ pub var choices = 0
 
 live design = workshop.draft?.design
 
-pub live piece: Piece = if @fixture is some(index) and index < (@design?.fixtures.size else 0) {
-  :fixture(index)
+pub live piece: Piece = if @fixture is some(seen) and find(seen) is some(found) {
+  found
 } else {
   :stall(workshop.selected)
+}
+
+// A gutter or a sign can only be followed through one change at a time.
+task keep_fixture_in_sight {
+  restart on @design
+
+  @fixture = if @piece is :fixture(_) { sight(@piece) } else { none }
 }
 
 pub live is_dragging = workshop.preview is not none
@@ -60,11 +68,17 @@ pub fn end() {
   @refusal = none
 }
 
+fn sight(piece: Piece) -> Sighting? { Sighting { design: try @design, piece } }
+
+fn find(seen: Sighting) -> Piece? { seen.find_in(try @design) }
+
 pub fn choose(piece: Piece) {
-  if piece == @piece { return }
+  if piece != @piece {
+    @choices += 1
+    @refusal = none
+  }
+
   follow(piece)
-  @choices += 1
-  @refusal = none
 }
 
 fn follow(piece: Piece) {
@@ -73,7 +87,7 @@ fn follow(piece: Piece) {
       workshop.select(index)
       @fixture = none
     }
-    :fixture(index) => @fixture = index
+    :fixture(_) => @fixture = sight(piece)
   }
 }
 

@@ -34,7 +34,7 @@ pub view Handles() {
     on.pointerup={if event.id == @press.pointer { workshop.put_down() }}
     on.pointercancel={if event.id == @press.pointer { workshop.cancel_drag() }}
   >
-    for index in 0..workshop.rig.settings.size {
+    for index, stall in workshop.rig.street.stalls key stall.color {
       for grip in Grip.all { <Handle index={index} grip={grip}/> }
     }
   </div>

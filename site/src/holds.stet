@@ -168,9 +168,18 @@ fn area(design: Design, piece: Piece, hold: Hold) -> Area {
 fn percent(part: Int, whole: Int) -> F64 { 100.0 * F64(part) / F64(whole) }
 
 view Handle(design: Design, piece: Piece, hold: Hold) {
+  var has_focus = false
+
   place = area(design, piece, hold)
   street = workshop.rig.street
   is_chosen = piece == editor.in_hand
+
+  // A thing that passes its neighbor leaves this handle to the neighbor, and takes the focus along.
+  task pass_on_the_focus {
+    run while @has_focus and piece != editor.in_hand
+
+    Window.focus(chosen_id(hold))
+  }
 
   action keep_in_hand() {
     restart if running
@@ -206,7 +215,11 @@ view Handle(design: Design, piece: Piece, hold: Hold) {
     style.--height="{percent(place.height, frame.height(street))}%"
     on.pointerdown={begin_drag(event, :part(piece, hold))}
     on.pointermove={}
-    on.focus={editor.choose(piece)}
+    on.focus={
+      @has_focus = true
+      editor.choose(piece)
+    }
+    on.blur={@has_focus = false}
     on.click={if @press?.has_moved != true { editor.choose(piece) }}
     on.keyup={if event.key == "Tab" { keep_in_hand() }}
     on.keydown.left.prevent={nudge(-1, 0)}

@@ -19,13 +19,17 @@ pub data Drag { stall: Int, grip: Grip, draft: Rig }
 // A slider that a pointer is holding, and the rig when it took hold.
 data Slide { stall: Int, dial: Dial, start: Rig, has_moved: Bool = false }
 
+// A stall is known by its color, since it may pass its neighbors. If it's removed, the one that
+// takes its position stands in.
+data Choice { position: Int = 0, color: Int? = none }
+
 // What Undo goes back to.
 pub type Version = rigged(Rig) | drafted(Draft)
 
 // The street as it was when it was opened.
 var opened = Place.market(records.first_unwon())
 
-var chosen = 0
+var chosen = Choice {}
 pub var drag: Drag? = none
 pub var history = undo.History<Version>.new()
 var slide: Slide? = none
@@ -52,8 +56,9 @@ live street = @settled.street
 pub live rig = @drag?.draft else @preview else @settled
 pub live drips = plan.drips(@rig)
 
-// The stall that the sliders belong to. The one that was chosen may since have been removed.
-pub live selected = min(@chosen, @street.stalls.size - 1)
+// The stall that the sliders belong to.
+pub live selected = @street.stalls.find_where(stall => stall.color == @chosen.color)
+  else min(@chosen.position, @street.stalls.size - 1)
 
 // It takes a storm to check a best rig, so this mustn't follow the present rig, as `draft` does.
 live drafts_best = @draft?.best
@@ -73,7 +78,7 @@ fn find_rig() -> Rig {
 
 pub fn open(place: Place) {
   @opened = place
-  @chosen = 0
+  select(0)
   forget_history()
 }
 
@@ -97,7 +102,7 @@ pub fn end_gesture() {
 
 pub fn show_preview(rig: Rig) { @preview = rig }
 
-pub fn select(stall: Int) { @chosen = stall }
+pub fn select(stall: Int) { @chosen = Choice { position: stall, color: @street.stalls[stall].color } }
 
 pub fn catch_up() {
   @saved.read_again()
@@ -214,7 +219,7 @@ pub fn step_forward() {
 
 pub fn pick_up(stall: Int, grip: Grip) {
   start = newest() else return
-  @chosen = stall
+  select(stall)
   @drag = Drag { stall, grip, draft: start }
 }
 
