@@ -1,13 +1,13 @@
 // Leaving a field by pressing something, with no Enter.
 import test_tabs { BrowserTab, css, open_blank_tab, role }
-import ./steps { advice, enter }
+import ./steps { advice, all_saved, enter, storm }
 
 with test_tabs
 
 type Pointer = mouse | finger
 
-fn editing(pointer: Pointer) -> BrowserTab {
-  tab = open_blank_tab()
+fn editing(pointer: Pointer, browser: Str = "tab") -> BrowserTab {
+  tab = open_blank_tab(browser: browser)
   if pointer == :finger { tab.add_touch_screen() }
   tab.visit("/")
   tab.resize(if pointer == :finger { 390 } else { 1280 }, 800)
@@ -48,4 +48,97 @@ test "a new position reorders the buttons, and Remove takes the one that was pre
   expect things(tab) == ["Fatmata", "Isatu", "Gutter"]
   press(tab, pointer, button("Fatmata"))
   expect advice(tab) == "Fatmata’s stall is from 9.0 m to 10.6 m."
+}
+
+// Coordinates are as for `point_at`.
+fn drag(tab: BrowserTab, pointer: Pointer, from: Str, to: Str, x: F64, y: F64) {
+  if pointer == :finger {
+    tab.finger_down(from, 20.0, 15.0)
+    tab.finger_move(to, x, y)
+    tab.finger_up()
+  } else {
+    tab.point_at(from, 20.0, 15.0)
+    tab.pointer_down()
+    tab.point_at(to, x, y)
+    tab.pointer_up()
+  }
+}
+
+type Gesture =
+  | choose_stall
+  | choose_gutter
+  | choose_by_handle
+  | drag_stall
+  | drag_in
+  | add
+  | remove
+  | undo
+  | another_field
+  | incident
+  | rain
+  | another_street
+  | make_a_street
+
+fn perform(tab: BrowserTab, pointer: Pointer, gesture: Gesture) {
+  handle = role(:button, "Sorie’s stall, position")
+  match gesture {
+    :choose_stall => press(tab, pointer, button("Sorie"))
+    :choose_gutter => press(tab, pointer, button("Gutter"))
+    :choose_by_handle => {
+      // On a phone the street scrolls to the stall as it's chosen, which `tap` would call a miss.
+      drag(tab, pointer, handle, handle, 20.0, 15.0)
+      tab.press("left")
+    }
+    :drag_stall => drag(tab, pointer, handle, handle, 2.0, 15.0)
+    :drag_in => drag(tab, pointer, "Add a sign", role(:group, "The market street"), 710.0, -420.0)
+    :add => press(tab, pointer, "Add a sign")
+    :remove => press(tab, pointer, "Remove")
+    :undo => press(tab, pointer, "Undo")
+    :another_field => {
+      press(tab, pointer, role(:field, "Cord"))
+      for key in ["up", "up"] { tab.press(key) }
+    }
+    :incident => press(tab, pointer, css(".incidents li:nth-child(2) button"))
+    :rain => {
+      press(tab, pointer, "Let the rain come")
+      tab.click("Skip to the end")
+    }
+    :another_street => press(tab, pointer, css(".own-streets button:nth-of-type(2)"))
+    :make_a_street => press(tab, pointer, "Make a street")
+  }
+}
+
+// What shows and what's saved after typing and a gesture, with or without Enter between them.
+fn outcome(
+  pointer: Pointer,
+  field: Str,
+  text: Str,
+  gesture: Gesture,
+  with_enter: Bool,
+) -> (Text, List<Text?>) {
+  tab = editing(pointer, browser: "Enter {with_enter}")
+  tab.click("Make a street")
+  tab.click(css(".own-streets button:nth-of-type(1)"))
+  tab.type("Reach", "27")
+  if gesture == :incident { _ = storm(tab) }
+
+  // The place for the drop has to be on the screen, wherever the street would have scrolled to.
+  if gesture == :drag_in { tab.resize(1280, 800) }
+  tab.click("Edit")
+
+  tab.type(role(:field, field), text)
+  if with_enter { tab.press("enter") }
+  perform(tab, pointer, gesture)
+  shown = tab.screen()
+  saved = all_saved(tab).map(it => it.1).sorted_by(it => it else "")
+  tab.close()
+  (shown, saved)
+}
+
+test "whatever is typed and whatever is pressed next, it all goes as it does after Enter" {
+  set_time_limit(120s)
+  (pointer, gesture) = (each(Pointer.all), each(Gesture.all))
+  (field, text) = each(("Trader", "Fatmata Kamara Sesay"), ("From", "9.0"), ("Street’s name", "Bo"))
+  expect outcome(pointer, field, text, gesture, false)
+    == outcome(pointer, field, text, gesture, true)
 }
