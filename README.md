@@ -106,6 +106,7 @@ Where the tickets were silent:
 
 - A stall keeps its color wherever it moves. Stalls, gutters and signs count from left to right, whatever order they were built in.
 - The chosen thing stays chosen when an edit, Undo, Redo or another tab takes it past a neighbor. If it goes, a stall is chosen in its place.
+- Typing counts when its field is left, for the thing that it was typed for. If it's left by a press, it counts as that press ends or begins to drag, so that nothing moves under the pointer. The press then does its job on what was pressed, just as it would after Enter. Typing for a thing that another tab has removed is refused.
 - When a post moves, its roll and bucket go just as far the same way, even if the post changes ends.
 - An awning counts as its roll until the storm. So its canvas may be planned through something, as in the six, or past the end of the street.
 - Rain starts 5.64 m up, and a long awning can rise to 6.2 m. Canvas that's so high is in the cloud, and its columns' rain starts on it, so it shelters what's under it like any other. Starting all the rain higher would have changed the old storms.

@@ -18,6 +18,7 @@ import ./shelf
 import ./stage { Stage }
 import ./streets
 import ./transport { Transport }
+import ./typing
 import ./verdict { Verdict }
 import ./workshop
 
@@ -29,6 +30,8 @@ view Page() {
 
   <main
     class="dark"
+    on.mousedown={typing.begin_press()}
+    on.mouseup={typing.end_press()}
     on.keydown={
       if @listener.press(event, commands.available) is some(id)
           and (id.repeats or not event.repeat) {

@@ -3,12 +3,13 @@ import icons { Icon }
 import ./bench { UndoAndRedo }
 import ./editor
 import ./holds { AddButton }
-import ./refusals
 import ./rules/additions { Kind }
 import ./rules/design { Design, FixtureDesign, Measure, StallDesign }
 import ./rules/edits { Piece }
+import ./rules/sighting { Sighting }
 import ./rules/solid { Side }
 import ./rules/street { Wares }
+import ./typing { Field, unit_of }
 import ./words
 import ./workshop
 
@@ -47,23 +48,15 @@ pub view Drafting(design: Design) {
       aria-label={words.piece(design, editor.piece)}
       key={editor.choices}
     >
+      seen = Sighting { design, piece: editor.piece }
       match editor.piece {
-        :stall(index) => <StallFields stall={design.stalls[index]}/>
-        :fixture(index) => <FixtureFields fixture={design.fixtures[index]}/>
+        :stall(index) => <StallFields stall={design.stalls[index]} seen={seen}/>
+        :fixture(index) => <FixtureFields fixture={design.fixtures[index]} seen={seen}/>
       }
     </div>
     <div class="whole" role="group" aria-label="The street">
-      <Words
-        label="Street’s name"
-        text={design.name}
-        on.set={editor.change_street(:rename(value))}
-      />
-      <Amount
-        label="Pace"
-        measure={:pace}
-        amount={design.pace}
-        on.set={editor.change_street(:set_pace(value))}
-      />
+      <Words label="Street’s name" field={:street_name} text={design.name}/>
+      <Amount label="Pace" measure={:pace} amount={design.pace}/>
     </div>
   </div>
 }
@@ -80,162 +73,97 @@ fn extent(design: Design, piece: Piece) -> Text {
 view PiecePicker(design: Design) {
   <div class="picker" role="group" aria-label="Thing to edit">
     for index, stall in design.stalls key index {
-      <button
-        class="ghost swatch stall-{stall.color}"
-        aria-pressed={editor.piece == Piece.stall(index)}
-        on.click={editor.choose(:stall(index))}
-      >
-        {stall.trader}
-      </button>
+      <Pick piece={:stall(index)} class="swatch stall-{stall.color}">{stall.trader}</Pick>
     }
     for index in 0..design.fixtures.size {
-      <button
-        class="ghost"
-        aria-pressed={editor.piece == Piece.fixture(index)}
-        on.click={editor.choose(:fixture(index))}
-      >
-        {words.piece(design, :fixture(index))}
-      </button>
+      <Pick piece={:fixture(index)}>{words.piece(design, :fixture(index))}</Pick>
     }
   </div>
 }
 
-view StallFields(stall: StallDesign) {
-  <Words label="Trader" text={stall.trader} on.set={editor.change_stall(it => it.trader = value)}/>
+view Pick(piece: Piece, children: view(), ...button) {
+  <button
+    ...
+    id={if editor.piece == piece { "picked" }}
+    class="ghost"
+    aria-pressed={editor.piece == piece}
+    on.mousedown={editor.press(piece)}
+    on.click={
+      editor.click(event, piece)
+      Window.focus("picked")
+    }
+  >
+    children()
+  </button>
+}
+
+view StallFields(stall: StallDesign, seen: Sighting) {
+  <Words label="Trader" field={:trader} text={stall.trader}/>
   <label class="wide">
     "Wares"
-    <select value={stall.wares} on.change={editor.change_stall(it => it.wares = value)}>
+    <select value={stall.wares} on.change={editor.change_stall(seen, it => it.wares = value)}>
       for wares in Wares.all { <option value={wares.name}>{wares.label}</option> }
     </select>
   </label>
-  <Amount label="From" amount={stall.left} on.set={editor.change_stall(it => it.left = value)}/>
-  <Amount
-    label="Width"
-    measure={:width}
-    amount={stall.width}
-    on.set={editor.change_stall(it => it.width = value)}
-  />
+  <Amount label="From" amount={stall.left}/>
+  <Amount label="Width" measure={:width} amount={stall.width}/>
   <label>
     "Post"
-    <select value={stall.opens} on.change={editor.change_stall(it => it.opens = value)}>
+    <select value={stall.opens} on.change={editor.change_stall(seen, it => it.opens = value)}>
       <option value={Side.right.name}>"at left"</option>
       <option value={Side.left.name}>"at right"</option>
     </select>
   </label>
-  <Amount
-    label="Post’s height"
-    measure={:post_height}
-    amount={stall.post_height}
-    on.set={editor.change_stall(it => it.post_height = value)}
-  />
-  <Amount
-    label="Longest reach"
-    measure={:longest_reach}
-    amount={stall.longest_reach}
-    on.set={editor.change_stall(it => it.longest_reach = value)}
-  />
-  <Amount
-    label="Cord"
-    measure={:cord}
-    amount={stall.cord}
-    on.set={editor.change_stall(it => it.cord = value)}
-  />
-  <Amount
-    label="Mark"
-    measure={:mark}
-    amount={stall.mark}
-    on.set={editor.change_stall(it => it.mark = value)}
-  />
+  <Amount label="Post’s height" measure={:post_height} amount={stall.post_height}/>
+  <Amount label="Longest reach" measure={:longest_reach} amount={stall.longest_reach}/>
+  <Amount label="Cord" measure={:cord} amount={stall.cord}/>
+  <Amount label="Mark" measure={:mark} amount={stall.mark}/>
 }
 
-view FixtureFields(fixture: FixtureDesign) {
+view FixtureFields(fixture: FixtureDesign, seen: Sighting) {
   match fixture.shape {
-    :sign(text) => <Words
-      label="Words"
-      text={text}
-      on.set={editor.change_fixture(it => it.shape = :sign(value))}
-    />
+    :sign(text) => <Words label="Words" field={:sign_words} text={text}/>
     :gutter(runs) => <label class="wide">
       "Runs"
-      <select value={runs} on.change={editor.change_fixture(it => it.shape = :gutter(value))}>
+      <select value={runs} on.change={editor.change_fixture(seen, it => it.shape = :gutter(value))}>
         for side in Side.all { <option value={side.name}>"to the {side.name}"</option> }
       </select>
     </label>
   }
-  <Amount label="From" amount={fixture.left} on.set={editor.change_fixture(it => it.left = value)}/>
-  <Amount
-    label="Length"
-    measure={:length}
-    amount={fixture.length}
-    on.set={editor.change_fixture(it => it.length = value)}
-  />
-  <Amount
-    label="Top"
-    measure={:top}
-    amount={fixture.top}
-    on.set={editor.change_fixture(it => it.top = value)}
-  />
+  <Amount label="From" amount={fixture.left}/>
+  <Amount label="Length" measure={:length} amount={fixture.length}/>
+  <Amount label="Top" measure={:top} amount={fixture.top}/>
 }
 
-view Words(label: Str, text: Text, on.set: Text) {
-  <label class="wide">
-    {label}<input autocomplete="off" value={text} on.change={on.set(value)}/>
-  </label>
-}
-
-// `scale` is how many of a measure's own units there are in one of those that are typed.
-table Unit    | label: Str | scale: F64 {
-  ticks       | "ticks"    | 1.0
-  drops       | "drops"    | 1.0
-  columns     | "m"        | 10.0
-  centimeters | "m"        | 100.0
-}
-
-fn unit_of(measure: Measure?) -> Unit {
-  match measure {
-    some(:pace) => :ticks
-    some(:mark) => :drops
-    some(:post_height) | some(:top) => :centimeters
-    else => :columns
-  }
+view Words(label: Str, field: Field, text: Text) {
+  <label class="wide">{label}<Input autocomplete="off" field={field} text={text}/></label>
 }
 
 // With no measure, it's a position in the street.
-view Amount(label: Str, measure: Measure? = none, amount: Int, on.set: Int) {
-  live unit = unit_of(measure)
-  live step = measure?.step else 1
-
-  // However the longest reach is mistyped, its refusal gives its limits.
-  fn refuse(reason: Str) {
-    limits = if measure is some(:longest_reach) { " {refusals.limits(:longest_reach)}" } else { "" }
-    editor.refuse(reason + limits)
-  }
-
-  fn enter(typed: F64?) {
-    // The bounds keep sums from overflowing. The rules give the real limits.
-    exact = (typed else return refuse("That needs a number.")).clamp(-1e6, 1e6) * @unit.scale
-    if (exact - exact.round()).abs() < 1e-6
-        and exact.round().to_int() is some(whole)
-        and whole % @step == 0 {
-      on.set(whole)
-    } else if @unit.scale == 1.0 {
-      refuse("That needs a whole number.")
-    } else {
-      refuse("Everything moves in steps of 10 cm.")
-    }
-  }
+view Amount(label: Str, measure: Measure? = none, amount: Int) {
+  unit = unit_of(measure)
 
   <label>
     {label}
-    <span class="input" class.counted={@unit.scale == 1.0}>
-      <input
+    <span class="input" class.counted={unit.scale == 1.0}>
+      <Input
         type="number"
         aria-label={label}
-        step={F64(@step) / @unit.scale}
-        value={(F64(amount) / @unit.scale).to_fixed(if @unit.scale == 1.0 { 0 } else { 1 })}
-        on.change={enter(value.to_float())}
+        step={F64(measure?.step else 1) / unit.scale}
+        field={:amount(measure)}
+        text={(F64(amount) / unit.scale).to_fixed(if unit.scale == 1.0 { 0 } else { 1 })}
       />
-      {@unit.label}
+      {unit.label}
     </span>
   </label>
+}
+
+view Input(field: Field, text: Text, ...input) {
+  <input
+    ...
+    value={typing.text_in(field) else text}
+    on.input={typing.note(field, value)}
+    on.change={typing.leave_field()}
+    on.blur={typing.leave_field()}
+  />
 }

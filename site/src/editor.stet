@@ -6,6 +6,7 @@ import ./rules/design { Design, FixtureDesign, StallDesign }
 import ./rules/edits { Edit, Piece }
 import ./rules/hold { Hold }
 import ./rules/sighting { Sighting }
+import ./typing
 import ./workshop
 
 // It's only shown while the street is still as it was.
@@ -13,6 +14,7 @@ data Refusal { design: Design, reason: Text }
 
 pub var is_on = false
 var fixture: Sighting? = none
+var pressed: Sighting? = none
 var refusal: Refusal? = none
 
 // The edit that a drag would make if it ended now. It only counts while the workshop has a preview,
@@ -30,11 +32,13 @@ pub live piece: Piece = if @fixture is some(seen) and find(seen) is some(found) 
   :stall(workshop.selected)
 }
 
+pub live chosen = sight(@piece)
+
 // A gutter or a sign can only be followed through one change at a time.
 task keep_fixture_in_sight {
   restart on @design
 
-  @fixture = if @piece is :fixture(_) { sight(@piece) } else { none }
+  @fixture = if @piece is :fixture(_) { @chosen } else { none }
 }
 
 pub live is_dragging = workshop.preview is not none
@@ -62,13 +66,14 @@ pub fn begin() {
 }
 
 pub fn end() {
+  typing.finish()
   workshop.end_gesture()
   @is_on = false
   @fixture = none
   @refusal = none
 }
 
-fn sight(piece: Piece) -> Sighting? { Sighting { design: try @design, piece } }
+pub fn sight(piece: Piece) -> Sighting? { Sighting { design: try @design, piece } }
 
 fn find(seen: Sighting) -> Piece? { seen.find_in(try @design) }
 
@@ -79,6 +84,21 @@ pub fn choose(piece: Piece) {
   }
 
   follow(piece)
+}
+
+pub fn choose_seen(seen: Sighting) {
+  if find(seen) is some(piece) { choose(piece) }
+}
+
+// Typing counts between a press and its click, and may give the pressed button to another thing.
+pub fn press(piece: Piece) { @pressed = sight(piece) }
+
+pub fn click(event: PointerEvent, piece: Piece) {
+  if @pressed.take() is some(seen) and event.click_count > 0 {
+    choose_seen(seen)
+  } else {
+    choose(piece)
+  }
 }
 
 fn follow(piece: Piece) {
@@ -93,22 +113,24 @@ fn follow(piece: Piece) {
 
 pub fn refuse(reason: Str) { @refusal = @design.map(it => Refusal { design: it, reason }) }
 
-// A tab that was asleep may have missed another's edits, so every edit starts from this.
+// Every edit starts from this. Typing may be waiting, and a tab that was asleep may have missed
+// another's edits.
 fn newest() -> Design? {
+  typing.finish()
   workshop.catch_up()
   if workshop.is_lost { none } else { @design }
 }
 
-// It's none if the chosen thing is no longer the one that was showing.
-fn newest_with_piece() -> Design? {
-  (shown, chosen) = (try @design, @piece)
+// The newest street, and where the thing is in it. It's none unless that's just as it was showing.
+fn newest_with(seen: Sighting) -> (Design, Piece)? {
+  typing.finish()
+  (shown, found) = (try @design, find(seen))
   now = try newest()
-  is_same = chosen == @piece and match chosen {
-    :stall(index) => now.stalls[index].color == shown.stalls[index].color
-    :fixture(index) => now.fixtures[index] == shown.fixtures[index]
+  if found is some(piece) and find(seen) == piece {
+    :fixture(index) = piece else return (now, piece)
+    if now.fixtures[index] == shown.fixtures[index] { return (now, piece) }
   }
 
-  if is_same { return now }
   refuse("Another tab has just changed this street. Have a look, and try again.")
   none
 }
@@ -116,25 +138,29 @@ fn newest_with_piece() -> Design? {
 fn apply(change: Edit) {
   workshop.end_gesture()
   @refusal = none
+
+  // The chosen thing may only be standing in for one that has gone, and it has to stay chosen.
+  follow(@piece)
   workshop.revise(change) catch flaw { return refuse(refusals.reason(flaw)) }
-  if change is :add_stall(_, _) | :add_fixture(_) | :remove(_) { @choices += 1 }
-  if change is :remove(_) { @fixture = none }
-  if @design is some(after) and change.piece_in(after) is some(moved) { follow(moved) }
+  if change is not :add_stall(_, _) | :add_fixture(_) | :remove(_) { return }
+  @choices += 1
+  @fixture = none
+  if @design is some(after) and change.piece_in(after) is some(added) { follow(added) }
 }
 
 pub fn change_street(change: Edit) {
   if newest() is not none { apply(change) }
 }
 
-pub fn change_stall(change: fn(edit StallDesign)) {
-  (some(now), :stall(index)) = (newest_with_piece(), @piece) else return
+pub fn change_stall(seen: Sighting, change: fn(edit StallDesign)) {
+  some((now, :stall(index))) = newest_with(seen) else return
   var stall = copy now.stalls[index]
   change(edit stall)
   apply(:set_stall(index, stall))
 }
 
-pub fn change_fixture(change: fn(edit FixtureDesign)) {
-  (some(now), :fixture(index)) = (newest_with_piece(), @piece) else return
+pub fn change_fixture(seen: Sighting, change: fn(edit FixtureDesign)) {
+  some((now, :fixture(index))) = newest_with(seen) else return
   var changed = copy now.fixtures[index]
   change(edit changed)
   apply(:set_fixture(index, changed))
@@ -146,19 +172,20 @@ pub fn add(kind: Kind) {
 }
 
 pub fn remove() {
-  if newest_with_piece() is not none { apply(:remove(@piece)) }
+  if @chosen is some(seen) and newest_with(seen) is some((_, piece)) { apply(:remove(piece)) }
 }
 
 pub fn nudge(hold: Hold, right: Int, up: Int) {
-  if not @is_dragging and newest_with_piece() is some(now) {
-    apply(hold.moved(now, @piece, right, up))
+  if not @is_dragging and @chosen is some(seen) and newest_with(seen) is some((now, piece)) {
+    apply(hold.moved(now, piece, right, up))
   }
 }
 
 // Returns false if the street wasn't as it was shown, since the drag was meant for what showed.
 pub fn pick_up() -> Bool {
   shown = copy @design
-  if newest() != shown { return false }
+  workshop.catch_up()
+  if workshop.is_lost or @design != shown { return false }
   @proposal = none
   workshop.show_preview(workshop.rig)
   true

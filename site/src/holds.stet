@@ -7,11 +7,13 @@ import ./rules/additions { Kind }
 import ./rules/design { Design, sign_depth }
 import ./rules/edits { Piece }
 import ./rules/hold { Hold, holds }
+import ./rules/sighting { Sighting }
 import ./rules/solid { column_cm }
+import ./typing
 import ./words
 import ./workshop
 
-type Carried = part(Piece, Hold) | addition(Kind)
+type Carried = part(Sighting, Hold) | addition(Kind)
 
 // Where in the window a drag began. Until it has moved a little, it may be a click.
 data Press { pointer: Int, x: F64, y: F64, carried: Carried, has_moved: Bool = false }
@@ -44,17 +46,21 @@ fn follow(event: PointerEvent) {
   (right, up) = (event.client_x - held.x, held.y - event.client_y)
   if not held.has_moved and max(right.abs(), up.abs()) < click_pixels { return }
   @press = Press { ..held, has_moved: true }
+  if held.carried is :addition(_) and not is_over(event, "#stage") { return editor.withdraw() }
+
+  // Typing counts before the drag does, and any edit ends a gesture.
+  typing.finish()
+  if not editor.is_dragging and not editor.pick_up() { return }
 
   picture = page.rect("#stage .street") else return
   match held.carried {
-    :part(piece, hold) => {
-      editor.choose(piece)
+    :part(seen, hold) => {
+      editor.choose_seen(seen)
       @is_over_remove = hold == :whole and is_over(event, "#remove")
       if @is_over_remove { return editor.withdraw() }
       editor.drag(hold, to_steps(right, picture.width), to_steps(up, picture.width))
     }
     :addition(kind) => {
-      if not is_over(event, "#stage") { return editor.withdraw() }
       from_top = to_steps(event.client_y - picture.y, picture.width) * column_cm
       editor.drag_in(
         kind,
@@ -213,14 +219,15 @@ view Handle(design: Design, piece: Piece, hold: Hold) {
     style.top="{percent(place.y - frame.top(street), frame.height(street))}%"
     style.--width="{percent(place.width, frame.width)}%"
     style.--height="{percent(place.height, frame.height(street))}%"
-    on.pointerdown={begin_drag(event, :part(piece, hold))}
+    on.pointerdown={if editor.sight(piece) is some(seen) { begin_drag(event, :part(seen, hold)) }}
+    on.mousedown={editor.press(piece)}
     on.pointermove={}
     on.focus={
       @has_focus = true
       editor.choose(piece)
     }
     on.blur={@has_focus = false}
-    on.click={if @press?.has_moved != true { editor.choose(piece) }}
+    on.click={if @press?.has_moved != true { editor.click(event, piece) }}
     on.keyup={if event.key == "Tab" { keep_in_hand() }}
     on.keydown.left.prevent={nudge(-1, 0)}
     on.keydown.right.prevent={nudge(1, 0)}

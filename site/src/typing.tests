@@ -1,6 +1,6 @@
 // Leaving a field by pressing something, with no Enter.
-import test_tabs { BrowserTab, css, open_blank_tab, role }
-import ./steps { advice, all_saved, enter, storm }
+import test_tabs { BrowserTab, css, open_blank_tab, open_tab, role }
+import ./steps { advice, all_saved, enter, open_own, refusal, storm }
 
 with test_tabs
 
@@ -141,4 +141,40 @@ test "whatever is typed and whatever is pressed next, it all goes as it does aft
   (field, text) = each(("Trader", "Fatmata Kamara Sesay"), ("From", "9.0"), ("Street’s name", "Bo"))
   expect outcome(pointer, field, text, gesture, false)
     == outcome(pointer, field, text, gesture, true)
+}
+
+test "typing stays in its field during a press, and counts wherever the press ends" {
+  tab = editing(:mouse)
+  tab.type(role(:field, "Mark"), "7")
+  tab.hover(button("Sorie"))
+  tab.pointer_down()
+  expect (tab.value(role(:field, "Mark")), marks(tab)) == ("7", "40 45 45")
+  box = tab.bounding_box(each(css("h1"), css("html"), "Redo"))
+  tab.point_at(css("html"), box.x + 9.0, box.y + 9.0)
+  tab.pointer_up()
+  expect marks(tab) == "7 45 45" and advice(tab).starts_with("Fatmata")
+}
+
+test "a press in the field that's being typed in doesn't enter half a name" {
+  tab = editing(:mouse)
+  tab.type("Trader", "Si")
+  tab.click(role(:field, "Trader"))
+  expect things(tab)[0] == "Fatmata"
+  tab.press("a")
+  tab.press("tab")
+  expect things(tab)[0] == "Sia"
+}
+
+test "typing follows its stall if another tab moves it, and goes to no other if it's removed" {
+  tab = open_tab("/")
+  tab.click("Make a street")
+  other = open_tab("/")
+  open_own(other, 1)
+  other.click("Edit")
+  tab.type(role(:field, "Mark"), "7")
+  is_removed = each(false, true)
+  if is_removed { other.click("Remove") } else { enter(other, "From", "9.0") }
+  tab.press("enter")
+  expect marks(tab) == if is_removed { "45 45" } else { "45 7 45" }
+  expect refusal(tab).starts_with("Another tab") == is_removed
 }

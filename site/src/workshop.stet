@@ -102,7 +102,9 @@ pub fn end_gesture() {
 
 pub fn show_preview(rig: Rig) { @preview = rig }
 
-pub fn select(stall: Int) { @chosen = Choice { position: stall, color: @street.stalls[stall].color } }
+pub fn select(stall: Int) {
+  @chosen = Choice { position: stall, color: @street.stalls[stall].color }
+}
 
 pub fn catch_up() {
   @saved.read_again()

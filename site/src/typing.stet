@@ -1,0 +1,123 @@
+// What's being typed in one of the editor's fields, and when it counts.
+//
+// An edit can move anything on the page, and a press takes the focus from a field before it has
+// become a click. So typing that's left by a press only counts as that press ends.
+import ./editor
+import ./refusals
+import ./rules/design { Measure }
+import ./rules/sighting { Sighting }
+
+// An amount with no measure is a position in the street.
+pub type Field = street_name | trader | sign_words | amount(Measure?)
+
+// `owner` is the thing that it's typed for, and `choices` is the editor's count at the time.
+data Entry {
+  field: Field,
+  text: Text,
+  owner: Sighting,
+  choices: Int,
+  is_held: Bool = false,
+  is_left: Bool = false,
+}
+
+var entry: Entry? = none
+
+pub fn text_in(field: Field) -> Text? {
+  if @entry is some(it) and (it.field, it.choices) == (field, editor.choices) {
+    it.text
+  } else {
+    none
+  }
+}
+
+pub fn note(field: Field, text: Str) {
+  if text_in(field) is none { finish() }
+  owner = @entry?.owner else editor.chosen else return
+  @entry = Entry { field, text, owner, choices: editor.choices }
+}
+
+pub fn leave_field() {
+  if edit @entry is some(entry) { entry.is_left = true }
+  if @entry?.is_held == false { finish() }
+}
+
+pub fn begin_press() {
+  if edit @entry is some(entry) { entry.is_held = true }
+}
+
+pub fn end_press() {
+  if edit @entry is some(entry) { entry.is_held = false }
+  if @entry?.is_left == true { finish() }
+}
+
+// A press can also end outside the page, on a disabled button or in one of the browser's menus.
+task hear_of_other_endings {
+  run while @entry?.is_held == true
+
+  await Window.wait_for(["pointerup", "pointercancel", "contextmenu", "keydown", "blur"])
+  end_press()
+}
+
+pub fn finish() {
+  Entry { field, text, owner, .. } = @entry.take() else return
+  match field {
+    :street_name => editor.change_street(:rename(text))
+    :trader => editor.change_stall(owner, it => it.trader = text)
+    :sign_words => editor.change_fixture(owner, it => it.shape = :sign(text))
+    :amount(measure) => enter_amount(owner, measure, text.to_float())
+  }
+}
+
+// `scale` is how many of a measure's own units there are in one of those that are typed.
+pub table Unit | label: Str | scale: F64 {
+  ticks        | "ticks"    | 1.0
+  drops        | "drops"    | 1.0
+  columns      | "m"        | 10.0
+  centimeters  | "m"        | 100.0
+}
+
+pub fn unit_of(measure: Measure?) -> Unit {
+  match measure {
+    some(:pace) => :ticks
+    some(:mark) => :drops
+    some(:post_height) | some(:top) => :centimeters
+    else => :columns
+  }
+}
+
+fn enter_amount(owner: Sighting, measure: Measure?, typed: F64?) {
+  scale = unit_of(measure).scale
+
+  // The bounds keep sums from overflowing. The rules give the real limits.
+  exact = (typed else return refuse(measure, "That needs a number.")).clamp(-1e6, 1e6) * scale
+  if (exact - exact.round()).abs() < 1e-6
+      and exact.round().to_int() is some(whole)
+      and whole % (measure?.step else 1) == 0 {
+    set_amount(owner, measure, whole)
+  } else if scale == 1.0 {
+    refuse(measure, "That needs a whole number.")
+  } else {
+    refuse(measure, "Everything moves in steps of 10 cm.")
+  }
+}
+
+// However the longest reach is mistyped, its refusal gives its limits.
+fn refuse(measure: Measure?, reason: Str) {
+  limits = if measure is some(:longest_reach) { " {refusals.limits(:longest_reach)}" } else { "" }
+  editor.refuse(reason + limits)
+}
+
+fn set_amount(owner: Sighting, measure: Measure?, amount: Int) {
+  match measure {
+    some(:pace) => editor.change_street(:set_pace(amount))
+    some(:width) => editor.change_stall(owner, it => it.width = amount)
+    some(:mark) => editor.change_stall(owner, it => it.mark = amount)
+    some(:post_height) => editor.change_stall(owner, it => it.post_height = amount)
+    some(:longest_reach) => editor.change_stall(owner, it => it.longest_reach = amount)
+    some(:cord) => editor.change_stall(owner, it => it.cord = amount)
+    some(:length) => editor.change_fixture(owner, it => it.length = amount)
+    some(:top) => editor.change_fixture(owner, it => it.top = amount)
+    none if owner.piece is :stall(_) => editor.change_stall(owner, it => it.left = amount)
+    none => editor.change_fixture(owner, it => it.left = amount)
+  }
+}
