@@ -1,0 +1,57 @@
+// Storms that end at the same moment, in several windows.
+import test_tabs { BrowserTab, css, open_tab, role, wait }
+import ./steps { all_saved, best_canvas, rig_lean }
+
+with test_tabs
+
+const sani_abacha = css("[role=tab]:nth-child(1)")
+const kroo_town = css("[role=tab]:nth-child(2)")
+
+fn take_every_hint(tab: BrowserTab) {
+  for trader in tab.texts(css(".picker button")) {
+    tab.click(role(:button, trader))
+    tab.click("Hint")
+  }
+}
+
+// No window sees another's save before it makes its own, and the saves land in this order.
+fn end_together(windows: [BrowserTab]) {
+  before = Map.of(all_saved(windows[0]), it => it)
+  var landed = Map<Text, Text?>()
+  for window in windows {
+    for key, _ in landed {
+      window.store(:local, key, before.get(key) else none, is_heard: false)
+    }
+
+    window.click("Skip to the end")
+    for (key, text) in all_saved(window) {
+      if text != (before.get(key) else none) { landed[key] = text }
+    }
+  }
+
+  for key, text in landed { windows[0].store(:local, key, text, is_heard: false) }
+}
+
+// The stars and the best rig's canvas of the street with this button.
+fn kept(tab: BrowserTab, street: Str) -> (Int, Text) {
+  tab.click(street)
+  (tab.count(css("[aria-selected=true] .earned, [aria-current] .earned")), best_canvas(tab))
+}
+
+test "two wins that end together are both kept, on two streets or on one" {
+  set_time_limit(120s)
+  (lean, hinted) = (open_tab("/"), open_tab("/"))
+  street = each(kroo_town, sani_abacha)
+  rig_lean(lean)
+  lean.click("Let the rain come")
+  hinted.click(street)
+  take_every_hint(hinted)
+  hinted.click("Let the rain come")
+  end_together(each([lean, hinted], [hinted, lean]))
+  wait(1s)
+  for tab in [lean, hinted] { tab.reload() }
+  for tab in [lean, hinted] {
+    expect kept(tab, sani_abacha) == (2, "6.7 m")
+    expect kept(tab, kroo_town) == if street == kroo_town { (1, "9.8 m") } else { (0, "") }
+  }
+}
