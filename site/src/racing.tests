@@ -1,11 +1,15 @@
 // Storms that end at the same moment, in several windows.
+import random
 import test_tabs { BrowserTab, css, open_tab, role, wait }
-import ./steps { all_saved, best_canvas, rig_lean }
+import ./rules/link { forged }
+import ./steps { all_saved, best_canvas, rig_lean, set_reach }
 
 with test_tabs
 
 const sani_abacha = css("[role=tab]:nth-child(1)")
 const kroo_town = css("[role=tab]:nth-child(2)")
+const received = css(".own-streets button:nth-of-type(1)")
+const made = css(".own-streets button:nth-of-type(2)")
 
 fn take_every_hint(tab: BrowserTab) {
   for trader in tab.texts(css(".picker button")) {
@@ -53,5 +57,42 @@ test "two wins that end together are both kept, on two streets or on one" {
   for tab in [lean, hinted] {
     expect kept(tab, sani_abacha) == (2, "6.7 m")
     expect kept(tab, kroo_town) == if street == kroo_town { (1, "9.8 m") } else { (0, "") }
+  }
+}
+
+// Sani Abacha Street, a received copy and a made one each have the lean rig but for Isatu's reach.
+fn three_streets() -> BrowserTab {
+  tab = open_tab("/")
+  rig_lean(tab)
+  tab.visit("/#street={forged(_ => {})}")
+  for button in ["Make a street", "Rig"] { tab.click(button) }
+  tab
+}
+
+test "whichever storms end together, each street keeps the best that any of them won" {
+  set_time_limit(120s)
+  var rng = random.new(u64(each(0..16)))
+  streets = [sani_abacha, received, made]
+  windows = [three_streets(), open_tab("/"), open_tab("/")]
+
+  // Isatu's reach is 1.4 m in a wet storm.
+  storms = windows.map(_ => (streets[rng.below(3)], [14, 21, 22, 23][rng.below(4)]))
+  for at, (street, reach) in storms {
+    windows[at].click(street)
+    set_reach(windows[at], "Isatu", reach)
+    windows[at].click("Let the rain come")
+  }
+
+  end_together(windows)
+  wait(1s)
+  for window in windows { window.reload() }
+  for street in streets {
+    leanest = storms.filter(it => it.0 == street and it.1 > 14).map(it => it.1).min()
+    target = if street == received { 21 } else { 22 }
+    expect kept(windows[0], street) == match leanest {
+      none => (0, "")
+      some(reach) =>
+        (if street == made { 0 } else if reach <= target { 2 } else { 1 }, "6.{reach - 14} m")
+    }
   }
 }
