@@ -97,6 +97,7 @@ These always have to hold:
 
 - Every street that a link adds can be kept wholly dry within its target, and gives each rig exactly the storm that it would give its maker.
 - A best rig always keeps its street dry, as that street now stands.
+- A win never costs another win its stars or its leaner rig, within the limits in "What's kept in the browser".
 - An edit only ever goes to the thing that you chose, on the street that the picture shows.
 - Making, opening or deleting a street never changes another street, or its storms, rigs or stars.
 - No awning is ever rigged past its own stall's longest reach.
@@ -131,7 +132,9 @@ Where the tickets were silent:
 - There's room for twenty made and received streets in all. A damaged one is left out, takes none of that room, and costs the others nothing. Another tab's save never loses a street or brings back a deleted one.
 - Each of those is a text of its own. A made street's text has its rig and best rig, and a received street's rig, stars and best rig are kept with those of the six. A received street is damaged if it's no longer the very puzzle that arrived, and opening its link again mends it.
 - If another tab deletes the open street, this one says so and leaves it. If a tab slept while the thing that it's changing was removed, the change is dropped and the newest street is shown.
-- Browsers have no lock on this storage. So if two tabs save the same street within a few milliseconds, the later save wins, even over a deletion.
+- Browsers have no lock on this storage, so a window can save over what another has only just saved. For five seconds after a win, its window therefore checks five times a second, and saves it again if need be. However close together storms end, each street has the most stars and the leanest dry rig that any of them won, once the windows have stayed open for another second. Of two rigs that tie in that way, either may stay.
+- A win can still be lost in such a race if its window is closed or reloaded within that second, or if the other window stalls for over five seconds in the middle of its save. A window that the browser has slowed or frozen makes its checks later.
+- Only wins are saved again, and never after their street is deleted or an edit drops the best rig. For anything else, if two tabs save the same text within about a tenth of a second, the later save may win, even over a deletion.
 - If the browser won't save one of your streets, the page says so, and the street lasts until the tab is closed.
 
 ## The code

@@ -2,7 +2,7 @@
 import random
 import test_tabs { BrowserTab, css, open_tab, role, wait }
 import ./rules/link { forged }
-import ./steps { all_saved, best_canvas, rig_lean, set_reach }
+import ./steps { all_saved, best_canvas, delete, enter, listed, rig_lean, set_reach, storm }
 
 with test_tabs
 
@@ -95,4 +95,42 @@ test "whichever storms end together, each street keeps the best that any of them
         (if street == made { 0 } else if reach <= target { 2 } else { 1 }, "6.{reach - 14} m")
     }
   }
+}
+
+test "a win that was just saved doesn't outlast its street, or an edit that drops it" {
+  set_time_limit(120s)
+  (winner, other) = (three_streets(), open_tab("/"))
+  for street in [received, made] {
+    winner.click(street)
+    set_reach(winner, "Isatu", 21)
+    expect storm(winner) == "0 0 0"
+  }
+
+  tab = each(winner, other)
+  tab.click(made)
+  tab.click("Edit")
+  for mark in ["41", "40"] { enter(tab, "Mark", mark) }
+  winner.click(sani_abacha)
+  tab.click(received)
+  delete(tab)
+  tab.visit("/#street={forged(_ => {})}")
+  wait(10s)
+  expect listed(winner).size == 2
+  expect kept(winner, received) == (0, "") and kept(winner, made) == (0, "")
+}
+
+test "a win is saved again after a slow window's late save, even once its street has been left" {
+  set_time_limit(120s)
+  tab = three_streets()
+  street = each(sani_abacha, received, made)
+  tab.click(street)
+  set_reach(tab, "Isatu", 21)
+  before = Map.of(all_saved(tab), it => it)
+  expect storm(tab) == "0 0 0"
+  tab.click(kroo_town)
+  wait(4s)
+  for key in tab.stored_keys(:local) { tab.store(:local, key, before.get(key) else none) }
+  wait(1s)
+  tab.reload()
+  expect kept(tab, street) == (if street == made { 0 } else { 2 }, "6.7 m")
 }

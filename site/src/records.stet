@@ -1,6 +1,7 @@
 // The stars and the best rigs that are kept in the browser.
 import storage
 import ./rules/best
+import ./rules/draft { only_labels_differ }
 import ./rules/markets { Market, Puzzle }
 import ./rules/place { Place }
 import ./rules/rig { Rig, Setting }
@@ -9,6 +10,10 @@ import ./rules/score { Records }
 import ./rules/storm { Storm }
 import ./rules/street { Street }
 import ./shelf
+
+// How often a new win is looked for in what's saved, and how many times.
+const between_checks = 200ms
+const checks = 25
 
 live saved = storage.slot("records", Records(), from_text: Records.read)
 
@@ -28,12 +33,15 @@ pub fn best_rig(key: Str, street: Street) -> Rig? { best.rig(@best_rigs.value, k
 pub fn read_best_rigs_again() { @best_rigs.read_again() }
 
 pub fn note(place: Place, end: Storm) {
-  key = place.key()
-
   // Nothing is kept for a street that another tab has deleted during the storm.
   shelf.read_again()
-  if place is :own(_, _) and shelf.find(key) is none { return }
+  newest = if place is :own(key, _) { shelf.find(key) else return } else { place }
+  save(newest, end)
+  if end.is_dry() { defend(newest, end) }
+}
 
+fn save(place: Place, end: Storm) {
+  key = place.key()
   if place.puzzle() is some(puzzle) {
     // allow(slow-guard): it compares two small streets, once for each storm.
     @saved.change(it => it.note(key, puzzle, end))
@@ -43,6 +51,42 @@ pub fn note(place: Place, end: Storm) {
   } else if end.is_dry() {
     shelf.change_draft(key, it => it.offer(end.rig.settings))
   }
+}
+
+// Browsers have no lock on this storage, so a window that hasn't seen a win yet may save over it.
+// Saving it again never takes anything from that window's own, so the two soon agree.
+action defend(place: Place, end: Storm) {
+  overlap if running
+
+  await race(() => await save_whenever_changed(place, end), () => await until not stands(place))
+}
+
+fn save_whenever_changed(place: Place, end: Storm) {
+  // Saving runs storms, so it isn't done at every check.
+  var last_seen = kept_for(place)
+  for _ in 0..checks {
+    await sleep(between_checks)
+    @saved.read_again()
+    @best_rigs.read_again()
+    shelf.read_again()
+    if stands(place) and kept_for(place) != last_seen {
+      save(place, end)
+      last_seen = kept_for(place)
+    }
+  }
+}
+
+// A street's stars and best rig, as they're saved.
+fn kept_for(place: Place) -> (Int, List<Setting>?) {
+  key = place.key()
+  puzzle = place.puzzle() else return (0, shelf.find(key)?.draft()?.best)
+  (stars(key, puzzle), @best_rigs.value.get(key))
+}
+
+// A win goes for good with its street, or with an edit that drops the best rig.
+fn stands(place: Place) -> Bool {
+  :own(key, then) = place else return true
+  shelf.find(key) is some(:own(_, now)) and only_labels_differ(then.design(), now.design())
 }
 
 pub fn forget(key: Str) {

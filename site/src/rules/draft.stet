@@ -76,7 +76,7 @@ spec fn is_same_layout(a: Design, b: Design) -> Bool {
     and every i in 0..a.fixtures.size { is_same_fixture(a.fixtures[i], b.fixtures[i]) }
 }
 
-fn only_labels_differ(a: Design, b: Design) -> Bool {
+pub fn only_labels_differ(a: Design, b: Design) -> Bool {
   claim result == is_same_layout(a, b)
 
   if a.market != b.market or a.pace != b.pace { return false }
