@@ -101,3 +101,32 @@ test "a slider never moves against the pointer, whatever is in its way" {
 
   expect before != start
 }
+
+test "a tip that's inside something is warned of when the awning slopes up, too" {
+  tab = open_tab("/")
+  tab.click("Kroo Town Road")
+  tab.click(role(:button, "Alusine"))
+  (sign, road) = ("Would run into the COOKERY sign.", "Fully open, it drips on the road.")
+  for (height, slope, reach, note) in [
+    (260, 2, 22, sign),
+    (280, 1, 22, sign),
+    (240, 2, 22, sign),
+    (230, 2, 22, road),
+    (170, 1, 22, "Would run into Hawa’s bucket."),
+    (260, 2, 24, sign),
+    (260, 2, 25, road),
+  ] {
+    tab.type("Height", "{height}")
+    tab.type("Slope", "{slope}")
+    tab.type("Reach", "{reach}")
+    expect tab.texts(css(".note"))[0] == note
+  }
+
+  // That last tip is past the sign, so only the storm shows that the canvas meets it.
+  tab.click("Let the rain come")
+  tab.click("Skip to the end")
+  expect tab.is_visible(
+    "Alusine’s awning stopped against the COOKERY sign, after 1.2 m of its 2.5 m."
+  )
+  expect tab.texts(css(".ledger b")) == ["0", "0", "270", "161"]
+}
