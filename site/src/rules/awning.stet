@@ -18,7 +18,7 @@ pub spec fn Awning.keeps_to(self, reach: Int) -> Bool {
 }
 
 // Whether the solid fills some of the place that canvas of this length would unroll into next.
-spec fn is_in_the_way(solid: Solid, setting: Setting, stall: Stall, length: Int) -> Bool {
+pub spec fn is_in_the_way(solid: Solid, setting: Setting, stall: Stall, length: Int) -> Bool {
   column = if stall.opens == :right { stall.post + length } else { stall.post - length }
   top = setting.height + setting.slope * length
   covers(solid, column)

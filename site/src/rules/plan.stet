@@ -1,5 +1,6 @@
 // Where water would go if every awning opened fully and in time. Only a storm can tell whether they
 // will.
+import ./awning { is_in_the_way }
 import ./rig { Rig }
 import ./scene { first_under }
 import ./solid { Part, Solid, covers, top_at }
@@ -32,6 +33,22 @@ fn drip_from(source: Solid, solids: [Solid]) -> Drip? {
 
 // The bucket, goods or fixture that this stall's awning would end inside. It then has no drip.
 pub fn obstacle_at_lip(rig: Rig, stall: Int) -> Part? {
+  require 0 <= stall < rig.settings.size
+
+  // It names something exactly if a storm would find that in the way of the awning's last column.
+  spec setting = rig.settings[stall]
+  spec fixed = rig.furled.solids[rig.settings.size..]
+  claim (result is none) == every solid in fixed {
+    not is_in_the_way(solid, setting, rig.street.stalls[stall], setting.reach - 1)
+  }
+
+  claim if result is some(part) {
+    any solid in fixed {
+      solid.part == part
+        and is_in_the_way(solid, setting, rig.street.stalls[stall], setting.reach - 1)
+    }
+  }
+
   solids = rig.planned()
   buried_in(solids[stall], solids[stall].lip(), solids)
 }
