@@ -37,6 +37,7 @@ Each rule is followed by the part of it that's proved.
 - **An obstructed awning stops where it touches.** It's proved that from its release, an awning goes one column further in every second tick, until it has its full reach or something is in the way of its next column. The obstacle that it names is really there, and an awning never moves once it has stopped. No two solid things ever overlap or cross.
 - **Every stall's wetness is the exact count of drops that hit its goods.** It's proved that wetness starts at zero and grows in each tick by exactly the drops that land on that stall's goods, each recorded with its time, column and source. No drop is lost or counted twice: those that have fallen always equal those that are moving, in buckets, on goods and drained. A replay doesn't end while a drop is moving, an open bucket has water or an awning is unrolling.
 - **The report tells what happened.** It's proved that its incidents are in order of time, and include every release, blocked awning and drop on the goods. Each release and blockage is a real one, at its real time, and two awnings "blocked each other" exactly if each stopped against the other. An incident about wet goods counts exactly the drops on that stall that have its cause. Rain is never called runoff, nor runoff rain, and runoff is blamed on the last thing that it touched.
+- **The plan warns of a buried tip.** It's proved that it names something if, and only if, a bucket, goods, a fixture or the road is where the awning's last column would be, and that what it names is there.
 - **Only a wholly dry street earns a star.** It's proved that a storm earns no star if any stall is wet. Otherwise it earns one, or two if the reaches add up to no more than the street's target. A storm never takes a star away, or changes another street's. That the storm is over, and was on that street, is checked on every call. Stars that are read back from the browser are taken on trust.
 - **A street's best rig really keeps it dry.** Its storm is run again whenever it's read from the browser, and it counts as none unless that's dry. It's proved that a rig that's put forward becomes the best if, and only if, it fits, keeps the street wholly dry, and uses less canvas than any best rig that the street has. No other street's best rig changes. That the page puts forward the rig of each dry storm is only tested.
 - **A made street always keeps the limits.** It's proved that an edit is accepted if, and only if, the changed street keeps the limits in "Making a street", below, and its rig fits. Its stalls are then in order from left to right, each in its own color. What an edit changes, such as a bucket that moves with its post, is only tested. So are the reasons for a refusal, and finding room for a new thing.
@@ -76,7 +77,7 @@ These are only tested, by examples:
 - R and P act once for each press. The arrow keys, comma, full stop, Undo and Redo repeat while they're held.
 - Only the newest hint's message shows, for five seconds, where it covers no control.
 - The canvas that counts toward the second star is the reach that you set, whether or not it all unrolls.
-- The plan says so if a tip would be inside a bucket, goods, a fixture or the road. It doesn't warn of canvas that would pass through something, since finding that out is the puzzle.
+- The plan says so if a tip would be inside a bucket, goods, a fixture or the road, whichever way its awning slopes or opens. It doesn't warn of canvas that would pass through something, since finding that out is the puzzle.
 - A star is saved when the storm's first showing ends or is left, so that it doesn't spoil the ending. After a reload in the middle, the storm has to be run again.
 
 ## Making a street, and sharing it

@@ -26,7 +26,7 @@ fn reading(dial: Dial, value: Int) -> Text {
 }
 
 fn awning_note() -> Text {
-  if plan.obstacle_at_lip(workshop.rig, workshop.selected) is some(obstacle) {
+  if plan.obstacle_at_tip(workshop.rig, workshop.selected) is some(obstacle) {
     return "Would run into {words.name(obstacle, @street)}."
   }
 

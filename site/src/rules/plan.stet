@@ -31,8 +31,8 @@ fn drip_from(source: Solid, solids: [Solid]) -> Drip? {
   Drip { from: source.part, onto: below.part, column, top, bottom: below.top(column) }
 }
 
-// The bucket, goods or fixture that this stall's awning would end inside. It then has no drip.
-pub fn obstacle_at_lip(rig: Rig, stall: Int) -> Part? {
+// The bucket, goods, fixture or road that this stall's awning would end inside.
+pub fn obstacle_at_tip(rig: Rig, stall: Int) -> Part? {
   require 0 <= stall < rig.settings.size
 
   // It names something exactly if a storm would find that in the way of the awning's last column.
@@ -49,8 +49,9 @@ pub fn obstacle_at_lip(rig: Rig, stall: Int) -> Part? {
     }
   }
 
-  solids = rig.planned()
-  buried_in(solids[stall], solids[stall].lip(), solids)
+  canvas = rig.canvas(stall, rig.settings[stall].reach)
+  tip = if rig.street.stalls[stall].opens == :right { canvas.right } else { canvas.left }
+  buried_in(canvas, tip, rig.furled.solids[rig.settings.size..])
 }
 
 fn buried_in(source: Solid, column: Int, solids: [Solid]) -> Part? {

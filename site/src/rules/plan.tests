@@ -1,5 +1,6 @@
 import ./rig { Setting }
 import ./samples { first_setting, first_stall, pair, rig_of, second_setting, second_stall }
+import ./solid { Side }
 import ./street { Fixture, Stall, Street }
 
 test "each awning and bucket drips on the first thing under it" {
@@ -24,7 +25,7 @@ test "canvas that slopes back drips at its post, and a gutter at its low end" {
 
 test "a tip inside a bucket has no drip, and one that rests on its rim fills it" {
   sunk = pair(second: Setting { ..second_setting, bucket_height: 200 })
-  expect obstacle_at_lip(sunk, 0) == Part.bucket(1) and obstacle_at_lip(sunk, 1) is none
+  expect obstacle_at_tip(sunk, 0) == Part.bucket(1) and obstacle_at_tip(sunk, 1) is none
   expect drips(sunk).map(drip => drip.from) == [:awning(1), :bucket(0), :bucket(1)]
 
   // Its underside is at 280 - 21 * 4 - 6.
@@ -32,7 +33,7 @@ test "a tip inside a bucket has no drip, and one that rests on its rim fills it"
     first: Setting { ..first_setting, height: 280, slope: -4, reach: 22 },
     second: Setting { ..second_setting, bucket_column: 39 },
   )
-  expect obstacle_at_lip(resting, 0) is none
+  expect obstacle_at_tip(resting, 0) is none
   expect drips(resting)[0]
     == Drip { from: :awning(0), onto: :bucket(1), column: 39, top: 190, bottom: 190 }
 }
@@ -45,6 +46,16 @@ test "tips that are planned below the road would run into it, and drip on nothin
     diving,
     Setting { ..diving, reach: 45, bucket_column: 100 },
   ])
-  expect obstacle_at_lip(rig, 0) == Part.road and obstacle_at_lip(rig, 1) == Part.road
+  expect obstacle_at_tip(rig, 0) == Part.road and obstacle_at_tip(rig, 1) == Part.road
   expect drips(rig).map(drip => drip.from) == [:bucket(0), :bucket(1)]
+}
+
+test "a tip that rises into a sign is warned of either way round, and still drips at its post" {
+  (opens, post, left) = each((Side.right, 18, 35), (Side.left, 40, 19))
+  sign = Fixture { kind: :sign("OPEN"), left, right: left + 4, left_top: 350, slope: 0, depth: 40 }
+  rig = rig_of(Street { stalls: [Stall { ..first_stall, opens, post }], fixtures: [sign] }, [
+    Setting { ..first_setting, slope: 2, bucket_column: post - 5 * opens.step },
+  ])
+  expect obstacle_at_tip(rig, 0) == Part.fixture(0)
+  expect drips(rig)[0] == Drip { from: :awning(0), onto: :road, column: post, top: 294, bottom: 0 }
 }
