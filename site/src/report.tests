@@ -1,4 +1,5 @@
-import test_tabs { BrowserTab, css, open_tab, wait }
+import test_tabs { BrowserTab, css, open_tab, role, wait }
+import ./steps { enter, set_reach, storm }
 
 with test_tabs
 
@@ -117,4 +118,39 @@ test "the report waits for the storm's end, stays for the mending, and goes with
   expect tab.is_visible("This storm was before your latest changes.")
   tab.click("Dove Cot")
   expect not tab.is_visible("What happened")
+}
+
+// Sorie's post is over Fatmata's peppers, and her short awning leaves his roll out in the rain.
+test "water that runs off a roll is runoff, and only what follows once it unrolls is a spill" {
+  set_time_limit(120s)
+  tab = open_tab("/")
+  tab.click("Make a street")
+  tab.click(css(".picker button", text: "Sorie"))
+  enter(tab, "From", "5.2")
+  tab.click("Rig")
+  set_reach(tab, "Fatmata", 14)
+  tab.click(role(:button, "Sorie"))
+  tab.type("Bucket position", "56")
+  expect storm(tab) == "558 266 192"
+  expect told_of(tab, "Sorie’s awning", "Fatmata’s peppers")
+    == ["6.0 s 17 drops ran from Sorie’s awning onto Fatmata’s peppers."]
+  expect told_of(tab, "Sorie’s awning", "spilled")
+    == ["12.8 s Sorie’s awning spilled 8 drops on Sorie’s gara cloth while it was still unrolling."]
+
+  tab.type("Bucket position", "52")
+  tab.type("Slope", "-5")
+  expect storm(tab) == "540 268 192"
+  expect told_of(tab, "Sorie’s bucket", "mark") == ["11.9 s Sorie’s bucket reached its mark of 45."]
+  expect told_of(tab, "Sorie’s awning", "Fatmata’s peppers") == [
+    "6.0 s 16 drops ran from Sorie’s awning onto Fatmata’s peppers.",
+    "12.3 s Sorie’s awning spilled 1 drop on Fatmata’s peppers while it was still unrolling.",
+  ]
+}
+
+// The incidents that mention both, apart from rain on the goods.
+fn told_of(tab: BrowserTab, one: Str, another: Str) -> List<Text> {
+  tab.texts(css(".when, .sentence"))
+    .chunks(2)
+    .map(row => row.join(" "))
+    .filter(it => it.contains(one) and it.contains(another) and not it.contains("of rain"))
 }
