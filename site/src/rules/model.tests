@@ -11,14 +11,17 @@ import ./street { Stall, Street }
 
 // One column's piece of something. Water runs `speed` cm a tick toward the side that's `downhill`.
 data Block { part: Part, top: Int, depth: Int, downhill: Int = 1, speed: Int = 10 }
-data Bead { column: Int, height: Int, run: Int = 0, source: Part? = none }
-data Splash { tick: Int, stall: Int, column: Int, source: Part? }
+
+// `left_at` is the tick in which it dripped off its source.
+data Bead { column: Int, height: Int, run: Int = 0, source: Part? = none, left_at: Int = 0 }
+data Splash { tick: Int, stall: Int, column: Int, source: Part?, left_at: Int }
 
 data Pitch {
   caught: Int = 0,
   water: Int = 0,
   released_at: Int? = none,
   length: Int = 0,
+  began_at: Int? = none,
   stopped_at: Int? = none,
   obstacle: Part? = none,
 }
@@ -94,6 +97,7 @@ fn Model.let_out(edit self, i: Int) {
   speed = [2, 3, 4, 6, 8, 10][setting.slope.abs()]
   @put(column, Block { part: :awning(i), top, depth: 6, downhill, speed })
   @pitches[i].length += 1
+  if length == 1 { @pitches[i].began_at = @tick }
   if length + 1 == setting.reach { @pitches[i].stopped_at = @tick }
 }
 
@@ -111,8 +115,13 @@ fn Model.fall(edit self, bead: Bead) {
 fn Model.land(edit self, bead: Bead, block: Block) {
   match block.part {
     :road => {}
-    :goods(stall) =>
-      @splashes.push(Splash { tick: @tick, stall, column: bead.column, source: bead.source })
+    :goods(stall) => @splashes.push(Splash {
+      tick: @tick,
+      stall,
+      column: bead.column,
+      source: bead.source,
+      left_at: bead.left_at,
+    })
     :bucket(i) => {
       edit pitch = @pitches[i]
       pitch.caught += 1
@@ -133,7 +142,7 @@ fn Model.ran(self, bead: Bead, block: Block) -> Bead {
 
   match @block_of(block.part, column) {
     some(next) => Bead { column, height: next.top, run: run - 10, source }
-    none => Bead { column: bead.column, height: block.top - block.depth, source }
+    none => Bead { column: bead.column, height: block.top - block.depth, source, left_at: @tick }
   }
 }
 
@@ -179,7 +188,11 @@ fn Model.cause(self, splash: Splash) -> Cause {
   if splash.source is some(source) {
     block = @block_of(source, splash.column) else panic("runoff falls straight from its source")
     went_further = @block_of(source, splash.column + block.downhill) is not none
-    return if source is :awning(i) and went_further { :spill(i) } else { :runoff(source) }
+    :awning(i) = source else return :runoff(source)
+
+    // In each tick the water moves before the canvas does.
+    had_begun = @pitches[i].began_at is some(tick) and tick < splash.left_at
+    return if had_begun and went_further { :spill(i) } else { :runoff(source) }
   }
 
   if @block_of(:awning(splash.stall), splash.column) is not none { return :late(splash.stall) }
@@ -229,7 +242,7 @@ fn expect_agreement(rig: Rig) {
   (storm, model) = (weathered(rig), modeled(rig.street, rig.settings))
   for i, bucket in storm.buckets {
     awning = storm.awnings[i]
-    expect model.pitches[i] == Pitch {
+    expect (Pitch { ..model.pitches[i], began_at: none }) == Pitch {
       caught: bucket.caught,
       water: bucket.water(),
       released_at: bucket.released_at,
@@ -240,16 +253,19 @@ fn expect_agreement(rig: Rig) {
   }
 
   expect storm.tick == model.tick
-  expect model.splashes == storm.hits.map(it => Splash {
-    tick: it.tick,
-    stall: it.stall,
-    column: it.column,
-    source: it.source,
-  })
+  expect model.splashes.map(it => (it.tick, it.stall, it.column, it.source))
+    == storm.hits.map(it => (it.tick, it.stall, it.column, it.source))
 
   told = incidents_of(storm)
     .map(it => Told { tick: it.tick, stall: it.stall, event: it.event, column: it.spot.column })
   expect told == model.report().sorted_by(it => it.tick)
+
+  // Whatever the model says, no awning is said to be unrolling before its catch is released.
+  for incident in told {
+    if incident.event is :soaked(:spill(i), _) {
+      expect storm.buckets[i].released_at is some(tick) and tick < incident.tick
+    }
+  }
 }
 
 fn answer_to(market: Market) -> Rig { rig_of(market.puzzle().street, market.puzzle().answer) }
