@@ -73,6 +73,7 @@ These are only tested, by examples:
 - Awnings, buckets, gutters, signs, the shop's roof, goods and the road are solid. Traders, posts, cords and the houses behind them aren't.
 - If two awnings want the same place in the same tick, the one whose stall is further left gets it.
 - An awning that touches two things at once names an awning before a bucket, goods or a fixture, in that order. Two awnings that blocked each other are one incident, at the time when the second of them stopped.
+- A spill is water that leaves the end of an awning between its first move and its last. What runs off its roll before that is ordinary runoff, and a stall that gets both has an incident for each.
 - One drag, slide or arrow key is one step to undo. A slider that would put a bucket or a roll inside something takes it to the far side.
 - R and P act once for each press. The arrow keys, comma, full stop, Undo and Redo repeat while they're held.
 - Only the newest hint's message shows, for five seconds, where it covers no control.

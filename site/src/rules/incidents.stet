@@ -6,7 +6,7 @@ import ./storm { Hit, Storm }
 import ./street { goods_height }
 
 pub type Cause =
-  // Water that ran off something.
+  // Water that ran off something, which may be an awning that hadn't begun to unroll.
   | runoff(Part)
   // Water that ran off the end of this awning while it was still unrolling.
   | spill(awning: Int)
@@ -202,8 +202,12 @@ fn cause_of(hit: Hit, end: Storm) -> Cause {
 
   canvases = end.scene.solids[..end.awnings.size]
   if hit.source is some(source) {
-    if source is :awning(awning) and canvases[awning].lip() != hit.column { return :spill(awning) }
-    return :runoff(source)
+    :awning(awning) = source else return :runoff(source)
+
+    // Water drips at the post only from the roll, or from canvas that slopes back there.
+    is_at_post = hit.column == end.rig.street.stalls[awning].post
+    is_at_lip = hit.column == canvases[awning].lip()
+    return if is_at_post or is_at_lip { :runoff(source) } else { :spill(awning) }
   }
 
   if canvases[hit.stall].spans(hit.column) { return :late(hit.stall) }
