@@ -11,9 +11,15 @@ import ./rules/storm { Storm }
 import ./rules/street { Street }
 import ./shelf
 
-// How often a new win is looked for in what's saved, and how many times.
 const between_checks = 200ms
-const checks = 25
+
+// A street's stars and best rig, as they're saved.
+data Kept { stars: Int, best: List<Setting>? }
+
+// A win that another window may yet save over. Its place is as it stood when it was won.
+data Win { place: Place, end: Storm, last_seen: Kept, checks_left: Int = 25 }
+
+var new_wins: List<Win> = []
 
 live saved = storage.slot("records", Records(), from_text: Records.read)
 
@@ -37,7 +43,7 @@ pub fn note(place: Place, end: Storm) {
   shelf.read_again()
   newest = if place is :own(key, _) { shelf.find(key) else return } else { place }
   save(newest, end)
-  if end.is_dry() { defend(newest, end) }
+  if end.is_dry() { @new_wins.push(Win { place: newest, end, last_seen: kept_for(newest) }) }
 }
 
 fn save(place: Place, end: Storm) {
@@ -54,38 +60,41 @@ fn save(place: Place, end: Storm) {
 }
 
 // Browsers have no lock on this storage, so a window that hasn't seen a win yet may save over it.
-// Saving it again never takes anything from that window's own, so the two soon agree.
-action defend(place: Place, end: Storm) {
-  overlap if running
+// Saving it again never takes anything from that window's own, so the two soon agree. This is a
+// task because an action would have the browser ask before the page is left.
+task defend_new_wins {
+  run while not @new_wins.is_empty()
 
-  await race(() => await save_whenever_changed(place, end), () => await until not stands(place))
-}
-
-fn save_whenever_changed(place: Place, end: Storm) {
-  // Saving runs storms, so it isn't done at every check.
-  var last_seen = kept_for(place)
-  for _ in 0..checks {
+  loop {
     await sleep(between_checks)
     @saved.read_again()
     @best_rigs.read_again()
     shelf.read_again()
-    if stands(place) and kept_for(place) != last_seen {
-      save(place, end)
-      last_seen = kept_for(place)
-    }
+    @new_wins = @new_wins.filter(stands).map(win => checked(win)).filter(win => win.checks_left > 0)
   }
 }
 
-// A street's stars and best rig, as they're saved.
-fn kept_for(place: Place) -> (Int, List<Setting>?) {
+task drop_fallen_wins {
+  restart on shelf.places
+
+  @new_wins = @new_wins.filter(stands)
+}
+
+fn checked(win: Win) -> Win {
+  // Saving runs storms, so it isn't done at every check.
+  if kept_for(win.place) != win.last_seen { save(win.place, win.end) }
+  Win { ..win, last_seen: kept_for(win.place), checks_left: win.checks_left - 1 }
+}
+
+fn kept_for(place: Place) -> Kept {
   key = place.key()
-  puzzle = place.puzzle() else return (0, shelf.find(key)?.draft()?.best)
-  (stars(key, puzzle), @best_rigs.value.get(key))
+  puzzle = place.puzzle() else return Kept { stars: 0, best: shelf.find(key)?.draft()?.best }
+  Kept { stars: stars(key, puzzle), best: @best_rigs.value.get(key) }
 }
 
 // A win goes for good with its street, or with an edit that drops the best rig.
-fn stands(place: Place) -> Bool {
-  :own(key, then) = place else return true
+fn stands(win: Win) -> Bool {
+  :own(key, then) = win.place else return true
   shelf.find(key) is some(:own(_, now)) and only_labels_differ(then.design(), now.design())
 }
 
