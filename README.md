@@ -53,7 +53,13 @@ These are only tested, by comparing whole storms on generated rigs and streets w
 - Which of two awnings gets a place that both want, and which of two obstacles is named.
 - Whether runoff is called a spill, and which cause is given for rain that has two. Also the time that's given for wet goods, each incident's place, and that none is told twice, so that they add up to each stall's wetness.
 
-It's only tested, on generated damage, that one street's damaged rig or stars cost no other street anything (damage.tests).
+These are only tested, on generated steps and damage:
+
+- One street's damaged rig or stars cost no other street anything (damage.tests).
+- The editor never shows over a replay. That's checked after every event of every page test.
+- The same thing stays chosen through moves, Undo, Redo and another tab's moves (choosing.tests). It's only proved that a stall is found again by its color, and that a gutter or a sign is never taken for an unchanged neighbor.
+- A press or a drag after typing goes as it would after Enter, by mouse and by finger (typing.tests).
+- Storms that end together leave each street its most stars and its leanest rig (racing.tests).
 
 These are only tested, by examples:
 
@@ -109,7 +115,7 @@ Where the tickets were silent:
 
 - A stall keeps its color wherever it moves. Stalls, gutters and signs count from left to right, whatever order they were built in.
 - The chosen thing stays chosen when an edit, Undo, Redo or another tab takes it past a neighbor. If it goes, a stall is chosen in its place.
-- Typing counts when its field is left, for the thing that it was typed for. If it's left by a press, it counts as that press ends or begins to drag, so that nothing moves under the pointer. The press then does its job on what was pressed, just as it would after Enter. Typing for a thing that another tab has removed is refused.
+- Typing counts when its field is left, for the thing that it was typed for. If it's left by a press, it counts as that press ends or begins to drag, so that nothing moves under the pointer. The press then does its job on what was pressed, just as it would after Enter. Typing for a thing that another tab has removed is refused. A refusal's reason goes when you choose another thing, make another edit or leave the editor, even if that's by the same press.
 - When a post moves, its roll and bucket go just as far the same way, even if the post changes ends.
 - An awning counts as its roll until the storm. So its canvas may be planned through something, as in the six, or past the end of the street.
 - Rain starts 5.64 m up, and a long awning can rise to 6.2 m. Canvas that's so high is in the cloud, and its columns' rain starts on it, so it shelters what's under it like any other. Starting all the rain higher would have changed the old storms.
@@ -118,6 +124,7 @@ Where the tickets were silent:
 - A street with any longest reach over 3.0 m has a taller picture, so that every tip shows and can be picked up. In a wide window it's narrower too, so that the controls stay put. Its small picture shows all of that height.
 - A new stall, gutter or sign goes wherever there's room, unless it's dragged in. A stall is made narrow if it has to be.
 - A gutter that's resized or turned round keeps the height of its highest point.
+- Ctrl+Z in a field is the browser's own. It counts as typing, so it doesn't bring back a best rig.
 - A drag that ends where its edit is refused changes nothing.
 - A character is a Unicode code point, and names are kept exactly as they're typed. Two traders can have the same name.
 - Two links are the same street if their name, backdrop, layout, first rig and target are all the same. Each of your streets has a number, the lowest that was free, so that two with one name can be told apart.
@@ -144,6 +151,6 @@ Where the tickets were silent:
 - site/src/rules/ has the rules, with no vars or views. Start at storm.stet. The six streets are in markets.stet. For a street of your own, read design.stet, draft.stet, link.stet and kept.stet.
 - proofs/found/ has the proofs that took `stet prove` a long search.
 - site/src/picture/ has the SVG drawings, which are given all that they show.
-- site/src/ has the state (workshop, editor, playback, records and shelf) and the page's views.
+- site/src/ has the state (workshop, editor, typing, playback, records and shelf) and the page's views.
 
 The page uses Stet's look, icons, tabs, dialog, tooltips, shortcuts, data_table and undo. It leaves out extra/zoomable, which uses drags and the arrow keys to pan, since here those move the rigging. On a narrow screen the street scrolls sideways instead, with a small picture of all of it. It also leaves out toasts, which pile up and float over whatever is under them, so a hint's message has a line of its own in the panel, as does an edit's refusal. Your own streets don't use storage.records, since it has no way to read again before a change, which a tab that has slept needs.

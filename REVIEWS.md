@@ -1,5 +1,7 @@
 # Reviews
 
+Of the bugs below, only 3, 5 and 6 of the second review are still open. The owner has settled all seven questions: each stays as it is.
+
 ## 2027-01-08, at 289aa8a
 
 I read the rules, the state and the views, and tried the page in Chromium, with a mouse, keys and a finger.
