@@ -43,7 +43,9 @@ pub fn note(place: Place, end: Storm) {
   shelf.read_again()
   newest = if place is :own(key, _) { shelf.find(key) else return } else { place }
   save(newest, end)
-  if end.is_dry() { @new_wins.push(Win { place: newest, end, last_seen: kept_for(newest) }) }
+  if end.is_dry() {
+    @new_wins.push(Win { place: newest, end, last_seen: kept_for(newest) })
+  }
 }
 
 fn save(place: Place, end: Storm) {
