@@ -1,4 +1,5 @@
 import test_tabs { css, open_tab, role }
+import ./steps { open_narrow_window, watch_to_the_end }
 
 with test_tabs
 
@@ -11,15 +12,13 @@ test "each street shows its own buckets, with their marks" {
 }
 
 test "on a phone nothing is cut off, and the street scrolls to the chosen stall" {
-  tab = open_tab("/")
-  tab.resize(390, 800)
+  tab = open_narrow_window()
   tab.click("King Jimmy Wharf")
   tab.click(role(:button, "Mabinty"))
   expect 0.0 < tab.bounding_box(role(:button, "Mabinty’s bucket")).x < 360.0
   expect not tab.overflows_horizontally(css("html"))
 
-  tab.click("Let the rain come")
-  tab.click("Skip to the end")
+  watch_to_the_end(tab)
   last_heading = tab.bounding_box(css("th:last-child"))
   expect last_heading.x + last_heading.width <= 370.0
   expect not tab.overflows_horizontally(css("html"))

@@ -1,5 +1,6 @@
 import test_tabs { BrowserTab, css, open_tab, role, wait }
 import ./rules/markets { Market }
+import ./steps { watch_to_the_end }
 
 with test_tabs
 
@@ -13,8 +14,7 @@ test "taking every stall's hint, from left to right, wins each street" {
     tab.click("Hint")
   }
 
-  tab.click("Let the rain come")
-  tab.click("Skip to the end")
+  watch_to_the_end(tab)
   expect tab.is_visible("Tɛnki! Every stall is dry.")
   expect tab.is_visible("Next street") == (market != :king_jimmy)
 }

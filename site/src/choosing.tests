@@ -1,24 +1,20 @@
 // An edit only ever goes to the thing that was chosen, whatever has happened since.
 import random
-import test_tabs { BrowserTab, css, open_tab, role }
-import ./steps { enter, open_own }
+import test_tabs { BrowserTab, open_tab, role }
+import ./steps { chosen, editing, enter, open_own, pick }
 
 with test_tabs
 
 // Each thing has two places, and most moves between them pass a neighbor.
-const things: List<(Text, Text, Text)> = [
+const movers: List<(Text, Text, Text)> = [
   ("Fatmata", "3.5", "9.0"),
   ("Sorie", "7.1", "5.3"),
   ("Gutter", "1.2", "1.5"),
   ("OPEN sign", "1.3", "12.5"),
 ]
 
-fn pick(tab: BrowserTab, thing: Str) { tab.click(css(".picker button", text: thing)) }
-
-fn chosen(tab: BrowserTab) -> List<Text> { tab.texts(css(".picker [aria-pressed=true]")) }
-
 fn move_one(tab: BrowserTab, edit rng: random.Rng) -> Text {
-  (thing, here, there) = things[rng.below(things.size)]
+  (thing, here, there) = movers[rng.below(movers.size)]
   pick(tab, thing)
   enter(tab, "From", if tab.value(role(:field, "From")) == here { there } else { here })
   thing
@@ -42,7 +38,7 @@ test "a thing stays chosen through any moves, Undo, Redo and another tab's moves
       0 => _ = move_one(other, edit rng)
       1 | 2 | 3 => thing = move_one(tab, edit rng)
       4 => {
-        thing = things[rng.below(things.size)].0
+        thing = movers[rng.below(movers.size)].0
         pick(tab, thing)
       }
       step => {
@@ -56,8 +52,7 @@ test "a thing stays chosen through any moves, Undo, Redo and another tab's moves
 }
 
 test "the sliders and the arrow keys stay with their stall when Undo takes it past another" {
-  tab = open_tab("/")
-  tab.click("Make a street")
+  tab = editing()
   enter(tab, "From", "9.0")
   tab.click("Rig")
   tab.focus(role(:button, "Fatmata’s awning tip"))

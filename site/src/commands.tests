@@ -1,4 +1,5 @@
 import test_tabs { BrowserTab, css, open_tab, role, wait }
+import ./steps { grab, picture }
 
 with test_tabs
 
@@ -23,9 +24,8 @@ test "the key for Undo does nothing while a storm is showing" {
 
 test "a storm that starts in the middle of a drag drops the drag" {
   tab = open_tab("/")
-  tab.hover(role(:button, "Sorie’s bucket"))
-  tab.pointer_down()
-  tab.point_at(role(:group, "The market street"), 595.0, -165.0)
+  grab(tab, "Sorie’s bucket")
+  tab.point_at(picture, 595.0, -165.0)
   expect tab.value("Bucket position") == "59"
   tab.press("r")
   tab.pointer_up()
@@ -52,7 +52,7 @@ test "the help opens by its button or its key, and closes again" {
   expect tab.is_visible("Got it")
 }
 
-fn hold(tab: BrowserTab, key: Str, repeats: Int) {
+fn hold_key(tab: BrowserTab, key: Str, repeats: Int) {
   tab.key_down(key)
   for _ in 0..repeats { tab.key_repeat(key) }
   tab.key_up(key)
@@ -61,10 +61,10 @@ fn hold(tab: BrowserTab, key: Str, repeats: Int) {
 test "holding R starts one storm, and holding P pauses it" {
   tab = open_tab("/")
   tab.set_frame_rate(10)
-  hold(tab, "r", 3)
+  hold_key(tab, "r", 3)
   wait(1s)
   expect tab.is_visible("Pause") and tab.value("Time") != "0"
-  hold(tab, "p", 3)
+  hold_key(tab, "p", 3)
   paused_at = tab.value("Time")
   wait(1s)
   expect tab.is_visible("Play") and tab.value("Time") == paused_at
@@ -91,18 +91,18 @@ test "no shortcut switches a mode by being held" {
 test "the arrow keys, Undo, Redo, the comma and the full stop all repeat" {
   tab = open_tab("/")
   tab.focus(role(:button, "Fatmata’s awning tip"))
-  hold(tab, "left", 4)
+  hold_key(tab, "left", 4)
   expect tab.value("Reach") == "23"
   tab.key_down("ctrl")
-  hold(tab, "z", 3)
+  hold_key(tab, "z", 3)
   expect tab.value("Reach") == "27"
   tab.key_down("shift")
-  hold(tab, "z", 2)
+  hold_key(tab, "z", 2)
   expect tab.value("Reach") == "24"
   for key in ["shift", "ctrl"] { tab.key_up(key) }
 
   tab.press("r")
-  hold(tab, ".", 5)
-  hold(tab, ",", 1)
+  hold_key(tab, ".", 5)
+  hold_key(tab, ",", 1)
   expect tab.value("Time") == "4"
 }

@@ -60,10 +60,10 @@ fn twenty_crowded_streets() -> BrowserTab {
 test "however crowded a street is, its words stay in their places and its tips within reach" {
   set_time_limit(120s)
   tab = twenty_crowded_streets()
-  picture = tab.bounding_box(css(".street"))
+  street = tab.bounding_box(css(".street"))
   for kind in [".nameplate", ".grip-tip"] {
     middles = tab.bounding_boxes(css(kind)).map(it => it.x + it.width / 2.0)
-    expect middles.size == 6 and middles.all(x => picture.x < x < picture.x + picture.width)
+    expect middles.size == 6 and middles.all(x => street.x < x < street.x + street.width)
   }
 
   plates = tab.bounding_boxes(css(".nameplate"))

@@ -4,6 +4,7 @@ import test_tabs { BrowserTab, css, open_blank_tab }
 import ./rules/markets { Market }
 import ./rules/rig { Dial, Setting }
 import ./words
+import ./steps { stars_on_tabs }
 
 with test_tabs
 
@@ -143,6 +144,6 @@ test "a text that can't be read as a whole starts afresh, and costs the other tw
   tab.visit("/")
   visit(tab, :sani_abacha)
   expect tab.is_disabled("Start over") == (lost == "rigs")
-  expect tab.count(css("[role=tab] .earned")) == if lost == "records" { 0 } else { 1 }
+  expect stars_on_tabs(tab) == if lost == "records" { 0 } else { 1 }
   expect tab.is_visible("Your best rig uses 8.0 m") == (lost != "best")
 }

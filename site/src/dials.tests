@@ -1,4 +1,5 @@
 import test_tabs { css, open_tab, role }
+import ./steps { chosen, watch_to_the_end }
 
 with test_tabs
 
@@ -30,8 +31,7 @@ test "following the first street's advice keeps everyone dry" {
   tab.type("Reach", "21")
   expect tab.is_visible("Fully open, it drips on the road.") and tab.count(css(".on-goods")) == 0
 
-  tab.click("Let the rain come")
-  tab.click("Skip to the end")
+  watch_to_the_end(tab)
   expect tab.texts(css(".wetness")) == ["dry", "dry", "dry"]
 }
 
@@ -57,7 +57,7 @@ test "a street with fewer stalls can be opened while the last one is chosen" {
   tab.click("King Jimmy Wharf")
   tab.click(role(:button, "Mabinty"))
   tab.click("Big Market")
-  expect tab.texts(css(".picker [aria-pressed=true]")) == ["Mariama"]
+  expect chosen(tab) == ["Mariama"]
 }
 
 test "a bucket that's slid slowly through a gutter crosses it once" {
@@ -123,8 +123,7 @@ test "a tip that's inside something is warned of when the awning slopes up, too"
   }
 
   // That last tip is past the sign, so only the storm shows that the canvas meets it.
-  tab.click("Let the rain come")
-  tab.click("Skip to the end")
+  watch_to_the_end(tab)
   expect tab.is_visible(
     "Alusine’s awning stopped against the COOKERY sign, after 1.2 m of its 2.5 m."
   )

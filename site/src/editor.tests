@@ -1,25 +1,15 @@
 import random
-import test_tabs { BrowserTab, css, open_tab, role }
+import test_tabs { css, open_tab, role }
 import ./steps {
-  advice, all_saved, best_canvas, enter, listed, lumley, open_own, refusal, sleep_through, storm,
+  advice, all_saved, best_canvas, editing, editing_won_street, enter, listed, open_own, pick,
+  refusal, sleep_through, storm, things, watch_to_the_end,
 }
 
 with test_tabs
 
-fn pick(tab: BrowserTab, thing: Str) { tab.click(css(".picker button", text: thing)) }
-
-fn things(tab: BrowserTab) -> List<Text> { tab.texts(css(".picker button")) }
-
-fn made_from(market: Str) -> BrowserTab {
-  tab = open_tab("/")
-  tab.click(market)
-  tab.click("Make a street")
-  tab
-}
-
 test "new names and wares keep the best rig, and so does undoing them" {
   set_time_limit(120s)
-  tab = lumley()
+  tab = editing_won_street()
   pick(tab, "Isatu")
   enter(tab, "Trader", "Sorie")
   tab.type("Wares", "gari")
@@ -34,9 +24,9 @@ test "new names and wares keep the best rig, and so does undoing them" {
   expect best_canvas(tab) == "6.7 m"
 }
 
-test "each of the ticket's edits gives its own storm, and drops the best rig until it's undone" {
+test "an edit to the layout changes the storm, and drops the best rig until it's undone" {
   set_time_limit(120s)
-  tab = lumley()
+  tab = editing_won_street()
   before = all_saved(tab)
   for (thing, field, text, drops, sentence) in [
     ("Isatu", "Mark", "150", "0 0 15", "Isatu’s bucket reached its mark of 150."),
@@ -69,7 +59,7 @@ test "each of the ticket's edits gives its own storm, and drops the best rig unt
 
 test "Undo and Redo each bring back the best rig that was won on their version of the street" {
   set_time_limit(120s)
-  tab = lumley()
+  tab = editing_won_street()
   enter(tab, "Pace", "5")
   tab.click("Rig")
   tab.type("Reach", "22")
@@ -82,7 +72,7 @@ test "Undo and Redo each bring back the best rig that was won on their version o
 
 test "a refused edit says why, and leaves the street, its best rig and Undo as they were" {
   set_time_limit(120s)
-  tab = lumley()
+  tab = editing_won_street()
   tab.click("Add a sign")
   for (field, text) in [("Length", "0.5"), ("From", "2.5"), ("Top", "1.5")] {
     enter(tab, field, text)
@@ -132,7 +122,7 @@ test "a refused edit says why, and leaves the street, its best rig and Undo as t
 
 test "a street has one to six stalls, each in its own color, and six gutters and signs at most" {
   set_time_limit(120s)
-  tab = made_from("Sani Abacha Street")
+  tab = editing()
   for _ in 0..4 { tab.click("Add a stall") }
   expect refusal(tab) == "A street can’t have more than 6 stalls."
   expect [0, 1, 2, 3, 4, 5].all(color => tab.count(css(".picker .stall-{color}")) == 1)
@@ -181,8 +171,7 @@ test "a stall that's removed and added again is still the one on the left" {
   expect tab.texts(css(".when, .sentence")) == told
   expect told.has("715 drops ran from Adama’s awning onto Momoh’s rice.")
     and told.has("394 drops ran from Momoh’s awning onto Momoh’s rice.")
-  tab.click("Let the rain come")
-  tab.click("Skip to the end")
+  watch_to_the_end(tab)
 
   // Each stripe is a column of canvas.
   stripes = [0, 1].map(
@@ -196,7 +185,7 @@ test "a stall that's removed and added again is still the one on the left" {
 }
 
 test "a name that's typed goes to its own trader, even if another is chosen next" {
-  tab = made_from("Sani Abacha Street")
+  tab = editing()
   tab.type("Trader", "Sia")
   pick(tab, "Sorie")
   expect things(tab) == ["Sia", "Sorie", "Isatu", "Gutter"] and tab.value("Trader") == "Sorie"
@@ -204,7 +193,7 @@ test "a name that's typed goes to its own trader, even if another is chosen next
 
 test "a sleeping tab's edit is made to the newest street, and never to the wrong stall" {
   set_time_limit(120s)
-  tab = made_from("Sani Abacha Street")
+  tab = editing()
   pick(tab, "Sorie")
   sleep_through(tab, other => {
     open_own(other, 1)
@@ -234,7 +223,7 @@ test "a sleeping tab's edit is made to the newest street, and never to the wrong
 
 test "a dry storm isn't the best rig of a street that another tab has edited meanwhile" {
   set_time_limit(120s)
-  tab = lumley()
+  tab = editing_won_street()
   tab.click("Let the rain come")
   other = open_tab("/")
   open_own(other, 1)
@@ -246,7 +235,7 @@ test "a dry storm isn't the best rig of a street that another tab has edited mea
 }
 
 test "rigging one of the six in another tab doesn't cost an edit its Undo" {
-  tab = made_from("Big Market")
+  tab = editing(market: "Big Market")
   enter(tab, "Pace", "3")
   open_tab("/").type("Reach", "9")
   tab.click("Undo")
@@ -257,7 +246,7 @@ test "rigging one of the six in another tab doesn't cost an edit its Undo" {
 test "whatever is pressed, the editor's handles only show along with its fields" {
   set_time_limit(120s)
   var rng = random.new(u64(each(0..6)))
-  tab = made_from("Sani Abacha Street")
+  tab = editing()
   _ = storm(tab)
   tab.click("Edit")
   buttons = [

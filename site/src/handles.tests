@@ -1,31 +1,25 @@
-import test_tabs { BrowserTab, css, open_blank_tab, open_tab, role }
+import test_tabs { BrowserTab, css, open_tab, role }
 import ./rules/markets { Market }
+import ./steps { grab, open_narrow_window, open_phone, open_touch_screen, picture }
 
 with test_tabs
 
-fn point(tab: BrowserTab, x: F64, height: F64) {
-  tab.point_at(role(:group, "The market street"), x, -height)
-}
-
-fn hold(tab: BrowserTab, handle: Str) {
-  tab.hover(role(:button, handle))
-  tab.pointer_down()
-}
+fn point(tab: BrowserTab, x: F64, height: F64) { tab.point_at(picture, x, -height) }
 
 fn readings(tab: BrowserTab) -> Text { tab.texts(css(".reading")).join(", ") }
 
 test "the bucket, the tip and the roll each follow the pointer" {
   tab = open_tab("/")
-  hold(tab, "Sorie’s bucket")
+  grab(tab, "Sorie’s bucket")
   point(tab, 595.0, 165.0)
   expect tab.attribute(css(".cord-range"), "x") == "530"
   tab.pointer_up()
   expect readings(tab) == "3.0 m, 2.8 m, 30% down, 5.9 m, 1.8 m"
 
-  hold(tab, "Sorie’s awning tip")
+  grab(tab, "Sorie’s awning tip")
   point(tab, 885.0, 337.0)
   tab.pointer_up()
-  hold(tab, "Sorie’s awning roll")
+  grab(tab, "Sorie’s awning roll")
   point(tab, 700.0, 247.0)
   tab.pointer_up()
   expect readings(tab) == "2.5 m, 2.1 m, 20% up, 5.9 m, 1.8 m"
@@ -33,7 +27,7 @@ test "the bucket, the tip and the roll each follow the pointer" {
 
 test "a bucket stops at the end of its cord, and won't go into the goods" {
   tab = open_tab("/")
-  hold(tab, "Sorie’s bucket")
+  grab(tab, "Sorie’s bucket")
   point(tab, 100.0, 385.0)
   point(tab, 780.0, 60.0)
   tab.pointer_up()
@@ -42,7 +36,7 @@ test "a bucket stops at the end of its cord, and won't go into the goods" {
 
 test "a whole drag is one step to undo" {
   tab = open_tab("/")
-  hold(tab, "Sorie’s bucket")
+  grab(tab, "Sorie’s bucket")
   point(tab, 615.0, 195.0)
   point(tab, 595.0, 165.0)
   tab.pointer_up()
@@ -52,7 +46,7 @@ test "a whole drag is one step to undo" {
 
 test "Escape puts back what's being dragged" {
   tab = open_tab("/")
-  hold(tab, "Sorie’s bucket")
+  grab(tab, "Sorie’s bucket")
   point(tab, 595.0, 165.0)
   tab.press("escape")
   point(tab, 585.0, 165.0)
@@ -61,24 +55,18 @@ test "Escape puts back what's being dragged" {
 }
 
 test "a finger drags a bucket" {
-  tab = open_blank_tab()
-  tab.add_touch_screen()
-  tab.visit("/")
-  tab.resize(390, 800)
+  tab = open_phone()
   tab.finger_down(role(:button, "Fatmata’s bucket"), 15.0, 15.0)
-  tab.finger_move(role(:group, "The market street"), 205.0, -185.0)
+  tab.finger_move(picture, 205.0, -185.0)
   tab.finger_up()
   expect readings(tab) == "3.0 m, 2.8 m, 30% down, 2.0 m, 2.0 m"
 }
 
 test "a second finger neither moves nor drops what the first is dragging" {
-  tab = open_blank_tab()
-  tab.add_touch_screen()
-  tab.visit("/")
-  street = role(:group, "The market street")
+  tab = open_touch_screen()
   tab.finger_down(role(:button, "Fatmata’s bucket"), 15.0, 15.0)
   tab.finger_down(role(:button, "Sorie’s bucket"), 15.0, 15.0, finger: 2)
-  tab.finger_move(street, 205.0, -185.0, finger: 2)
+  tab.finger_move(picture, 205.0, -185.0, finger: 2)
   tab.finger_up(finger: 2)
   expect readings(tab) == "3.0 m, 2.8 m, 30% down, 2.7 m, 3.0 m"
   expect tab.count(css(".cord-range")) == 1
@@ -104,8 +92,7 @@ fn is_focus_in_view(tab: BrowserTab) -> Bool {
 }
 
 test "in a narrow window, the street scrolls after a bucket that the arrow keys are moving" {
-  tab = open_tab("/")
-  tab.resize(390, 800)
+  tab = open_narrow_window()
   tab.click("Bombay Street")
   tab.focus(role(:button, "Brima’s bucket"))
   for _ in 0..23 { tab.press("left") }
@@ -114,8 +101,7 @@ test "in a narrow window, the street scrolls after a bucket that the arrow keys 
 
 test "in a narrow window, every handle shows when Tab reaches it and when a key moves it" {
   set_time_limit(120s)
-  tab = open_tab("/")
-  tab.resize(390, 800)
+  tab = open_narrow_window()
   tab.click(each(Market.all).title)
   tab.focus("Let the rain come")
   for _ in 0..tab.count(css(".handles button")) {

@@ -1,20 +1,10 @@
-import test_tabs { BrowserTab, css, open_blank_tab, open_tab, role }
-import ./steps { advice, all_saved, best_canvas, enter, lumley, open_own, refusal, sleep_through }
+import test_tabs { BrowserTab, css, role }
+import ./steps {
+  advice, all_saved, best_canvas, editing, editing_won_street, enter, grab, open_own, open_phone,
+  picture, refusal, sleep_through, things,
+}
 
 with test_tabs
-
-const picture = role(:group, "The market street")
-
-fn editing() -> BrowserTab {
-  tab = open_tab("/")
-  tab.click("Make a street")
-  tab
-}
-
-fn grab(tab: BrowserTab, handle: Str) {
-  tab.hover(role(:button, handle))
-  tab.pointer_down()
-}
 
 // Takes hold of a handle, and moves it by this many centimeters without letting go.
 fn pull(tab: BrowserTab, handle: Str, right: F64, up: F64) {
@@ -32,8 +22,6 @@ fn move(tab: BrowserTab, handle: Str, right: F64, up: F64) {
   pull(tab, handle, right, up)
   tab.pointer_up()
 }
-
-fn things(tab: BrowserTab) -> List<Text> { tab.texts(css(".picker button")) }
 
 test "dragging moves and resizes a stall, its post and a gutter, each as one step to undo" {
   tab = editing()
@@ -141,10 +129,7 @@ test "the keyboard alone adds, moves, resizes and removes" {
 }
 
 test "on a phone a finger moves a stall, and a tap doesn't lose what was being typed" {
-  tab = open_blank_tab()
-  tab.add_touch_screen()
-  tab.visit("/")
-  tab.resize(390, 800)
+  tab = open_phone()
   tab.click("Make a street")
   tab.type("Trader", "Sia")
   tab.tap(role(:button, "Gutter, position"))
@@ -160,7 +145,7 @@ test "on a phone a finger moves a stall, and a tap doesn't lose what was being t
 
 test "choosing an incident while editing shows the replay, and nothing can be edited" {
   set_time_limit(120s)
-  tab = lumley()
+  tab = editing_won_street()
   before = all_saved(tab)
   tab.click(role(:button, "Sorie’s stall, position"))
   expect tab.count(css(".holds button")) == 15 and tab.has_text(css(".banner"), "Drag")

@@ -1,7 +1,10 @@
 // Awnings that reach further than 3.0 m, on a street of the player's own.
 import test_tabs { BrowserTab, css, open_tab, role }
 import ./rules/link { altered }
-import ./steps { all_saved, best_canvas, enter, open_own, refusal, set_reach, share, storm }
+import ./steps {
+  all_saved, best_canvas, editing, enter, grab, open_own, pick, picture, refusal, set_reach, share,
+  storm, watch_to_the_end,
+}
 
 with test_tabs
 
@@ -20,15 +23,13 @@ fn set_awning(tab: BrowserTab, trader: Str, height: Int, slope: Int, reach: Int)
 
 // Dove Cot's first rig, where Adama's longest reach is 4.5 m.
 fn two_tables() -> BrowserTab {
-  tab = open_tab("/")
-  tab.click("Dove Cot")
-  tab.click("Make a street")
+  tab = editing(market: "Dove Cot")
   enter(tab, "Street’s name", "Two Tables")
   enter(tab, "Longest reach", "4.5")
   tab
 }
 
-// The ticket's long rig, as the present rig and the best.
+// Adama's awning covers Momoh's table too. That's the present rig and the best.
 fn with_long_rig() -> BrowserTab {
   tab = two_tables()
   tab.click("Rig")
@@ -124,8 +125,7 @@ test "a link and a copy keep the longer reach, and a link with one of 4.6 m is r
 
 test "a long awning stops against a neighbor's, or passes under his roll" {
   set_time_limit(120s)
-  tab = open_tab("/")
-  tab.click("Make a street")
+  tab = editing()
   enter(tab, "Longest reach", "4.5")
   tab.click("Rig")
   set_reach(tab, "Sorie", 23)
@@ -143,8 +143,7 @@ test "a long awning stops against a neighbor's, or passes under his roll" {
 }
 
 test "a long awning that dives stops against the road, as the plan warned" {
-  tab = open_tab("/")
-  tab.click("Make a street")
+  tab = editing()
   enter(tab, "Width", "0.5")
   enter(tab, "Longest reach", "4.5")
   tab.click("Rig")
@@ -163,12 +162,9 @@ test "the six streets and a new stall still have their own longest reach" {
   expect tab.value("Trader") == "Saidu" and tab.value("Longest reach") == "3.0"
 }
 
-const picture = role(:group, "The market street")
-
 // Sani Abacha Street, where Fatmata has the highest post and the longest reach.
 fn tallest() -> BrowserTab {
-  tab = open_tab("/")
-  tab.click("Make a street")
+  tab = editing()
   enter(tab, "Post’s height", "4.0")
   enter(tab, "Longest reach", "4.5")
   tab
@@ -209,8 +205,7 @@ test "the tip goes as far as the longest reach, by dragging and by the arrow key
 
   // The tip starts as high as any can be, in column 76.
   for (x, height, readings) in [(565.0, 397.0, "2.5 m, level"), (900.0, 177.0, "4.5 m, 50% down")] {
-    tab.hover(role(:button, "Fatmata’s awning tip"))
-    tab.pointer_down()
+    grab(tab, "Fatmata’s awning tip")
     tab.point_at(picture, x, -height)
     tab.pointer_up()
     expect tab.texts(css(".reading"))[1..3].join(", ") == readings
@@ -234,7 +229,7 @@ test "the highest and the lowest tips show in the plan and in the small picture"
 test "awnings that meet in the cloud show in the replay, with their label" {
   set_time_limit(120s)
   tab = tallest()
-  tab.click(css(".picker button", text: "Isatu"))
+  pick(tab, "Isatu")
   enter(tab, "From", "10.0")
   tab.type("Post", "at right")
   for (field, text) in [("Post’s height", "4.0"), ("Longest reach", "4.5"), ("Mark", "1")] {
@@ -243,8 +238,7 @@ test "awnings that meet in the cloud show in the replay, with their label" {
 
   tab.click("Rig")
   for trader in ["Isatu", "Fatmata"] { set_awning(tab, trader, 400, 5, 45) }
-  tab.click("Let the rain come")
-  tab.click("Skip to the end")
+  watch_to_the_end(tab)
   tab.click(
     css(
       ".sentence",
@@ -258,8 +252,7 @@ test "awnings that meet in the cloud show in the replay, with their label" {
 
 test "in the taller picture, a sign lands where it's dropped and has its handle there" {
   tab = tallest()
-  tab.hover(role(:button, "Add a sign"))
-  tab.pointer_down()
+  grab(tab, "Add a sign")
   tab.point_at(picture, 900.0, -400.0)
   tab.pointer_up()
   expect (tab.value("From"), tab.value("Top")) == ("8.5", "4.0")

@@ -1,14 +1,12 @@
-import test_tabs { BrowserTab, css, open_blank_tab, open_tab, role, wait }
+import test_tabs { BrowserTab, css, open_tab, role, wait }
+import ./steps { open_phone }
 
 with test_tabs
 
 const small_picture = role(:img, "The whole street")
 
-fn on_a_phone() -> BrowserTab {
-  tab = open_blank_tab()
-  tab.add_touch_screen()
-  tab.visit("/")
-  tab.resize(390, 800)
+fn wharf_on_a_phone() -> BrowserTab {
+  tab = open_phone()
   tab.click("King Jimmy Wharf")
   tab
 }
@@ -24,7 +22,7 @@ fn is_in_view(tab: BrowserTab, stall: Int) -> Bool {
 }
 
 test "on a phone, the small picture shows all five stalls, and scrolls to where it's tapped" {
-  tab = on_a_phone()
+  tab = wharf_on_a_phone()
   goods = tab.bounding_boxes(css(".overview .goods"))
   expect goods.size == 5 and goods.all(it => 0.0 < it.x and it.x + it.width < 390.0)
   expect is_in_view(tab, 0) and not is_in_view(tab, 4)
@@ -41,7 +39,7 @@ test "on a phone, the small picture shows all five stalls, and scrolls to where 
 }
 
 test "a tap holds its place against the storm's front, until the storm is next played" {
-  tab = on_a_phone()
+  tab = wharf_on_a_phone()
   tab.set_frame_rate(4)
   tab.click("Let the rain come")
   tap_at(tab, 1380.0)

@@ -1,8 +1,10 @@
 // Storms that end at the same moment, in several windows.
 import random
-import test_tabs { BrowserTab, css, open_tab, role, wait }
+import test_tabs { BrowserTab, css, open_tab, wait }
 import ./rules/link { forged }
-import ./steps { all_saved, best_canvas, delete, enter, listed, rig_lean, set_reach, storm }
+import ./steps {
+  all_saved, best_canvas, delete, enter, listed, rig_lean, set_reach, storm, take_every_hint,
+}
 
 with test_tabs
 
@@ -10,13 +12,6 @@ const sani_abacha = css("[role=tab]:nth-child(1)")
 const kroo_town = css("[role=tab]:nth-child(2)")
 const received = css(".own-streets button:nth-of-type(1)")
 const made = css(".own-streets button:nth-of-type(2)")
-
-fn take_every_hint(tab: BrowserTab) {
-  for trader in tab.texts(css(".picker button")) {
-    tab.click(role(:button, trader))
-    tab.click("Hint")
-  }
-}
 
 // No window sees another's save before it makes its own, and the saves land in this order.
 fn end_together(windows: [BrowserTab]) {

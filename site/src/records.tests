@@ -1,4 +1,5 @@
 import test_tabs { BrowserTab, css, open_blank_tab, open_tab, role, wait }
+import ./steps { best_canvas, rig_lean, stars_on_tabs, take_every_hint, watch_to_the_end }
 
 with test_tabs
 
@@ -7,7 +8,7 @@ const first_rig = "300 28 -3 27 300, 300 28 -3 64 250, 300 14 -3 95 180"
 const lean_rig = "300 23 -3 27 300, 300 23 -3 54 180, 300 21 -3 90 180"
 const hinted_rig = "300 28 -3 27 300, 300 28 -3 59 180, 300 24 -3 95 180"
 
-fn rigging(tab: BrowserTab) -> Text {
+fn slider_values(tab: BrowserTab) -> Text {
   var stalls = List<Text>()
   for trader in ["Fatmata", "Sorie", "Isatu"] {
     tab.click(role(:button, trader))
@@ -18,35 +19,15 @@ fn rigging(tab: BrowserTab) -> Text {
   stalls.join(", ")
 }
 
-fn take_every_hint(tab: BrowserTab) {
-  for trader in ["Fatmata", "Sorie", "Isatu"] {
-    tab.click(role(:button, trader))
-    tab.click("Hint")
-  }
-}
-
-fn rig_lean(tab: BrowserTab) {
-  tab.click(role(:button, "Fatmata"))
-  tab.type("Reach", "23")
-  tab.click(role(:button, "Sorie"))
-  tab.type("Reach", "23")
-  tab.type("Bucket position", "54")
-  tab.type("Bucket height", "180")
-  tab.click(role(:button, "Isatu"))
-  tab.type("Reach", "21")
-  tab.type("Bucket position", "90")
-}
-
 // Runs a storm to its end, goes back to the rigging, and returns the verdict's heading.
-fn run_storm(tab: BrowserTab) -> Text {
-  tab.click("Let the rain come")
-  tab.click("Skip to the end")
+fn verdict_heading(tab: BrowserTab) -> Text {
+  watch_to_the_end(tab)
   heading = tab.texts(css(".verdict h2")).join("")
   tab.click("Back to the rigging")
   heading
 }
 
-fn win(tab: BrowserTab) { expect run_storm(tab) == "Tɛnki! Every stall is dry." }
+fn win(tab: BrowserTab) { expect verdict_heading(tab) == "Tɛnki! Every stall is dry." }
 
 // After a reload, the page opens at a street that has no star.
 fn reload(tab: BrowserTab) {
@@ -54,14 +35,10 @@ fn reload(tab: BrowserTab) {
   tab.click(css("[role=tab]:first-child"))
 }
 
-fn stars_shown(tab: BrowserTab) -> Int { tab.count(css("[role=tab] .earned")) }
-
-fn best_canvas(tab: BrowserTab) -> Text { tab.texts(css(".best-used b")).join("") }
-
 test "there's no best rig at first, or after a wet storm" {
   tab = open_tab("/")
   expect tab.is_disabled("Best rig")
-  expect run_storm(tab) == "Ay bo! 419 drops on the goods."
+  expect verdict_heading(tab) == "Ay bo! 419 drops on the goods."
   expect tab.is_disabled("Best rig") and best_canvas(tab) == ""
   tab.type("Reach", "25")
   expect tab.is_disabled("Best rig")
@@ -72,10 +49,10 @@ test "the best rig outlasts Start over, another street and a reload, and is one 
   tab = open_tab("/")
   take_every_hint(tab)
   win(tab)
-  expect stars_shown(tab) == 1 and tab.is_visible("Your best rig uses 8.0 m")
+  expect stars_on_tabs(tab) == 1 and tab.is_visible("Your best rig uses 8.0 m")
   rig_lean(tab)
   win(tab)
-  expect (stars_shown(tab), best_canvas(tab)) == (2, "6.7 m") and tab.is_disabled("Best rig")
+  expect (stars_on_tabs(tab), best_canvas(tab)) == (2, "6.7 m") and tab.is_disabled("Best rig")
 
   tab.click("Start over")
   tab.click("Big Market")
@@ -83,9 +60,9 @@ test "the best rig outlasts Start over, another street and a reload, and is one 
   reload(tab)
   expect best_canvas(tab) == "6.7 m"
   tab.click("Best rig")
-  expect rigging(tab) == lean_rig and tab.is_disabled("Best rig")
+  expect slider_values(tab) == lean_rig and tab.is_disabled("Best rig")
   tab.click("Undo")
-  expect rigging(tab) == first_rig and tab.is_disabled("Undo")
+  expect slider_values(tab) == first_rig and tab.is_disabled("Undo")
 }
 
 test "more canvas, a wet storm and a tie each leave the best rig as it was" {
@@ -99,9 +76,9 @@ test "more canvas, a wet storm and a tie each leave the best rig as it was" {
     ("Height", "290", "Tɛnki! Every stall is dry."),
   ] {
     tab.type(slider, value)
-    expect run_storm(tab) == verdict
+    expect verdict_heading(tab) == verdict
     tab.click("Best rig")
-    expect rigging(tab) == lean_rig
+    expect slider_values(tab) == lean_rig
   }
 }
 
@@ -110,13 +87,13 @@ test "a street with stars from before gets its next dry rig as its best, and kee
   tab.store(:local, "records", `{"least":{"sani_abacha":67}}`)
   tab.visit("/")
   tab.click(css("[role=tab]:first-child"))
-  expect stars_shown(tab) == 2 and tab.is_disabled("Best rig")
+  expect stars_on_tabs(tab) == 2 and tab.is_disabled("Best rig")
   take_every_hint(tab)
   win(tab)
-  expect (stars_shown(tab), best_canvas(tab)) == (2, "8.0 m")
+  expect (stars_on_tabs(tab), best_canvas(tab)) == (2, "8.0 m")
   tab.click("Start over")
   tab.click("Best rig")
-  expect rigging(tab) == hinted_rig
+  expect slider_values(tab) == hinted_rig
 }
 
 test "the best rig is saved with the star, when the first showing ends or is left" {
@@ -135,7 +112,7 @@ test "the best rig is saved with the star, when the first showing ends or is lef
   }
 
   reload(tab)
-  expect (stars_shown(tab), best_canvas(tab)) == (2, "6.7 m")
+  expect (stars_on_tabs(tab), best_canvas(tab)) == (2, "6.7 m")
 }
 
 test "of two tabs' storms at once, the leaner rig is kept, whichever ends first" {
@@ -148,11 +125,11 @@ test "of two tabs' storms at once, the leaner rig is kept, whichever ends first"
   for tab in each([lean, hinted], [hinted, lean]) { tab.click("Skip to the end") }
   for tab in [lean, hinted] {
     reload(tab)
-    expect (stars_shown(tab), best_canvas(tab)) == (2, "6.7 m")
+    expect (stars_on_tabs(tab), best_canvas(tab)) == (2, "6.7 m")
   }
 
   hinted.click("Best rig")
-  expect rigging(lean) == lean_rig
+  expect slider_values(lean) == lean_rig
 }
 
 // Saves what another tab would on winning with the lean rig, without this one hearing of it.
@@ -173,7 +150,7 @@ test "a tab that slept through a leaner win doesn't replace it" {
   win(tab)
   reload(tab)
   tab.click("Best rig")
-  expect rigging(tab) == lean_rig and stars_shown(tab) == 2
+  expect slider_values(tab) == lean_rig and stars_on_tabs(tab) == 2
 }
 
 test "a tab that slept through a leaner win puts that one back" {
@@ -184,7 +161,7 @@ test "a tab that slept through a leaner win puts that one back" {
   tab.click("Start over")
   sleep_through_a_lean_win(tab)
   tab.click("Best rig")
-  expect rigging(tab) == lean_rig and best_canvas(tab) == "6.7 m"
+  expect slider_values(tab) == lean_rig and best_canvas(tab) == "6.7 m"
 }
 
 test "a best rig that can't be saved lasts for the session" {
@@ -194,7 +171,7 @@ test "a best rig that can't be saved lasts for the session" {
   win(tab)
   tab.click("Start over")
   tab.click("Best rig")
-  expect rigging(tab) == lean_rig
+  expect slider_values(tab) == lean_rig
 }
 
 test "a damaged best rig counts as none, costs no stars, and gives way to the next dry one" {
@@ -212,9 +189,9 @@ test "a damaged best rig counts as none, costs no stars, and gives way to the ne
   )
   reload(tab)
   take_every_hint(tab)
-  expect (stars_shown(tab), best_canvas(tab)) == (2, "") and tab.is_disabled("Best rig")
+  expect (stars_on_tabs(tab), best_canvas(tab)) == (2, "") and tab.is_disabled("Best rig")
   win(tab)
-  expect (stars_shown(tab), best_canvas(tab)) == (2, "8.0 m")
+  expect (stars_on_tabs(tab), best_canvas(tab)) == (2, "8.0 m")
 }
 
 test "a win that couldn't be saved doesn't later replace another tab's leaner one" {
@@ -228,5 +205,5 @@ test "a win that couldn't be saved doesn't later replace another tab's leaner on
   take_every_hint(tab)
   win(tab)
   reload(tab)
-  expect (stars_shown(tab), best_canvas(tab)) == (2, "6.7 m")
+  expect (stars_on_tabs(tab), best_canvas(tab)) == (2, "6.7 m")
 }

@@ -1,21 +1,13 @@
 import test_tabs { BrowserTab, css, open_tab, role, wait }
-import ./steps { enter, set_reach, storm }
+import ./steps { after_storm, editing, enter, pick, set_reach, storm, watch_to_the_end }
 
 with test_tabs
-
-fn after_storm(market: Str) -> BrowserTab {
-  tab = open_tab("/")
-  tab.click(market)
-  tab.click("Let the rain come")
-  tab.click("Skip to the end")
-  tab
-}
 
 // The counts are all the rain over columns 80 to 94 for the peppers, 110 to 124 for the bread, and
 // 97 to 99 for Chernor's bucket. Of the 320 drops over Alusine's canvas, 2 get past before it
 // opens.
 test "the report tells each incident, and counts each stall's drops" {
-  tab = after_storm("Kroo Town Road")
+  tab = after_storm(:kroo_town)
   expect tab.texts(css(".headline"))
     == ["Released", "Released", "Blocked", "Runoff", "Never filled", "Never filled"]
   expect tab.texts(css(".trouble .sentence")) == [
@@ -35,7 +27,7 @@ test "the report tells each incident, and counts each stall's drops" {
 }
 
 test "each incident has its own time and headline, and its place on the timeline" {
-  tab = after_storm("Sani Abacha Street")
+  tab = after_storm(:sani_abacha)
   expect tab.texts(css(".when, .headline")).chunks(2).map(row => row.join(" ")) == [
     "2.7 s Released", "8.5 s Filled late", "11.9 s Filled late", "12.8 s Uncovered",
     "13.0 s Released", "13.7 s Runoff", "14.6 s Released", "15.5 s Runoff", "15.7 s Runoff",
@@ -46,21 +38,21 @@ test "each incident has its own time and headline, and its place on the timeline
 }
 
 test "trouble stays marked on the street, and each stall's latest has the label" {
-  tab = after_storm("Kroo Town Road")
+  tab = after_storm(:kroo_town)
   expect tab.count(css(".callout")) == 4
   expect tab.texts(css(".callout text")) == ["Runoff", "Never filled", "Never filled"]
   expect tab.attribute(css(".callout", text: "Runoff"), "transform") == "translate(585 -100)"
 }
 
 test "a blocked awning is drawn only as far as it got" {
-  tab = after_storm("Kroo Town Road")
+  tab = after_storm(:kroo_town)
   even_stripes = tab.attribute(css(".stall-1 .awning > path:not(.pale)"), "d") else ""
   expect even_stripes.words().list().filter(word => word.starts_with("M"))
     == ["M480", "M500", "M520", "M540", "M560", "M580"]
 }
 
 test "late buckets, gaps and spills each have their own words" {
-  tab = after_storm("Sani Abacha Street")
+  tab = after_storm(:sani_abacha)
   expect tab.texts(css(".trouble .sentence")).filter(text => text.contains("rice")) == [
     "91 drops of rain hit Isatu’s rice before Isatu’s awning got there.",
     "60 drops of rain hit Isatu’s rice where no canvas reached.",
@@ -74,8 +66,7 @@ test "water that a bucket pours on the goods is told and counted as runoff" {
   tab = open_tab("/")
   tab.type("Bucket height", "400")
   tab.type("Bucket position", "40")
-  tab.click("Let the rain come")
-  tab.click("Skip to the end")
+  watch_to_the_end(tab)
   expect tab.texts(css(".trouble .sentence")).filter(text => text.contains("peppers")) == [
     "183 drops of rain hit Fatmata’s peppers before Fatmata’s awning got there.",
     "27 drops ran from Fatmata’s bucket onto Fatmata’s peppers.",
@@ -89,14 +80,13 @@ test "an awning that's stopped by a fully open neighbor is the only one called b
   tab = open_tab("/")
   tab.click("Dove Cot")
   tab.type("Reach", "15")
-  tab.click("Let the rain come")
-  tab.click("Skip to the end")
+  watch_to_the_end(tab)
   expect tab.is_visible("Momoh’s awning stopped against Adama’s awning, after 2.3 m of its 2.5 m.")
   expect not tab.has_text(css(".incidents"), "blocked each other")
 }
 
 test "choosing an incident shows its moment and its place" {
-  tab = after_storm("Dove Cot")
+  tab = after_storm(:dove_cot)
   tab.click(css(".sentence", text: "Adama’s awning and Momoh’s awning blocked each other."))
   expect tab.texts(css(".clock")) == ["3.0 s"]
   expect tab.texts(css(".callout.trouble")) == ["Blocked"]
@@ -123,9 +113,8 @@ test "the report waits for the storm's end, stays for the mending, and goes with
 // Sorie's post is over Fatmata's peppers, and her short awning leaves his roll out in the rain.
 test "water that runs off a roll is runoff, and only what follows once it unrolls is a spill" {
   set_time_limit(120s)
-  tab = open_tab("/")
-  tab.click("Make a street")
-  tab.click(css(".picker button", text: "Sorie"))
+  tab = editing()
+  pick(tab, "Sorie")
   enter(tab, "From", "5.2")
   tab.click("Rig")
   set_reach(tab, "Fatmata", 14)

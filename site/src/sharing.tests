@@ -2,15 +2,15 @@ import test_tabs { BrowserTab, css, open_blank_tab, open_tab, role }
 import ./rules/link { forged }
 import ./rules/samples { lean_rig }
 import ./steps {
-  all_saved, best_canvas, delete, enter, listed, lumley, open_own, rig_lean, set_reach,
-  sleep_through, storm,
+  all_saved, best_canvas, delete, editing, editing_won_street, enter, listed, open_own, rig_lean,
+  set_reach, sleep_through, stars_on_tabs, storm, take_every_hint,
 }
 
 with test_tabs
 
 fn address(code: Str) -> Text { "/#street={code}" }
 
-// The ticket's link: Lumley, with the lean rig as its solution and Isatu's reach at 1.4 m.
+// Its solution is the lean rig, and it starts with Isatu's reach at 1.4 m.
 fn lumleys_link() -> Text {
   address(forged(_ => {}))
 }
@@ -30,8 +30,7 @@ fn stars(tab: BrowserTab) -> List<Int> {
 
 test "Share says what's missing, and then shows and copies a link" {
   set_time_limit(120s)
-  tab = open_tab("/")
-  tab.click("Make a street")
+  tab = editing()
   enter(tab, "Street’s name", "Lumley")
   expect storm(tab) == "0 215 204"
   tab.click("Share")
@@ -68,7 +67,7 @@ test "a received street plays like the six, and the same link keeps its progress
     expect listed(one) == ["Lumley"] and stars(one) == [2] and best_canvas(one) == "6.7 m"
   }
 
-  expect tab.count(css("[role=tab] .earned")) == 0
+  expect stars_on_tabs(tab) == 0
 }
 
 // The page wrote these texts when no reach could be over 3.0 m.
@@ -93,7 +92,7 @@ test "a link that was opened before awnings grew still has its street, stars and
 
 test "another puzzle with the same name is a separate street, in a tab that's already playing" {
   set_time_limit(120s)
-  maker = lumley()
+  maker = editing_won_street()
   enter(maker, "Pace", "3")
   expect storm(maker) == "0 0 0"
   set_reach(maker, "Isatu", 14)
@@ -121,11 +120,7 @@ test "a name arrives exactly, and a backdrop too" {
   name = "<b>Tɛnki</b> #1 & 2%"
   maker = open_tab("/")
   maker.click("Big Market")
-  for trader in ["Mariama", "Santigie", "Yeabu"] {
-    maker.click(role(:button, trader))
-    maker.click("Hint")
-  }
-
+  take_every_hint(maker)
   maker.click("Make a street")
   enter(maker, "Street’s name", name)
   expect storm(maker) == "0 0 0"

@@ -1,7 +1,6 @@
-import json
 import test_tabs { BrowserTab, css, open_tab }
 import ./rules/markets { Market }
-import ./rules/rig { Setting }
+import ./steps { after_storm }
 
 with test_tabs
 
@@ -30,10 +29,7 @@ test "rain is drawn behind the front, and runoff gets ahead of it" {
 }
 
 test "wet goods are drawn soaked, and a bucket shows how full it got" {
-  tab = open_tab("/")
-  tab.click("Kroo Town Road")
-  tab.click("Let the rain come")
-  tab.click("Skip to the end")
+  tab = after_storm(:kroo_town)
   expect tab.count(css(".stall-0 .soaked")) == 0 and tab.count(css(".stall-1 .soaked")) == 3
 
   // 47 drops of 70 fill 20 cm of a bucket that's 30 deep.
@@ -107,22 +103,13 @@ test "no cloud or shadow is drawn over any awning or bucket" {
 }
 
 fn are_labels_whole(tab: BrowserTab) -> Bool {
-  picture = tab.bounding_box(css(".street"))
+  whole = tab.bounding_box(css(".street"))
   tab.bounding_boxes(css(".callout :is(rect, text)"))
-    .all(label => picture.x <= label.x and label.x + label.width <= picture.x + picture.width)
-}
-
-fn after_storm(market: Market, rigging: List<Setting>) -> BrowserTab {
-  tab = open_tab("/")
-  tab.store(:local, "rigs", `{"` + market.name + `":` + json.encode(rigging) + "}")
-  tab.click(market.title)
-  tab.click("Let the rain come")
-  tab.click("Skip to the end")
-  tab
+    .all(label => whole.x <= label.x and label.x + label.width <= whole.x + whole.width)
 }
 
 test "the label of a release at the very end of the street isn't cut off" {
-  tab = after_storm(:king_jimmy, Market.king_jimmy.puzzle().answer)
+  tab = after_storm(:king_jimmy, settings: Market.king_jimmy.puzzle().answer)
   tab.click(css(".sentence", text: "Mabinty’s bucket reached its mark of 45."))
   expect are_labels_whole(tab)
 }
@@ -130,7 +117,7 @@ test "the label of a release at the very end of the street isn't cut off" {
 test "every incident's label is whole, in every street" {
   set_time_limit(120s)
   market = each(Market.all)
-  tab = after_storm(market, each(market.puzzle().start, market.puzzle().answer))
+  tab = after_storm(market, settings: each(market.puzzle().start, market.puzzle().answer))
   for row in 1..=tab.count(css(".incidents li")) {
     tab.click(css(".incidents li:nth-child({row}) button"))
     expect are_labels_whole(tab)

@@ -1,18 +1,13 @@
 import test_tabs { BrowserTab, css, open_tab, role }
 import ./steps {
-  all_saved, best_canvas, delete, enter, listed, open_own, rig_lean, set_reach, sleep_through,
-  storm,
+  all_saved, best_canvas, delete, editing, enter, listed, make_from, open_own, rig_lean, set_reach,
+  sleep_through, storm, watch_to_the_end,
 }
 
 with test_tabs
 
 fn make_to_rig(tab: BrowserTab) {
   for button in ["Make a street", "Rig"] { tab.click(button) }
-}
-
-fn make_from(tab: BrowserTab, market: Str) {
-  tab.click(role(:tab, market))
-  tab.click("Make a street")
 }
 
 test "a made street has the open street's rig and backdrop, and no stars, Hint or Start over" {
@@ -31,8 +26,7 @@ test "a made street has the open street's rig and backdrop, and no stars, Hint o
 
 test "a made street's best rig is its own, outlasts a reload and Undo, and isn't copied" {
   set_time_limit(120s)
-  tab = open_tab("/")
-  tab.click("Make a street")
+  tab = editing()
   expect storm(tab) == "0 215 204" and best_canvas(tab) == ""
   rig_lean(tab)
   expect storm(tab) == "0 0 0"
@@ -126,7 +120,7 @@ test "whatever a sleeping tab does to a street that has been deleted, nothing is
 
   match each("slider", "storm", "Undo", "Make a street") {
     "slider" => tab.type("Reach", "9")
-    "storm" => for button in ["Let the rain come", "Skip to the end"] { tab.click(button) }
+    "storm" => watch_to_the_end(tab)
     button => tab.click(button)
   }
 

@@ -1,16 +1,22 @@
 // Leaving a field by pressing something, with no Enter.
-import test_tabs { BrowserTab, css, open_blank_tab, open_tab, role }
-import ./steps { advice, all_saved, enter, open_own, refusal, storm }
+import test_tabs { BrowserTab, css, open_tab, role }
+import ./steps {
+  advice, all_saved, button_for, chosen, editing, enter, open_own, open_phone, picture, refusal,
+  storm, things,
+}
 
 with test_tabs
 
 type Pointer = mouse | finger
 
-fn editing(pointer: Pointer, browser: Str = "tab") -> BrowserTab {
-  tab = open_blank_tab(browser: browser)
-  if pointer == :finger { tab.add_touch_screen() }
-  tab.visit("/")
-  tab.resize(if pointer == :finger { 390 } else { 1280 }, 800)
+fn editing_by(pointer: Pointer, browser: Str = "tab") -> BrowserTab {
+  tab = if pointer == :finger {
+    open_phone(browser: browser)
+  } else {
+    open_tab("/", browser: browser)
+  }
+
+  if pointer == :mouse { tab.resize(1280, 800) }
   tab.click("Make a street")
   tab
 }
@@ -19,18 +25,14 @@ fn press(tab: BrowserTab, pointer: Pointer, target: Str) {
   if pointer == :finger { tab.tap(target) } else { tab.click(target) }
 }
 
-fn button(thing: Str) -> Text { css(".picker button", text: thing) }
-
-fn things(tab: BrowserTab) -> List<Text> { tab.texts(css(".picker button")) }
-
 fn marks(tab: BrowserTab) -> Text { tab.texts(css(".bucket")).join(" ") }
 
 test "a new name moves the buttons, and the one that was pressed is still chosen" {
   (pointer, name) = (each(Pointer.all), each("Fatmata Kamara", "Bi"))
-  tab = editing(pointer)
+  tab = editing_by(pointer)
   tab.type("Trader", name)
-  press(tab, pointer, button("Sorie"))
-  expect tab.texts(css(".picker [aria-pressed=true]")) == ["Sorie"]
+  press(tab, pointer, button_for("Sorie"))
+  expect chosen(tab) == ["Sorie"]
   enter(tab, "Mark", "99")
   expect (things(tab)[0], marks(tab)) == (name, "40 99 45")
   tab.click("Undo")
@@ -41,12 +43,12 @@ test "a new name moves the buttons, and the one that was pressed is still chosen
 
 test "a new position reorders the buttons, and Remove takes the one that was pressed" {
   pointer = each(Pointer.all)
-  tab = editing(pointer)
+  tab = editing_by(pointer)
   tab.type(role(:field, "From"), "9.0")
-  press(tab, pointer, button("Sorie"))
+  press(tab, pointer, button_for("Sorie"))
   press(tab, pointer, "Remove")
   expect things(tab) == ["Fatmata", "Isatu", "Gutter"]
-  press(tab, pointer, button("Fatmata"))
+  press(tab, pointer, button_for("Fatmata"))
   expect advice(tab) == "Fatmata’s stall is from 9.0 m to 10.6 m."
 }
 
@@ -82,15 +84,15 @@ type Gesture =
 fn perform(tab: BrowserTab, pointer: Pointer, gesture: Gesture) {
   handle = role(:button, "Sorie’s stall, position")
   match gesture {
-    :choose_stall => press(tab, pointer, button("Sorie"))
-    :choose_gutter => press(tab, pointer, button("Gutter"))
+    :choose_stall => press(tab, pointer, button_for("Sorie"))
+    :choose_gutter => press(tab, pointer, button_for("Gutter"))
     :choose_by_handle => {
       // On a phone the street scrolls to the stall as it's chosen, which `tap` would call a miss.
       drag(tab, pointer, handle, handle, 20.0, 15.0)
       tab.press("left")
     }
     :drag_stall => drag(tab, pointer, handle, handle, 2.0, 15.0)
-    :drag_in => drag(tab, pointer, "Add a sign", role(:group, "The market street"), 710.0, -420.0)
+    :drag_in => drag(tab, pointer, "Add a sign", picture, 710.0, -420.0)
     :add => press(tab, pointer, "Add a sign")
     :remove => press(tab, pointer, "Remove")
     :undo => press(tab, pointer, "Undo")
@@ -116,7 +118,7 @@ fn outcome(
   gesture: Gesture,
   with_enter: Bool,
 ) -> (Text, List<Text?>) {
-  tab = editing(pointer, browser: "Enter {with_enter}")
+  tab = editing_by(pointer, browser: "Enter {with_enter}")
   tab.click("Make a street")
   tab.click(css(".own-streets button:nth-of-type(1)"))
   tab.type("Reach", "27")
@@ -144,9 +146,9 @@ test "whatever is typed and whatever is pressed next, it all goes as it does aft
 }
 
 test "typing stays in its field during a press, and counts wherever the press ends" {
-  tab = editing(:mouse)
+  tab = editing_by(:mouse)
   tab.type(role(:field, "Mark"), "7")
-  tab.hover(button("Sorie"))
+  tab.hover(button_for("Sorie"))
   tab.pointer_down()
   expect (tab.value(role(:field, "Mark")), marks(tab)) == ("7", "40 45 45")
   box = tab.bounding_box(each(css("h1"), css("html"), "Redo"))
@@ -156,7 +158,7 @@ test "typing stays in its field during a press, and counts wherever the press en
 }
 
 test "a press in the field that's being typed in doesn't enter half a name" {
-  tab = editing(:mouse)
+  tab = editing_by(:mouse)
   tab.type("Trader", "Si")
   tab.click(role(:field, "Trader"))
   expect things(tab)[0] == "Fatmata"
@@ -166,8 +168,7 @@ test "a press in the field that's being typed in doesn't enter half a name" {
 }
 
 test "typing follows its stall if another tab moves it, and goes to no other if it's removed" {
-  tab = open_tab("/")
-  tab.click("Make a street")
+  tab = editing()
   other = open_tab("/")
   open_own(other, 1)
   other.click("Edit")

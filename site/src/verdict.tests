@@ -1,4 +1,5 @@
 import test_tabs { BrowserTab, css, open_tab, role }
+import ./steps { stars_on_tabs, take_every_hint }
 
 with test_tabs
 
@@ -20,8 +21,6 @@ fn verdict_after_storm(tab: BrowserTab) -> Text {
   tab.texts(css(".verdict h2, .verdict p")).join(" ")
 }
 
-fn stars_on_tabs(tab: BrowserTab) -> Int { tab.count(css("[role=tab] .earned")) }
-
 test "a wet street earns nothing" {
   tab = open_tab("/")
   expect verdict_after_storm(tab)
@@ -32,11 +31,7 @@ test "a wet street earns nothing" {
 test "a single drop on the goods costs the star" {
   tab = open_tab("/")
   tab.click("Bombay Street")
-  for trader in ["Zainab", "Brima", "Sia", "Tamba"] {
-    tab.click(role(:button, trader))
-    tab.click("Hint")
-  }
-
+  take_every_hint(tab)
   tab.click(role(:button, "Zainab"))
   tab.type("Slope", "0")
   expect verdict_after_storm(tab)

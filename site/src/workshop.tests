@@ -1,6 +1,7 @@
 import random
-import test_tabs { BrowserTab, css, open_blank_tab, open_tab, role }
+import test_tabs { BrowserTab, css, open_tab, role }
 import ./rules/rig { Dial }
+import ./steps { open_touch_screen }
 
 with test_tabs
 
@@ -35,9 +36,7 @@ test "a slide is one step to undo, and another slider is another" {
 }
 
 test "a finger's slide is one step to undo too" {
-  tab = open_blank_tab()
-  tab.add_touch_screen()
-  tab.visit("/")
+  tab = open_touch_screen()
   track = tab.bounding_box("Reach").width
   tab.finger_down("Reach", track * 0.9, 8.0)
   tab.finger_move("Reach", 0.0, 8.0)
@@ -168,7 +167,7 @@ fn make_gesture(tab: BrowserTab, kind: Int, amount: Int) {
 }
 
 // Where every roll, tip and bucket is drawn.
-fn rigging(tab: BrowserTab) -> List<Text?> {
+fn drawn_rig(tab: BrowserTab) -> List<Text?> {
   [0, 1, 2].flat_map(stall => [
     tab.attribute(css(".stall-{stall} .planned .pale"), "d"),
     tab.attribute(css(".stall-{stall} .planned > :first-child"), "d"),
@@ -180,15 +179,15 @@ test "Undo goes back through every rig that the player left standing" {
   set_time_limit(120s)
   tab = open_tab("/")
   var rng = random.new(u64(each(0..4)))
-  var rigs: List<List<Text?>> = [rigging(tab)]
+  var rigs: List<List<Text?>> = [drawn_rig(tab)]
   for _ in 0..60 {
     make_gesture(tab, rng.below(15), rng.below(11))
-    if rigs.last() != rigging(tab) { rigs.push(rigging(tab)) }
+    if rigs.last() != drawn_rig(tab) { rigs.push(drawn_rig(tab)) }
   }
 
   for earlier in reverse rigs[..rigs.size - 1] {
     tab.click("Undo")
-    expect rigging(tab) == earlier
+    expect drawn_rig(tab) == earlier
   }
 
   expect tab.is_disabled("Undo")
