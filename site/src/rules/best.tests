@@ -1,4 +1,5 @@
 import ./markets { Market }
+import ./samples { lean_rig }
 
 const sani = Market.sani_abacha
 
@@ -13,10 +14,7 @@ table Attempt | canvas: Int | is_dry: Bool {
 }
 
 fn Attempt.settings(self) -> List<Setting> {
-  var lean = copy sani.puzzle().start
-  lean[0].reach = 23
-  lean[1] = Setting { ..lean[1], reach: 23, bucket_column: 54, bucket_height: 180 }
-  lean[2] = Setting { ..lean[2], reach: 21, bucket_column: 90 }
+  var lean = lean_rig()
   match self {
     :first => return sani.puzzle().start
     :hinted => return sani.puzzle().answer

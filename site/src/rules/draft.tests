@@ -1,15 +1,10 @@
 import random
 import ./design { Flaw, Shape }
 import ./incidents { incidents_of }
-import ./samples { any_street, lean_rig, weathered }
-
-// Sani Abacha Street with the lean rig, which is also its best.
-fn lumley() -> Draft {
-  Draft.of(Design.of(:sani_abacha), lean_rig(), best: lean_rig())
-}
+import ./samples { any_street, lean_rig, weathered, won_draft }
 
 fn stall_edit(index: Int, change: fn(edit StallDesign)) -> Edit {
-  var stall = copy lumley().design.stalls[index]
+  var stall = copy won_draft().design.stalls[index]
   change(edit stall)
   :set_stall(index, stall)
 }
@@ -23,7 +18,7 @@ fn wetness(draft: Draft) -> List<Int> {
   List.filled_by(draft.design.stalls.size, stall => storm.wetness(stall))
 }
 
-test "each of the ticket's edits gives its own storm and drops the best rig, until it's undone" {
+test "an edit to the layout changes the storm and drops the best rig, until it's undone" {
   leftward = FixtureDesign { shape: :gutter(:left), left: 12, length: 16, top: 360 }
   edits: List<Edit> = [
     stall_edit(2, it => it.mark = 150), :set_pace(2), :set_fixture(0, leftward),
@@ -31,15 +26,15 @@ test "each of the ticket's edits gives its own storm and drops the best rig, unt
   ]
   counts = [[0, 0, 15], [2, 6, 14], [495, 177, 94], [0, 0, 171], [590, 177, 94]]
   at = each(0..5)
-  var draft = lumley().edited(edits[at])
+  var draft = won_draft().edited(edits[at])
   expect wetness(draft) == counts[at] and draft.best is none
-  draft.restore(lumley())
-  expect draft == lumley() and draft.best_rig()?.total_reach() == 67
+  draft.restore(won_draft())
+  expect draft == won_draft() and draft.best_rig()?.total_reach() == 67
 }
 
 test "a roll and a bucket go wherever their post does" {
   bucket = each(0..4)
-  draft = lumley().edited(stall_edit(2, it => match bucket {
+  draft = won_draft().edited(stall_edit(2, it => match bucket {
     0 => it.left += 5
     1 => it.width += 5
     2 => it.opens = :left
@@ -54,14 +49,14 @@ test "a roll and a bucket go wherever their post does" {
 }
 
 test "a stall that's moved past the others takes its color and its rigging along" {
-  draft = lumley().edited(stall_edit(2, it => it.left = 18))
+  draft = won_draft().edited(stall_edit(2, it => it.left = 18))
   expect draft.design.stalls.map(it => (it.trader, it.color))
     == [("Isatu", 2), ("Fatmata", 0), ("Sorie", 1)]
   expect draft.rig.settings.map(it => it.bucket_column) == [1, 27, 54]
 }
 
 test "new names, words and wares keep the best rig, and it's still dry" {
-  var draft = lumley().edited(:add_fixture(sign(130, 430)))
+  var draft = won_draft().edited(:add_fixture(sign(130, 430)))
   draft.offer(lean_rig())
   for change in [
     Edit.rename("Lumley"),
@@ -79,23 +74,23 @@ test "undoing a new name keeps a best rig that was won after it" {
   var draft = before.edited(:rename("Lumley"))
   draft.offer(lean_rig())
   draft.restore(before)
-  expect draft == lumley()
+  expect draft == won_draft()
 }
 
-test "the ticket's refusals" {
-  expect lumley().edited(:add_fixture(sign(25, 300))) fails Flaw.misfit(
+test "an edit is refused if the rig would no longer fit, or no stall would be left" {
+  expect won_draft().edited(:add_fixture(sign(25, 300))) fails Flaw.misfit(
     _,
     :overlap(:fixture(2), :bucket(0)),
   )
-  expect lumley().edited(stall_edit(1, it => it.longest_reach = 22)) fails Flaw.misfit(
+  expect won_draft().edited(stall_edit(1, it => it.longest_reach = 22)) fails Flaw.misfit(
     _,
     :past_limit(1, :reach, 23),
   )
-  expect lumley().edited(stall_edit(0, it => it.post_height = 290)) fails Flaw.misfit(
+  expect won_draft().edited(stall_edit(0, it => it.post_height = 290)) fails Flaw.misfit(
     _,
     :past_limit(0, :height, 300),
   )
-  alone = lumley().edited(:remove(:stall(0))).edited(:remove(:stall(1)))
+  alone = won_draft().edited(:remove(:stall(0))).edited(:remove(:stall(1)))
   expect alone.design.stalls.map(it => it.trader) == ["Sorie"]
   expect alone.edited(:remove(:stall(0))) fails Flaw.no_stalls
 }

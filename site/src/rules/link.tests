@@ -2,7 +2,7 @@ import ./samples { any_street, lean_rig }
 
 fn lumley() -> Design { Design { ..Design.of(:sani_abacha), name: "Lumley" } }
 
-// A link like the ticket's, whatever the rules would say to it.
+// A link to Lumley with the lean rig as its solution, whatever the rules would say to it.
 pub fn forged(change: fn(edit Design), start: List<Setting> = lean_rig(isatus_reach: 14)) -> Text {
   var design = lumley()
   change(edit design)

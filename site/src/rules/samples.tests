@@ -1,6 +1,7 @@
 // A small street for the rules' tests, whose numbers are easy to work out by hand.
 import random
 import ./design { Design, FixtureDesign, Measure, Shape, StallDesign }
+import ./draft { Draft }
 import ./markets { Market }
 import ./rig { Dial, Rig, Setting }
 import ./storm { Storm }
@@ -70,7 +71,7 @@ pub fn tinkered(start: Rig, turns: [Turn]) -> Rig {
   rig
 }
 
-// The ticket's lean rig for Sani Abacha Street, which keeps it dry while Isatu's reach is 21.
+// The lean rig for Sani Abacha Street, which keeps it dry while Isatu's reach is 21.
 pub fn lean_rig(isatus_reach: Int = 21) -> List<Setting> {
   var lean = copy Market.sani_abacha.puzzle().start
   lean[0].reach = 23
@@ -79,21 +80,26 @@ pub fn lean_rig(isatus_reach: Int = 21) -> List<Setting> {
   lean
 }
 
+// Sani Abacha Street with the lean rig, which is also its best.
+pub fn won_draft() -> Draft {
+  Draft.of(Design.of(:sani_abacha), lean_rig(), best: lean_rig())
+}
+
 // Half of these are at one limit or the other.
-fn pick(edit rng: random.Rng, least: Int, most: Int, step: Int = 1) -> Int {
+fn any_between(edit rng: random.Rng, least: Int, most: Int, step: Int = 1) -> Int {
   between = least + rng.below((most - least) / step + 1) * step
   [least, most, between, between][rng.below(4)]
 }
 
-fn pick_measure(edit rng: random.Rng, measure: Measure) -> Int {
-  pick(edit rng, measure.least, measure.most, step: measure.step)
+fn any_measure(edit rng: random.Rng, measure: Measure) -> Int {
+  any_between(edit rng, measure.least, measure.most, step: measure.step)
 }
 
 // Any street that a player could make. Things are offered from left to right, and kept if they fit.
 pub fn any_street(seed: u64) -> (Design, Rig) {
   var rng = random.new(seed), settings = List<Setting>()
   market = Market.all[rng.below(6)]
-  pace = pick_measure(edit rng, :pace)
+  pace = any_measure(edit rng, :pace)
   var design = Design { name: "Any", market, pace, stalls: [], fixtures: [] }
   var rig: Rig? = none
   while rig is none {
@@ -103,15 +109,15 @@ pub fn any_street(seed: u64) -> (Design, Rig) {
         stall = any_stall(edit rng, left, design.stalls.size)
         next.stalls.push(stall)
         next_settings.push(Setting {
-          height: pick(edit rng, 170, stall.post_height, step: 10),
-          reach: pick(edit rng, 5, stall.longest_reach),
+          height: any_between(edit rng, 170, stall.post_height, step: 10),
+          reach: any_between(edit rng, 5, stall.longest_reach),
           slope: [-5, -2, -1, 0, 1, 5][rng.below(6)],
-          bucket_column: stall.post() + pick(edit rng, -stall.cord, stall.cord),
-          bucket_height: pick(edit rng, 50, 430, step: 10),
+          bucket_column: stall.post() + any_between(edit rng, -stall.cord, stall.cord),
+          bucket_height: any_between(edit rng, 50, 430, step: 10),
         })
       } else if rng.below(10) == 0 {
         shape = [Shape.gutter(:left), Shape.gutter(:right), Shape.sign("OPEN")][rng.below(3)]
-        (length, top) = (pick_measure(edit rng, :length), pick_measure(edit rng, :top))
+        (length, top) = (any_measure(edit rng, :length), any_measure(edit rng, :top))
         next.fixtures.push(FixtureDesign { shape, left, length, top })
       } else {
         continue
@@ -133,11 +139,11 @@ fn any_stall(edit rng: random.Rng, left: Int, color: Int) -> StallDesign {
     color,
     wares: Wares.all[rng.below(Wares.all.size)],
     left,
-    width: pick_measure(edit rng, :width),
+    width: any_measure(edit rng, :width),
     opens: if rng.below(2) == 0 { :left } else { :right },
-    mark: pick(edit rng, 1, [20, 20, 300][rng.below(3)]),
-    post_height: pick_measure(edit rng, :post_height),
-    longest_reach: pick_measure(edit rng, :longest_reach),
-    cord: pick_measure(edit rng, :cord),
+    mark: any_between(edit rng, 1, [20, 20, 300][rng.below(3)]),
+    post_height: any_measure(edit rng, :post_height),
+    longest_reach: any_measure(edit rng, :longest_reach),
+    cord: any_measure(edit rng, :cord),
   }
 }
