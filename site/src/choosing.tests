@@ -1,7 +1,7 @@
 // An edit only ever goes to the thing that was chosen, whatever has happened since.
 import random
 import test_tabs { BrowserTab, open_tab, role }
-import ./steps { chosen, editing, enter, open_own, pick }
+import ./steps { chosen, editing, enter, open_own, pick, things }
 
 with test_tabs
 
@@ -58,4 +58,20 @@ test "the sliders and the arrow keys stay with their stall when Undo takes it pa
   tab.focus(role(:button, "Fatmata’s awning tip"))
   for key in ["ctrl+z", "left"] { tab.press(key) }
   expect chosen(tab) == ["Fatmata"] and tab.value("Reach") == "27"
+}
+
+test "a stall stands in for a chosen thing that goes, and stays chosen if that comes back" {
+  tab = editing()
+  tab.press_in(role(:button, "Isatu’s stall, position"), "backspace")
+  expect things(tab) == ["Fatmata", "Sorie", "Gutter"] and chosen(tab) == ["Sorie"]
+  tab.click("Undo")
+  expect things(tab).has("Isatu") and chosen(tab) == ["Sorie"]
+
+  pick(tab, "Isatu")
+  tab.click("Add a sign")
+  expect chosen(tab) == ["OPEN sign"]
+  tab.click("Undo")
+  expect not things(tab).has("OPEN sign") and chosen(tab) == ["Isatu"]
+  tab.click("Redo")
+  expect things(tab).has("OPEN sign") and chosen(tab) == ["Isatu"]
 }

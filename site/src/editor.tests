@@ -265,3 +265,20 @@ test "whatever is pressed, the editor's handles only show along with its fields"
     expect tab.count(css(".holds")) == tab.count(css(".fields"))
   }
 }
+
+test "a fraction of a drop, a stall off either end and a gutter in another are each refused" {
+  tab = editing()
+  enter(tab, "Mark", "4.5")
+  expect (refusal(tab), tab.value(role(:field, "Mark"))) == ("That needs a whole number.", "40")
+  enter(tab, "From", "0.2")
+  expect refusal(tab) == "Fatmata’s post would leave the street."
+  pick(tab, "Isatu")
+  enter(tab, "From", "12.4")
+  expect refusal(tab) == "Isatu’s goods would leave the street." and tab.is_disabled("Undo")
+
+  tab.click("Add a gutter")
+  expect advice(tab) == "Gutter 2 is from 6.2 m to 7.7 m."
+  enter(tab, "Top", "3.6")
+  enter(tab, "From", "1.2")
+  expect refusal(tab) == "There’s no room: the gutter would overlap another."
+}

@@ -178,3 +178,15 @@ test "undoing a move past a neighbor leaves the same thing chosen, and in hand" 
   for key in ["right", "ctrl+z", "down"] { tab.press(key) }
   expect advice(tab) == "OPEN sign is from 1.2 m to 2.1 m." and tab.value("Top") == "1.9"
 }
+
+test "Escape takes back a gutter that's being dragged in" {
+  tab = editing()
+  before = all_saved(tab)
+  grab(tab, "Add a gutter")
+  tab.point_at(picture, 900.0, -400.0)
+  expect advice(tab) == "Gutter 2 is from 8.2 m to 9.7 m."
+  tab.press("escape")
+  tab.pointer_up()
+  expect things(tab) == ["Fatmata", "Sorie", "Isatu", "Gutter"]
+  expect all_saved(tab) == before and tab.is_disabled("Undo")
+}

@@ -156,3 +156,14 @@ test "a street that can't be saved says so, and is saved with its next change" {
   open_own(tab, 1)
   expect (tab.value("Reach"), tab.value("Height")) == ("25", "250")
 }
+
+test "a new street takes the lowest number that's free, and is listed by it" {
+  tab = open_tab("/")
+  for _ in 0..3 { tab.click("Make a street") }
+  open_own(tab, 2)
+  delete(tab)
+  expect tab.texts(css(".own-streets small")) == ["No. 1, made here", "No. 3, made here"]
+  make_from(tab, "Dove Cot")
+  expect tab.texts(css(".own-streets small")) == [1, 2, 3].map(number => "No. {number}, made here")
+  expect listed(tab) == ["Sani Abacha Street", "Dove Cot", "Sani Abacha Street"]
+}

@@ -1,8 +1,8 @@
 // Leaving a field by pressing something, with no Enter.
 import test_tabs { BrowserTab, css, open_tab, role }
 import ./steps {
-  advice, all_saved, button_for, chosen, editing, enter, open_own, open_phone, picture, refusal,
-  storm, things,
+  advice, all_saved, best_canvas, button_for, chosen, editing, editing_won_street, enter, open_own,
+  open_phone, pick, picture, refusal, set_reach, share, storm, things,
 }
 
 with test_tabs
@@ -178,4 +178,37 @@ test "typing follows its stall if another tab moves it, and goes to no other if 
   tab.press("enter")
   expect marks(tab) == if is_removed { "45 45" } else { "45 7 45" }
   expect refusal(tab).starts_with("Another tab") == is_removed
+}
+
+test "wares that are chosen straight after a new position go to the stall that moved" {
+  tab = editing()
+  tab.type(role(:field, "From"), "9.0")
+  tab.click("Wares")
+  tab.type("Wares", "gari")
+  expect things(tab) == ["Sorie", "Fatmata", "Isatu", "Gutter"] and chosen(tab) == ["Fatmata"]
+  expect advice(tab) == "Fatmata’s stall is from 9.0 m to 10.6 m." and tab.value("Wares") == "gari"
+  pick(tab, "Sorie")
+  expect tab.value("Wares") == "gara"
+}
+
+test "a mark that's typed just before Share drops the best rig first, until it's undone" {
+  set_time_limit(120s)
+  tab = editing_won_street()
+  tab.click("Rig")
+  set_reach(tab, "Isatu", 14)
+  tab.click("Edit")
+  tab.type(role(:field, "Mark"), "46")
+  tab.click("Share")
+  expect tab.has_text(css(".notice"), "has to be kept dry first")
+  for button in ["OK", "Undo"] { tab.click(button) }
+  expect share(tab).starts_with("/#street=") and best_canvas(tab) == "6.7 m"
+}
+
+test "Delete asks about a street by the name that has just been typed" {
+  tab = editing()
+  tab.type("Street’s name", "Aberdeen")
+  tab.click("Delete")
+  expect tab.is_visible("Delete Aberdeen?")
+  tab.click("Cancel")
+  expect tab.texts(css(".own-streets :is(.name, small)")) == ["Aberdeen", "No. 1, made here"]
 }

@@ -1,5 +1,5 @@
 import test_tabs { BrowserTab, css, open_tab, role }
-import ./steps { stars_on_tabs, take_every_hint }
+import ./steps { editing, pick, rig_lean, set_reach, stars_on_tabs, storm, take_every_hint }
 
 with test_tabs
 
@@ -103,4 +103,25 @@ test "damage to one street's saved stars costs no other street its own" {
   _ = verdict_after_storm(tab)
   tab.reload()
   expect stars_on_tabs(tab) == 1 + 2
+}
+
+test "the example in README.md wins the first street" {
+  tab = open_tab("/")
+  expect storm(tab) == "0 215 204"
+  pick(tab, "Sorie")
+  tab.type("Bucket height", "180")
+  tab.type("Bucket position", "59")
+  set_reach(tab, "Isatu", 21)
+  expect verdict_after_storm(tab)
+    == "Tɛnki! Every stall is dry. That took 7.7 m of canvas. Do it with 6.8 m for a second star."
+  expect tab.texts(css(".ledger b")) == ["0", "0", "0"] and stars_on_tabs(tab) == 1
+}
+
+test "a made street's dry storm has no stars and no next street" {
+  tab = editing()
+  tab.click("Rig")
+  rig_lean(tab)
+  expect verdict_after_storm(tab)
+    == "Tɛnki! Every stall is dry. That took 6.7 m of canvas. To share it, set a rig that gets wet."
+  expect tab.count(css(".verdict .stars")) == 0 and not tab.is_visible("Next street")
 }
