@@ -1,5 +1,6 @@
 // The panel for rigging: which stall, its sliders, and the tools that act on the whole rig.
 import icons { Icon }
+import ./choice
 import ./dials { Dials, StallPicker }
 import ./rules/markets { Market }
 import ./words
@@ -11,7 +12,7 @@ pub view Bench() {
   action hint(market: Market) {
     restart if running
 
-    trader = workshop.rig.street.stalls[workshop.selected].trader
+    trader = workshop.rig.street.stalls[choice.stall].trader
     @message = if workshop.take_hint(market) {
       "That’s how {trader} would rig this stall. The neighbors have to match it."
     } else {

@@ -1,4 +1,5 @@
 // The sliders for one stall's awning and bucket.
+import ./choice
 import ./rules/plan
 import ./rules/rig { Dial }
 import ./rules/solid { Part, column_cm }
@@ -6,7 +7,7 @@ import ./words
 import ./workshop
 
 live street = workshop.rig.street
-live stall = @street.stalls[workshop.selected]
+live stall = @street.stalls[choice.stall]
 
 table label(dial: Dial) -> Str {
   :height        => "Height"
@@ -26,17 +27,17 @@ fn reading(dial: Dial, value: Int) -> Text {
 }
 
 fn awning_note() -> Text {
-  if plan.obstacle_at_tip(workshop.rig, workshop.selected) is some(obstacle) {
+  if plan.obstacle_at_tip(workshop.rig, choice.stall) is some(obstacle) {
     return "Would run into {words.name(obstacle, @street)}."
   }
 
-  drip = workshop.drips.first_where(drip => drip.from == Part.awning(workshop.selected))
+  drip = workshop.drips.first_where(drip => drip.from == Part.awning(choice.stall))
     else return "Would run into the road."
   "Fully open, it drips on {words.name(drip.onto, @street)}."
 }
 
 fn bucket_note() -> Text {
-  feeds = workshop.drips.filter(drip => drip.onto == Part.bucket(workshop.selected))
+  feeds = workshop.drips.filter(drip => drip.onto == Part.bucket(choice.stall))
   if feeds.is_empty() { return "Nothing drips into it." }
   "Fed by {feeds.map(drip => words.name(drip.from, @street)).join(" and ")}."
 }
@@ -46,8 +47,8 @@ pub view StallPicker() {
     for index, each_stall in @street.stalls key index {
       <button
         class="ghost swatch stall-{each_stall.color}"
-        aria-pressed={index == workshop.selected}
-        on.click={workshop.select(index)}
+        aria-pressed={index == choice.stall}
+        on.click={choice.choose(:stall(index))}
       >
         {each_stall.trader}
       </button>
@@ -56,7 +57,7 @@ pub view StallPicker() {
 }
 
 pub view Dials() {
-  <div class="dials stall-{@stall.color}" key={(workshop.key, workshop.selected)}>
+  <div class="dials stall-{@stall.color}" key={(workshop.key, choice.stall)}>
     <div class="group awning-dials" role="group" aria-label="{@stall.trader}’s awning">
       <Slider dial={:height}/>
       <Slider dial={:reach}/>
@@ -73,7 +74,7 @@ pub view Dials() {
 
 view Slider(dial: Dial) {
   limits = dial.limits(@stall)
-  current = workshop.rig.settings[workshop.selected].get(dial)
+  current = workshop.rig.settings[choice.stall].get(dial)
 
   <div class="slider">
     <span aria-hidden="true">{label(dial)}</span>

@@ -1,8 +1,10 @@
 // The panel for editing: which thing is chosen, its fields, and the tools that add and remove.
 import icons { Icon }
 import ./bench { UndoAndRedo }
+import ./choice
 import ./editor
 import ./holds { AddButton }
+import ./picking
 import ./rules/additions { Kind }
 import ./rules/design { Design, FixtureDesign, Measure, StallDesign }
 import ./rules/edits { Piece }
@@ -45,11 +47,11 @@ pub view Drafting(design: Design) {
     <div
       class="chosen"
       role="group"
-      aria-label={words.piece(design, editor.piece)}
-      key={editor.choices}
+      aria-label={words.piece(design, choice.piece)}
+      key={choice.serial}
     >
-      seen = Sighting { design, piece: editor.piece }
-      match editor.piece {
+      seen = Sighting { design, piece: choice.piece }
+      match choice.piece {
         :stall(index) => <StallFields stall={design.stalls[index]} seen={seen}/>
         :fixture(index) => <FixtureFields fixture={design.fixtures[index]} seen={seen}/>
       }
@@ -84,12 +86,12 @@ view PiecePicker(design: Design) {
 view Pick(piece: Piece, children: view(), ...button) {
   <button
     ...
-    id={if editor.piece == piece { "picked" }}
+    id={if choice.piece == piece { "picked" }}
     class="ghost"
-    aria-pressed={editor.piece == piece}
-    on.mousedown={editor.press(piece)}
+    aria-pressed={choice.piece == piece}
+    on.mousedown={picking.press(piece)}
     on.click={
-      editor.click(event, piece)
+      picking.click(event, piece)
       Window.focus("picked")
     }
   >

@@ -1,4 +1,5 @@
-// Editing a street of the player's making: which thing is chosen, and why an edit was refused.
+// Editing a street of the player's making: making each edit, or saying why it's refused.
+import ./choice
 import ./playback
 import ./refusals
 import ./rules/additions { Kind }
@@ -9,37 +10,15 @@ import ./rules/sighting { Sighting }
 import ./typing
 import ./workshop
 
-// It's only shown while the street is still as it was.
-data Refusal { design: Design, reason: Text }
+// It's only shown while the street and the choice are still as they were.
+data Refusal { reason: Text, design: Design, choice_serial: Int }
 
 pub var is_on = false
-var fixture: Sighting? = none
-var pressed: Sighting? = none
 var refusal: Refusal? = none
 
 // The edit that a drag would make if it ended now. It only counts while the workshop has a preview,
 // so whatever ends a gesture there also ends this one.
 var proposal: Edit? = none
-
-// This changes whenever another thing is chosen, and not when the chosen one passes its neighbor.
-pub var choices = 0
-
-live design = workshop.draft?.design
-
-pub live piece: Piece = if @fixture is some(seen) and find(seen) is some(found) {
-  found
-} else {
-  :stall(workshop.selected)
-}
-
-pub live chosen = sight(@piece)
-
-// A gutter or a sign can only be followed through one change at a time.
-task keep_fixture_in_sight {
-  restart on @design
-
-  @fixture = if @piece is :fixture(_) { @chosen } else { none }
-}
 
 pub live is_dragging = workshop.preview is not none
 
@@ -47,17 +26,23 @@ pub live is_dragging = workshop.preview is not none
 pub live proposed = if @is_dragging and @proposal is some(change) {
   workshop.draft?.sketch().with_edit(change).design
 } else {
-  @design
+  workshop.design
 }
 
 // That's the chosen thing, unless a new one is being dragged in.
 pub live in_hand = if @is_dragging and @proposed is some(street) {
-  @proposal?.piece_in(street) else @piece
+  @proposal?.piece_in(street) else choice.piece
 } else {
-  @piece
+  choice.piece
 }
 
-pub live message = if @refusal is some(it) and it.design == @design { copy it.reason } else { "" }
+pub live message = if @refusal is some(it)
+    and it.design == workshop.design
+    and it.choice_serial == choice.serial {
+  copy it.reason
+} else {
+  ""
+}
 
 pub fn begin() {
   playback.stop_watching()
@@ -69,64 +54,28 @@ pub fn end() {
   typing.finish()
   workshop.end_gesture()
   @is_on = false
-  @fixture = none
+  choice.let_go()
   @refusal = none
 }
 
-pub fn sight(piece: Piece) -> Sighting? { Sighting { design: try @design, piece } }
-
-fn find(seen: Sighting) -> Piece? { seen.find_in(try @design) }
-
-pub fn choose(piece: Piece) {
-  if piece != @piece {
-    @choices += 1
-    @refusal = none
-  }
-
-  follow(piece)
+pub fn refuse(reason: Str) {
+  @refusal = workshop.design.map(it => Refusal { reason, design: it, choice_serial: choice.serial })
 }
-
-pub fn choose_seen(seen: Sighting) {
-  if find(seen) is some(piece) { choose(piece) }
-}
-
-// Typing counts between a press and its click, and may give the pressed button to another thing.
-pub fn press(piece: Piece) { @pressed = sight(piece) }
-
-pub fn click(event: PointerEvent, piece: Piece) {
-  if @pressed.take() is some(seen) and event.click_count > 0 {
-    choose_seen(seen)
-  } else {
-    choose(piece)
-  }
-}
-
-fn follow(piece: Piece) {
-  match piece {
-    :stall(index) => {
-      workshop.select(index)
-      @fixture = none
-    }
-    :fixture(_) => @fixture = sight(piece)
-  }
-}
-
-pub fn refuse(reason: Str) { @refusal = @design.map(it => Refusal { design: it, reason }) }
 
 // Every edit starts from this. Typing may be waiting, and a tab that was asleep may have missed
 // another's edits.
 fn newest() -> Design? {
   typing.finish()
   workshop.catch_up()
-  if workshop.is_lost { none } else { @design }
+  if workshop.is_lost { none } else { workshop.design }
 }
 
 // The newest street, and where the thing is in it. It's none unless that's just as it was showing.
 fn newest_with(seen: Sighting) -> (Design, Piece)? {
   typing.finish()
-  (shown, found) = (try @design, find(seen))
+  (shown, found) = (try workshop.design, seen.find_in(try workshop.design))
   now = try newest()
-  if found is some(piece) and find(seen) == piece {
+  if found is some(piece) and seen.find_in(now) == piece {
     :fixture(index) = piece else return (now, piece)
     if now.fixtures[index] == shown.fixtures[index] { return (now, piece) }
   }
@@ -140,12 +89,9 @@ fn apply(change: Edit) {
   @refusal = none
 
   // The chosen thing may only be standing in for one that has gone, and it has to stay chosen.
-  follow(@piece)
+  choice.choose(choice.piece)
   workshop.revise(change) catch flaw { return refuse(refusals.reason(flaw)) }
-  if change is not :add_stall(_, _) | :add_fixture(_) | :remove(_) { return }
-  @choices += 1
-  @fixture = none
-  if @design is some(after) and change.piece_in(after) is some(added) { follow(added) }
+  choice.follow_edit(change)
 }
 
 pub fn change_street(change: Edit) {
@@ -172,31 +118,35 @@ pub fn add(kind: Kind) {
 }
 
 pub fn remove() {
-  if @chosen is some(seen) and newest_with(seen) is some((_, piece)) { apply(:remove(piece)) }
+  if choice.sight(choice.piece) is some(seen) and newest_with(seen) is some((_, piece)) {
+    apply(:remove(piece))
+  }
 }
 
 pub fn nudge(hold: Hold, right: Int, up: Int) {
-  if not @is_dragging and @chosen is some(seen) and newest_with(seen) is some((now, piece)) {
+  if not @is_dragging
+      and choice.sight(choice.piece) is some(seen)
+      and newest_with(seen) is some((now, piece)) {
     apply(hold.moved(now, piece, right, up))
   }
 }
 
 // Returns false if the street wasn't as it was shown, since the drag was meant for what showed.
 pub fn pick_up() -> Bool {
-  shown = copy @design
+  shown = copy workshop.design
   workshop.catch_up()
-  if workshop.is_lost or @design != shown { return false }
+  if workshop.is_lost or workshop.design != shown { return false }
   @proposal = none
   workshop.show_preview(workshop.rig)
   true
 }
 
 pub fn drag(hold: Hold, right: Int, up: Int) {
-  if @design is some(now) { propose(hold.moved(now, @piece, right, up)) }
+  if workshop.design is some(now) { propose(hold.moved(now, choice.piece, right, up)) }
 }
 
 pub fn drag_in(kind: Kind, middle: Int, top: Int) {
-  if @design is some(now) { propose(kind.at(now, middle, top)) }
+  if workshop.design is some(now) { propose(kind.at(now, middle, top)) }
 }
 
 // Takes back what the drag has done so far, though it goes on.

@@ -1,5 +1,6 @@
 // The handles for dragging the rigging. They're buttons that lie over the picture, so that they
 // take the focus and the arrow keys, and so that a finger anywhere else scrolls the street.
+import ./choice
 import ./picture/frame
 import ./rules/grip { Grip }
 import ./rules/street { columns }
@@ -64,13 +65,13 @@ view Handle(index: Int, grip: Grip) {
   <button
     id="grip-{grip.name}-{index}"
     class="plain grip-{grip.name} stall-{stall.color}"
-    class.chosen={index == workshop.selected}
+    class.chosen={index == choice.stall}
     aria-label="{stall.trader}’s {grip.label}"
     style.left="{100.0 * F64(frame.middle_x(column)) / F64(frame.width)}%"
     style.top="{100.0 * F64(-spot.height - frame.top(street)) / F64(frame.height(street))}%"
     on.pointerdown={begin_drag(event, index, grip)}
     on.pointermove={}
-    on.focus={workshop.select(index)}
+    on.focus={choice.choose(:stall(index))}
     on.keyup={if event.key == "Tab" { bring_into_view() }}
     on.keydown.left.prevent={nudge(-1, 0)}
     on.keydown.right.prevent={nudge(1, 0)}

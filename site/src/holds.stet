@@ -1,7 +1,9 @@
 // The handles for moving and resizing things while a street is edited. Like the rigging's, they're
 // buttons that lie over the picture.
 import page
+import ./choice
 import ./editor
+import ./picking
 import ./picture/frame
 import ./rules/additions { Kind }
 import ./rules/design { Design, sign_depth }
@@ -55,7 +57,7 @@ fn follow(event: PointerEvent) {
   picture = page.rect("#stage .street") else return
   match held.carried {
     :part(seen, hold) => {
-      editor.choose_seen(seen)
+      choice.choose_seen(seen)
       @is_over_remove = hold == :whole and is_over(event, "#remove")
       if @is_over_remove { return editor.withdraw() }
       editor.drag(hold, to_steps(right, picture.width), to_steps(up, picture.width))
@@ -196,14 +198,14 @@ view Handle(design: Design, piece: Piece, hold: Hold) {
   }
 
   fn nudge(right: Int, up: Int) {
-    editor.choose(piece)
+    choice.choose(piece)
     editor.nudge(hold, right, up)
     keep_in_hand()
   }
 
   fn remove(event: KeyEvent) {
     if event.repeat { return }
-    editor.choose(piece)
+    choice.choose(piece)
     editor.remove()
     Window.focus(chosen_id(:whole))
   }
@@ -219,15 +221,15 @@ view Handle(design: Design, piece: Piece, hold: Hold) {
     style.top="{percent(place.y - frame.top(street), frame.height(street))}%"
     style.--width="{percent(place.width, frame.width)}%"
     style.--height="{percent(place.height, frame.height(street))}%"
-    on.pointerdown={if editor.sight(piece) is some(seen) { begin_drag(event, :part(seen, hold)) }}
-    on.mousedown={editor.press(piece)}
+    on.pointerdown={if choice.sight(piece) is some(seen) { begin_drag(event, :part(seen, hold)) }}
+    on.mousedown={picking.press(piece)}
     on.pointermove={}
     on.focus={
       @has_focus = true
-      editor.choose(piece)
+      choice.choose(piece)
     }
     on.blur={@has_focus = false}
-    on.click={if @press?.has_moved != true { editor.click(event, piece) }}
+    on.click={if @press?.has_moved != true { picking.click(event, piece) }}
     on.keyup={if event.key == "Tab" { keep_in_hand() }}
     on.keydown.left.prevent={nudge(-1, 0)}
     on.keydown.right.prevent={nudge(1, 0)}

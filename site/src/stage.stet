@@ -1,4 +1,5 @@
 // The picture of the street, with its layers in order from back to front.
+import ./choice
 import ./editor
 import ./handles { Handles }
 import ./holds { Holds }
@@ -30,12 +31,12 @@ live interesting_x = find_interest()
 // That's the thing being edited or rigged, the incident that the replay is paused at, or the
 // storm's front.
 fn find_interest() -> Int {
-  if editor.piece is :fixture(index) and workshop.draft is some(draft) {
+  if choice.piece is :fixture(index) and workshop.draft is some(draft) {
     fixture = draft.design.fixtures[index]
     return frame.left_x(fixture.left + fixture.length / 2)
   }
 
-  if not playback.is_watching { return center_x(@street.stalls[workshop.selected]) }
+  if not playback.is_watching { return center_x(@street.stalls[choice.stall]) }
   if not playback.is_playing
       and playback.incidents.first_where(it => it.tick == playback.tick) is some(incident) {
     return frame.middle_x(incident.spot.column)

@@ -1,6 +1,7 @@
 // Going to a street, and making and deleting the player's own.
 import page
 import widgets/dialog
+import ./choice
 import ./editor
 import ./notice
 import ./playback
@@ -17,6 +18,7 @@ pub fn go_to(place: Place) {
   playback.forget()
   editor.end()
   workshop.open(place)
+  choice.choose(:stall(0))
 }
 
 // For when the button that was pressed goes with its street, so that the focus needs a new place.

@@ -2,6 +2,7 @@
 //
 // An edit can move anything on the page, and a press takes the focus from a field before it has
 // become a click. So typing that's left by a press only counts as that press ends.
+import ./choice
 import ./editor
 import ./refusals
 import ./rules/design { Measure }
@@ -10,12 +11,12 @@ import ./rules/sighting { Sighting }
 // An amount with no measure is a position in the street.
 pub type Field = street_name | trader | sign_words | amount(Measure?)
 
-// `owner` is the thing that it's typed for, and `choices` is the editor's count at the time.
+// `owner` is the thing that it's typed for. It only shows in its field until another is chosen.
 data Entry {
   field: Field,
   text: Text,
   owner: Sighting,
-  choices: Int,
+  choice_serial: Int,
   is_held: Bool = false,
   is_left: Bool = false,
 }
@@ -23,7 +24,7 @@ data Entry {
 var entry: Entry? = none
 
 pub fn text_in(field: Field) -> Text? {
-  if @entry is some(it) and (it.field, it.choices) == (field, editor.choices) {
+  if @entry is some(it) and (it.field, it.choice_serial) == (field, choice.serial) {
     it.text
   } else {
     none
@@ -32,8 +33,8 @@ pub fn text_in(field: Field) -> Text? {
 
 pub fn note(field: Field, text: Str) {
   if text_in(field) is none { finish() }
-  owner = @entry?.owner else editor.chosen else return
-  @entry = Entry { field, text, owner, choices: editor.choices }
+  owner = @entry?.owner else choice.sight(choice.piece) else return
+  @entry = Entry { field, text, owner, choice_serial: choice.serial }
 }
 
 pub fn leave_field() {

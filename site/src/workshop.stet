@@ -1,6 +1,7 @@
 // The street that's open, and how the player has rigged it.
 import storage
 import extra/undo
+import ./choice
 import ./records
 import ./rules/best { winning_rig }
 import ./rules/draft { Draft }
@@ -19,17 +20,12 @@ pub data Drag { stall: Int, grip: Grip, draft: Rig }
 // A slider that a pointer is holding, and the rig when it took hold.
 data Slide { stall: Int, dial: Dial, start: Rig, has_moved: Bool = false }
 
-// A stall is known by its color, since it may pass its neighbors. If it's removed, the one that
-// takes its position stands in.
-data Choice { position: Int = 0, color: Int? = none }
-
 // What Undo goes back to.
 pub type Version = rigged(Rig) | drafted(Draft)
 
 // The street as it was when it was opened.
 var opened = Place.market(records.first_unwon())
 
-var chosen = Choice {}
 pub var drag: Drag? = none
 pub var history = undo.History<Version>.new()
 var slide: Slide? = none
@@ -50,15 +46,12 @@ pub live place = shelf.find(@key) else @opened
 pub live is_lost = @opened is :own(_, _) and shelf.find(@key) is none
 pub live puzzle = @place.puzzle()
 pub live draft = @place.draft()
+pub live design = @draft?.design
 
 live settled = find_rig()
-live street = @settled.street
+pub live street = @settled.street
 pub live rig = @drag?.draft else @preview else @settled
 pub live drips = plan.drips(@rig)
-
-// The stall that the sliders belong to.
-pub live selected = @street.stalls.find_where(stall => stall.color == @chosen.color)
-  else min(@chosen.position, @street.stalls.size - 1)
 
 // It takes a storm to check a best rig, so this mustn't follow the present rig, as `draft` does.
 live drafts_best = @draft?.best
@@ -78,7 +71,6 @@ fn find_rig() -> Rig {
 
 pub fn open(place: Place) {
   @opened = place
-  select(0)
   forget_history()
 }
 
@@ -101,10 +93,6 @@ pub fn end_gesture() {
 }
 
 pub fn show_preview(rig: Rig) { @preview = rig }
-
-pub fn select(stall: Int) {
-  @chosen = Choice { position: stall, color: @street.stalls[stall].color }
-}
 
 pub fn catch_up() {
   @saved.read_again()
@@ -164,15 +152,15 @@ pub fn revise(change: Edit) {
 
 pub fn begin_slide(dial: Dial) {
   start = newest() else return
-  @slide = Slide { stall: @selected, dial, start }
+  @slide = Slide { stall: choice.stall, dial, start }
 }
 
 pub fn end_slide() { @slide = none }
 
 pub fn turn(dial: Dial, wanted: Int) {
-  if @slide is some(held) and (held.stall, held.dial) == (@selected, dial) {
+  if @slide is some(held) and (held.stall, held.dial) == (choice.stall, dial) {
     slide_to(held, wanted)
-  } else if newest()?.turned(@selected, dial, wanted) is some(turned) {
+  } else if newest()?.turned(choice.stall, dial, wanted) is some(turned) {
     settle(turned)
   }
 }
@@ -203,7 +191,9 @@ pub fn restore_best_rig() {
 
 // Rigs the chosen stall as it is in the puzzle's answer. Returns false if that won't fit.
 pub fn take_hint(market: Market) -> Bool {
-  settle(newest()?.with_setting(@selected, market.puzzle().answer[@selected]) else return false)
+  settle(
+    newest()?.with_setting(choice.stall, market.puzzle().answer[choice.stall]) else return false
+  )
   true
 }
 
@@ -221,7 +211,7 @@ pub fn step_forward() {
 
 pub fn pick_up(stall: Int, grip: Grip) {
   start = newest() else return
-  select(stall)
+  choice.choose(:stall(stall))
   @drag = Drag { stall, grip, draft: start }
 }
 
