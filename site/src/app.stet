@@ -6,9 +6,9 @@ import widgets/tooltips
 import ./bench { Bench }
 import ./commands
 import ./drafting { Drafting }
-import ./editor
 import ./help { Help }
 import ./lists { Markets, OwnStreets }
+import ./mode
 import ./notice { Notice }
 import ./playback
 import ./report { Report }
@@ -48,9 +48,9 @@ view Page() {
       <Lead/>
       <Theater/>
       <div class="panel">
-        if playback.is_watching {
+        if mode.is_watching {
           <Transport/>
-        } else if editor.is_on and workshop.draft is some(draft) {
+        } else if mode.is_editing and workshop.draft is some(draft) {
           <Drafting design={draft.design} key={workshop.key}/>
         } else {
           <Bench key={workshop.key}/>
@@ -86,13 +86,8 @@ view Lead() {
     </div>
     if workshop.draft is not none {
       <div class="segmented" role="group" aria-label="Mode">
-        <button aria-pressed={editor.is_on} on.click={editor.begin()}>"Edit"</button>
-        <button
-          aria-pressed={not editor.is_on and not playback.is_watching}
-          on.click={commands.go_rigging()}
-        >
-          "Rig"
-        </button>
+        <button aria-pressed={mode.is_editing} on.click={mode.edit_street()}>"Edit"</button>
+        <button aria-pressed={mode.current == :rigging} on.click={mode.rig()}>"Rig"</button>
       </div>
     }
     <ModeButton/>
@@ -105,12 +100,12 @@ view Theater() {
     <div class="banner" role="status">
       if playback.is_at_end and playback.replay is some(replay) {
         <Verdict end={replay.end} place={workshop.place} on.next={streets.move_on(:market(value))}/>
-      } else if editor.is_on {
+      } else if mode.is_editing {
         <p class="welcome wide-only">
           <b>"Drag"</b>
           " anything, or its ends. Drag a new one in from its button, or an old one out to Remove."
         </p>
-      } else if not playback.is_watching and workshop.place.as_market() == Market.all[0] {
+      } else if not mode.is_watching and workshop.place.as_market() == Market.all[0] {
         <p class="welcome">
           <b>"Keep every stall dry."</b>
           " A full bucket opens the awning of its color. Drag any bucket, roll or tip."
@@ -123,7 +118,7 @@ view Theater() {
 // It's one button in both modes, so that it keeps the focus.
 view ModeButton() {
   <button id="mode" class="primary" on.click={commands.run(:switch_mode)}>
-    if playback.is_watching {
+    if mode.is_watching {
       <Icon name={icons.wrench}/>
       "Back to the rigging"
     } else {

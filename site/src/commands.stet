@@ -1,6 +1,6 @@
 // What the keyboard can do.
 import widgets/shortcuts { Command }
-import ./editor
+import ./mode
 import ./playback
 import ./workshop
 
@@ -35,11 +35,11 @@ pub const all: List<Command<Action>> = always + while_rigging + while_watching
 
 pub var shows_help = false
 
-pub live available = always + if playback.is_watching { while_watching } else { while_rigging }
+pub live available = always + if mode.is_watching { while_watching } else { while_rigging }
 
 pub fn run(action: Action) {
   match action {
-    :switch_mode => switch_mode()
+    :switch_mode => if mode.is_watching { mode.rig() } else { mode.watch_new_storm() }
     :undo => workshop.step_back()
     :redo => workshop.step_forward()
     :play_or_pause => playback.toggle()
@@ -47,16 +47,6 @@ pub fn run(action: Action) {
     :later => playback.pause_at(playback.tick + 1)
     :help => @shows_help = true
   }
-}
-
-fn switch_mode() {
-  editor.end()
-  if playback.is_watching { playback.stop_watching() } else { playback.begin() }
-}
-
-pub fn go_rigging() {
-  editor.end()
-  playback.stop_watching()
 }
 
 pub fn close_help() { @shows_help = false }

@@ -1,6 +1,5 @@
 // Editing a street of the player's making: making each edit, or saying why it's refused.
 import ./choice
-import ./playback
 import ./refusals
 import ./rules/additions { Kind }
 import ./rules/design { Design, FixtureDesign, StallDesign }
@@ -13,7 +12,6 @@ import ./workshop
 // It's only shown while the street and the choice are still as they were.
 data Refusal { reason: Text, design: Design, choice_serial: Int }
 
-pub var is_on = false
 var refusal: Refusal? = none
 
 // The edit that a drag would make if it ended now. It only counts while the workshop has a preview,
@@ -44,23 +42,11 @@ pub live message = if @refusal is some(it)
   ""
 }
 
-pub fn begin() {
-  playback.stop_watching()
-  workshop.end_gesture()
-  @is_on = true
-}
-
-pub fn end() {
-  typing.finish()
-  workshop.end_gesture()
-  @is_on = false
-  choice.let_go()
-  @refusal = none
-}
-
 pub fn refuse(reason: Str) {
   @refusal = workshop.design.map(it => Refusal { reason, design: it, choice_serial: choice.serial })
 }
+
+pub fn clear_refusal() { @refusal = none }
 
 // Every edit starts from this. Typing may be waiting, and a tab that was asleep may have missed
 // another's edits.

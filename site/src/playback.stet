@@ -1,5 +1,4 @@
-// The latest storm, and the moment of it that's being watched.
-import ./editor
+// The latest storm, and the moment of it that's being watched. mode.stet starts and stops it.
 import ./records
 import ./rules/incidents { incidents_of }
 import ./rules/replay { Replay }
@@ -14,7 +13,6 @@ pub table Speed | label: Str | factor: F64 {
 
 pub var replay: Replay? = none
 
-// This is none while the player is rigging.
 pub var moment: Storm? = none
 pub var is_playing = false
 
@@ -23,10 +21,9 @@ pub var is_first_showing = false
 pub var speed = Speed.normal
 
 pub live incidents = @replay.map(replay => incidents_of(replay.end)) else []
-pub live is_watching = @moment is not none
 pub live tick = @moment?.tick else 0
 pub live last_tick = @replay?.end.tick else 0
-pub live is_at_end = @is_watching and @tick == @last_tick
+pub live is_at_end = @moment?.tick == @last_tick
 
 pub fn begin() {
   @replay = Replay.of(workshop.rig)
@@ -34,13 +31,13 @@ pub fn begin() {
   play_from(0)
 }
 
-pub fn play_from(tick: Int) {
-  show(tick)
+fn play_from(tick: Int) {
+  @moment = @replay?.at(tick)
   @is_playing = true
 }
 
 pub fn pause_at(tick: Int) {
-  show(tick)
+  @moment = @replay?.at(tick)
   @is_playing = false
   if @is_at_end { give_away_the_ending() }
 }
@@ -51,7 +48,7 @@ pub fn toggle() {
 
 pub fn set_speed(speed: Speed) { @speed = speed }
 
-pub fn stop_watching() {
+pub fn stop() {
   @moment = none
   @is_playing = false
   give_away_the_ending()
@@ -62,16 +59,7 @@ fn give_away_the_ending() {
   @is_first_showing = false
 }
 
-pub fn forget() {
-  stop_watching()
-  @replay = none
-}
-
-// A replay may be of the street as it once was, so nothing can be edited while one shows.
-fn show(tick: Int) {
-  editor.end()
-  @moment = @replay?.at(tick)
-}
+pub fn forget() { @replay = none }
 
 task play {
   run while @is_playing

@@ -2,6 +2,7 @@
 // the rigging.
 import fields
 import extra/data_table
+import ./mode
 import ./playback
 import ./rules/incidents { Incident }
 import ./rules/storm { Storm }
@@ -24,7 +25,7 @@ fn tallies(end: Storm) -> List<Tally> {
 }
 
 fn show(incident: Incident) {
-  playback.pause_at(incident.tick)
+  mode.watch_at(incident.tick)
   Window.scroll_into_view("stage")
 }
 

@@ -3,6 +3,7 @@ import ./choice
 import ./editor
 import ./handles { Handles }
 import ./holds { Holds }
+import ./mode
 import ./overview { Overview }
 import ./picture/backdrop { Backdrop, Bunting }
 import ./picture/callouts { Callouts }
@@ -24,7 +25,7 @@ live street = @storm.rig.street
 live settings = @storm.rig.settings
 
 // Whenever a street can be edited, the picture shows it as it now stands, and not in a storm.
-tested claim if editor.is_on { @storm.rig == workshop.rig and not playback.is_watching }
+tested claim if mode.is_editing { @storm.rig == workshop.rig and playback.moment is none }
 
 live interesting_x = find_interest()
 
@@ -36,7 +37,7 @@ fn find_interest() -> Int {
     return frame.left_x(fixture.left + fixture.length / 2)
   }
 
-  if not playback.is_watching { return center_x(@street.stalls[choice.stall]) }
+  if not mode.is_watching { return center_x(@street.stalls[choice.stall]) }
   if not playback.is_playing
       and playback.incidents.first_where(it => it.tick == playback.tick) is some(incident) {
     return frame.middle_x(incident.spot.column)
@@ -96,22 +97,22 @@ pub view Stage() {
           <FixtureArt fixture={fixture} index={index}/>
         }
         <Stalls/>
-        if not playback.is_watching { <Guides/> }
+        if not mode.is_watching { <Guides/> }
         <Water storm={@storm}/>
         <Cloud storm={@storm}/>
         <AwningsAndBuckets/>
         <Callouts incidents={playback.incidents} tick={playback.tick} top={frame.top(@street)}/>
       </svg>
-      if editor.is_on and editor.proposed is some(design) {
+      if mode.is_editing and editor.proposed is some(design) {
         <Holds design={design}/>
-      } else if not playback.is_watching {
+      } else if not mode.is_watching {
         <Handles/>
       }
     </div>
   </div>
   <Overview
     storm={@storm}
-    shows_plans={not playback.is_watching}
+    shows_plans={not mode.is_watching}
     pixels={least_pixels}
     scrolled={@scrolled}
     on.choose={look_at(value)}
@@ -131,7 +132,7 @@ view Stalls() {
       <Nameplate
         stall={stall}
         neighbors={@street.stalls}
-        wetness={if playback.is_watching { wetness } else { none }}
+        wetness={if mode.is_watching { wetness } else { none }}
       />
     </g>
   }

@@ -2,7 +2,7 @@
 import page
 import widgets/dialog
 import ./choice
-import ./editor
+import ./mode
 import ./notice
 import ./playback
 import ./records
@@ -15,8 +15,8 @@ import ./workshop
 
 pub fn go_to(place: Place) {
   if place.key() == workshop.place.key() { return }
+  mode.rig()
   playback.forget()
-  editor.end()
   workshop.open(place)
   choice.choose(:stall(0))
 }
@@ -39,7 +39,7 @@ pub fn make() {
     panic("an open street keeps the limits")
   }
 
-  if add(page.uuid(), :made(draft)) { editor.begin() }
+  if add(page.uuid(), :made(draft)) { mode.edit_street() }
 }
 
 // Returns false if there's no room.
