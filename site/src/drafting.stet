@@ -3,15 +3,16 @@ import icons { Icon }
 import ./bench { UndoAndRedo }
 import ./choice
 import ./editor
+import ./editor_actions
 import ./holds { AddButton }
 import ./picking
 import ./rules/additions { Kind }
-import ./rules/design { Design, FixtureDesign, Measure, StallDesign }
+import ./rules/design { Design, FixtureDesign, StallDesign }
 import ./rules/edits { Piece }
 import ./rules/sighting { Sighting }
 import ./rules/solid { Side }
 import ./rules/street { Wares }
-import ./typing { Field, unit_of }
+import ./typing { Field, Quantity }
 import ./words
 import ./workshop
 
@@ -36,7 +37,7 @@ pub view Drafting(design: Design) {
       <button
         id="remove"
         class={if holds.is_about_to_remove { "danger" } else { "ghost" }}
-        on.click={editor.remove()}
+        on.click={editor_actions.remove()}
       >
         <Icon name={icons.trash_2}/>"Remove"
       </button>
@@ -58,7 +59,7 @@ pub view Drafting(design: Design) {
     </div>
     <div class="whole" role="group" aria-label="The street">
       <Words label="Street’s name" field={:street_name} text={design.name}/>
-      <Amount label="Pace" measure={:pace} amount={design.pace}/>
+      <Amount label="Pace" quantity={:measure(:pace)} amount={design.pace}/>
     </div>
   </div>
 }
@@ -103,23 +104,29 @@ view StallFields(stall: StallDesign, seen: Sighting) {
   <Words label="Trader" field={:trader} text={stall.trader}/>
   <label class="wide">
     "Wares"
-    <select value={stall.wares} on.change={editor.change_stall(seen, it => it.wares = value)}>
+    <select
+      value={stall.wares}
+      on.change={editor_actions.change_stall(seen, it => it.wares = value)}
+    >
       for wares in Wares.all { <option value={wares.name}>{wares.label}</option> }
     </select>
   </label>
-  <Amount label="From" amount={stall.left}/>
-  <Amount label="Width" measure={:width} amount={stall.width}/>
+  <Amount label="From" quantity={:position} amount={stall.left}/>
+  <Amount label="Width" quantity={:measure(:width)} amount={stall.width}/>
   <label>
     "Post"
-    <select value={stall.opens} on.change={editor.change_stall(seen, it => it.opens = value)}>
+    <select
+      value={stall.opens}
+      on.change={editor_actions.change_stall(seen, it => it.opens = value)}
+    >
       <option value={Side.right.name}>"at left"</option>
       <option value={Side.left.name}>"at right"</option>
     </select>
   </label>
-  <Amount label="Post’s height" measure={:post_height} amount={stall.post_height}/>
-  <Amount label="Longest reach" measure={:longest_reach} amount={stall.longest_reach}/>
-  <Amount label="Cord" measure={:cord} amount={stall.cord}/>
-  <Amount label="Mark" measure={:mark} amount={stall.mark}/>
+  <Amount label="Post’s height" quantity={:measure(:post_height)} amount={stall.post_height}/>
+  <Amount label="Longest reach" quantity={:measure(:longest_reach)} amount={stall.longest_reach}/>
+  <Amount label="Cord" quantity={:measure(:cord)} amount={stall.cord}/>
+  <Amount label="Mark" quantity={:measure(:mark)} amount={stall.mark}/>
 }
 
 view FixtureFields(fixture: FixtureDesign, seen: Sighting) {
@@ -127,23 +134,25 @@ view FixtureFields(fixture: FixtureDesign, seen: Sighting) {
     :sign(text) => <Words label="Words" field={:sign_words} text={text}/>
     :gutter(runs) => <label class="wide">
       "Runs"
-      <select value={runs} on.change={editor.change_fixture(seen, it => it.shape = :gutter(value))}>
+      <select
+        value={runs}
+        on.change={editor_actions.change_fixture(seen, it => it.shape = :gutter(value))}
+      >
         for side in Side.all { <option value={side.name}>"to the {side.name}"</option> }
       </select>
     </label>
   }
-  <Amount label="From" amount={fixture.left}/>
-  <Amount label="Length" measure={:length} amount={fixture.length}/>
-  <Amount label="Top" measure={:top} amount={fixture.top}/>
+  <Amount label="From" quantity={:position} amount={fixture.left}/>
+  <Amount label="Length" quantity={:measure(:length)} amount={fixture.length}/>
+  <Amount label="Top" quantity={:measure(:top)} amount={fixture.top}/>
 }
 
 view Words(label: Str, field: Field, text: Text) {
   <label class="wide">{label}<Input autocomplete="off" field={field} text={text}/></label>
 }
 
-// With no measure, it's a position in the street.
-view Amount(label: Str, measure: Measure? = none, amount: Int) {
-  unit = unit_of(measure)
+view Amount(label: Str, quantity: Quantity, amount: Int) {
+  unit = quantity.unit()
 
   <label>
     {label}
@@ -151,8 +160,8 @@ view Amount(label: Str, measure: Measure? = none, amount: Int) {
       <Input
         type="number"
         aria-label={label}
-        step={F64(measure?.step else 1) / unit.scale}
-        field={:amount(measure)}
+        step={F64(quantity.step()) / unit.scale}
+        field={:amount(quantity)}
         text={(F64(amount) / unit.scale).to_fixed(if unit.scale == 1.0 { 0 } else { 1 })}
       />
       {unit.label}

@@ -6,7 +6,6 @@ import ./rules/design { Design, FixtureDesign, StallDesign }
 import ./rules/edits { Edit, Piece }
 import ./rules/hold { Hold }
 import ./rules/sighting { Sighting }
-import ./typing
 import ./workshop
 
 // It's only shown while the street and the choice are still as they were.
@@ -48,29 +47,23 @@ pub fn refuse(reason: Str) {
 
 pub fn clear_refusal() { @refusal = none }
 
-// Every edit starts from this. Typing may be waiting, and a tab that was asleep may have missed
-// another's edits.
-fn newest() -> Design? {
-  typing.finish()
-  workshop.catch_up()
-  if workshop.is_lost { none } else { workshop.design }
-}
-
-// The newest street, and where the thing is in it. It's none unless that's just as it was showing.
-fn newest_with(seen: Sighting) -> (Design, Piece)? {
-  typing.finish()
-  (shown, found) = (try workshop.design, seen.find_in(try workshop.design))
-  now = try newest()
-  if found is some(piece) and seen.find_in(now) == piece {
-    :fixture(index) = piece else return (now, piece)
-    if now.fixtures[index] == shown.fixtures[index] { return (now, piece) }
+// Catches up with other tabs, and returns the newest street and where the thing is in it. An edit
+// is meant for what was showing, so it's refused if that has turned out to be wrong about the
+// thing.
+pub fn newest_with(seen: Sighting) -> (Design, Piece)? {
+  shown = try workshop.design
+  newest = (try workshop.newest_draft()).design
+  if seen.find_in(shown) is some(piece)
+      and seen.find_in(newest) == piece
+      and (piece is not :fixture(index) or newest.fixtures[index] == shown.fixtures[index]) {
+    return (newest, piece)
   }
 
   refuse("Another tab has just changed this street. Have a look, and try again.")
   none
 }
 
-fn apply(change: Edit) {
+pub fn apply(change: Edit) {
   workshop.end_gesture()
   @refusal = none
 
@@ -81,40 +74,21 @@ fn apply(change: Edit) {
 }
 
 pub fn change_street(change: Edit) {
-  if newest() is not none { apply(change) }
+  if workshop.newest_draft() is not none { apply(change) }
 }
 
 pub fn change_stall(seen: Sighting, change: fn(edit StallDesign)) {
-  some((now, :stall(index))) = newest_with(seen) else return
-  var stall = copy now.stalls[index]
+  some((design, :stall(index))) = newest_with(seen) else return
+  var stall = copy design.stalls[index]
   change(edit stall)
   apply(:set_stall(index, stall))
 }
 
 pub fn change_fixture(seen: Sighting, change: fn(edit FixtureDesign)) {
-  some((now, :fixture(index))) = newest_with(seen) else return
-  var changed = copy now.fixtures[index]
+  some((design, :fixture(index))) = newest_with(seen) else return
+  var changed = copy design.fixtures[index]
   change(edit changed)
   apply(:set_fixture(index, changed))
-}
-
-pub fn add(kind: Kind) {
-  (some(_), some(draft)) = (newest(), workshop.draft) else return
-  apply(kind.somewhere(draft) else return refuse("There’s no room for another {kind.name}."))
-}
-
-pub fn remove() {
-  if choice.sight(choice.piece) is some(seen) and newest_with(seen) is some((_, piece)) {
-    apply(:remove(piece))
-  }
-}
-
-pub fn nudge(hold: Hold, right: Int, up: Int) {
-  if not @is_dragging
-      and choice.sight(choice.piece) is some(seen)
-      and newest_with(seen) is some((now, piece)) {
-    apply(hold.moved(now, piece, right, up))
-  }
 }
 
 // Returns false if the street wasn't as it was shown, since the drag was meant for what showed.

@@ -3,6 +3,7 @@
 import page
 import ./choice
 import ./editor
+import ./editor_actions
 import ./picking
 import ./picture/frame
 import ./rules/additions { Kind }
@@ -82,7 +83,7 @@ fn end_drag(event: PointerEvent) {
   if event.id != @press?.pointer { return }
   is_removal = @is_about_to_remove
   editor.put_down()
-  if is_removal { editor.remove() }
+  if is_removal { editor_actions.remove() }
 
   // The thing may have passed its neighbor, and have another handle now.
   if @press is some(held) and held.has_moved and held.carried is :part(_, hold) {
@@ -101,7 +102,7 @@ pub view AddButton(kind: Kind, children: view()) {
   <button
     class="ghost add"
     aria-label="Add a {kind.name}"
-    on.click={if event.click_count == 0 or @press?.has_moved != true { editor.add(kind) }}
+    on.click={if event.click_count == 0 or @press?.has_moved != true { editor_actions.add(kind) }}
     on.pointerdown={begin_drag(event, :addition(kind))}
     on.pointermove={follow(event)}
     on.pointerup={end_drag(event)}
@@ -199,14 +200,14 @@ view Handle(design: Design, piece: Piece, hold: Hold) {
 
   fn nudge(right: Int, up: Int) {
     choice.choose(piece)
-    editor.nudge(hold, right, up)
+    if not editor.is_dragging { editor_actions.nudge(hold, right, up) }
     keep_in_hand()
   }
 
   fn remove(event: KeyEvent) {
     if event.repeat { return }
     choice.choose(piece)
-    editor.remove()
+    editor_actions.remove()
     Window.focus(chosen_id(:whole))
   }
 

@@ -8,8 +8,10 @@ import ./refusals
 import ./rules/design { Measure }
 import ./rules/sighting { Sighting }
 
-// An amount with no measure is a position in the street.
-pub type Field = street_name | trader | sign_words | amount(Measure?)
+pub type Field = street_name | trader | sign_words | amount(Quantity)
+
+// A position is that of a thing's left end, and has no limits but the street's.
+pub type Quantity = position | measure(Measure)
 
 // `owner` is the thing that it's typed for. It only shows in its field until another is chosen.
 data Entry {
@@ -65,11 +67,11 @@ pub fn finish() {
     :street_name => editor.change_street(:rename(text))
     :trader => editor.change_stall(owner, it => it.trader = text)
     :sign_words => editor.change_fixture(owner, it => it.shape = :sign(text))
-    :amount(measure) => enter_amount(owner, measure, text.to_float())
+    :amount(quantity) => enter_amount(owner, quantity, text.to_float())
   }
 }
 
-// `scale` is how many of a measure's own units there are in one of those that are typed.
+// `scale` is how many of a quantity's own units there are in one of those that are typed.
 pub table Unit | label: Str | scale: F64 {
   ticks        | "ticks"    | 1.0
   drops        | "drops"    | 1.0
@@ -77,48 +79,52 @@ pub table Unit | label: Str | scale: F64 {
   centimeters  | "m"        | 100.0
 }
 
-pub fn unit_of(measure: Measure?) -> Unit {
-  match measure {
-    some(:pace) => :ticks
-    some(:mark) => :drops
-    some(:post_height) | some(:top) => :centimeters
+pub fn Quantity.unit(self) -> Unit {
+  match self {
+    :measure(:pace) => :ticks
+    :measure(:mark) => :drops
+    :measure(:post_height) | :measure(:top) => :centimeters
     else => :columns
   }
 }
 
-fn enter_amount(owner: Sighting, measure: Measure?, typed: F64?) {
-  scale = unit_of(measure).scale
+pub fn Quantity.step(self) -> Int {
+  if self is :measure(measure) { measure.step } else { 1 }
+}
+
+fn enter_amount(owner: Sighting, quantity: Quantity, typed: F64?) {
+  scale = quantity.unit().scale
 
   // The bounds keep sums from overflowing. The rules give the real limits.
-  exact = (typed else return refuse(measure, "That needs a number.")).clamp(-1e6, 1e6) * scale
+  exact = (typed else return refuse(quantity, "That needs a number.")).clamp(-1e6, 1e6) * scale
   if (exact - exact.round()).abs() < 1e-6
       and exact.round().to_int() is some(whole)
-      and whole % (measure?.step else 1) == 0 {
-    set_amount(owner, measure, whole)
+      and whole % quantity.step() == 0 {
+    set_amount(owner, quantity, whole)
   } else if scale == 1.0 {
-    refuse(measure, "That needs a whole number.")
+    refuse(quantity, "That needs a whole number.")
   } else {
-    refuse(measure, "Everything moves in steps of 10 cm.")
+    refuse(quantity, "Everything moves in steps of 10 cm.")
   }
 }
 
 // However the longest reach is mistyped, its refusal gives its limits.
-fn refuse(measure: Measure?, reason: Str) {
-  limits = if measure is some(:longest_reach) { " {refusals.limits(:longest_reach)}" } else { "" }
-  editor.refuse(reason + limits)
+fn refuse(quantity: Quantity, reason: Str) {
+  if quantity is not :measure(:longest_reach) { return editor.refuse(reason) }
+  editor.refuse("{reason} {refusals.limits(:longest_reach)}")
 }
 
-fn set_amount(owner: Sighting, measure: Measure?, amount: Int) {
-  match measure {
-    some(:pace) => editor.change_street(:set_pace(amount))
-    some(:width) => editor.change_stall(owner, it => it.width = amount)
-    some(:mark) => editor.change_stall(owner, it => it.mark = amount)
-    some(:post_height) => editor.change_stall(owner, it => it.post_height = amount)
-    some(:longest_reach) => editor.change_stall(owner, it => it.longest_reach = amount)
-    some(:cord) => editor.change_stall(owner, it => it.cord = amount)
-    some(:length) => editor.change_fixture(owner, it => it.length = amount)
-    some(:top) => editor.change_fixture(owner, it => it.top = amount)
-    none if owner.piece is :stall(_) => editor.change_stall(owner, it => it.left = amount)
-    none => editor.change_fixture(owner, it => it.left = amount)
+fn set_amount(owner: Sighting, quantity: Quantity, amount: Int) {
+  match quantity {
+    :measure(:pace) => editor.change_street(:set_pace(amount))
+    :measure(:width) => editor.change_stall(owner, it => it.width = amount)
+    :measure(:mark) => editor.change_stall(owner, it => it.mark = amount)
+    :measure(:post_height) => editor.change_stall(owner, it => it.post_height = amount)
+    :measure(:longest_reach) => editor.change_stall(owner, it => it.longest_reach = amount)
+    :measure(:cord) => editor.change_stall(owner, it => it.cord = amount)
+    :measure(:length) => editor.change_fixture(owner, it => it.length = amount)
+    :measure(:top) => editor.change_fixture(owner, it => it.top = amount)
+    :position if owner.piece is :stall(_) => editor.change_stall(owner, it => it.left = amount)
+    :position => editor.change_fixture(owner, it => it.left = amount)
   }
 }

@@ -99,6 +99,12 @@ pub fn catch_up() {
   shelf.read_again()
 }
 
+// It's none if the street isn't a made one, or another tab has deleted it.
+pub fn newest_draft() -> Draft? {
+  catch_up()
+  if @is_lost { none } else { @draft }
+}
+
 // A tab that was asleep may have missed another's saves, so every change starts from this. It's
 // none if the stalls are no longer those that were showing, since the change was meant for them.
 fn newest() -> Rig? {
