@@ -15,6 +15,7 @@ import ./report { Report }
 import ./rules/markets { Market }
 import ./sharing { ShareDialog }
 import ./shelf
+import ./shown
 import ./stage { Stage }
 import ./streets
 import ./transport { Transport }
@@ -57,7 +58,7 @@ view Page() {
         }
       </div>
       if playback.replay is some(replay) and not playback.is_first_showing {
-        <Report end={replay.end} is_outdated={replay.end.rig != workshop.rig}/>
+        <Report end={replay.end} is_outdated={replay.end.rig != shown.rig}/>
       }
     </tabs.Panel>
     if commands.shows_help { <Help/> }

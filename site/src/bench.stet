@@ -3,6 +3,7 @@ import icons { Icon }
 import ./choice
 import ./dials { Dials, StallPicker }
 import ./rules/markets { Market }
+import ./shown
 import ./words
 import ./workshop
 
@@ -12,7 +13,7 @@ pub view Bench() {
   action hint(market: Market) {
     restart if running
 
-    trader = workshop.rig.street.stalls[choice.stall].trader
+    trader = shown.rig.street.stalls[choice.stall].trader
     @message = if workshop.take_hint(market) {
       "That’s how {trader} would rig this stall. The neighbors have to match it."
     } else {
@@ -31,7 +32,7 @@ pub view Bench() {
       <p role="status">{@message}</p>
     </div>
     <p class="canvas-used">
-      <b>{words.length(workshop.rig.total_reach())}</b>
+      <b>{words.length(shown.rig.total_reach())}</b>
       " of canvas"
       if workshop.puzzle is some(puzzle) { ", {words.length(puzzle.thrifty)} for a second star" }
     </p>
@@ -51,7 +52,7 @@ pub view Bench() {
       if workshop.puzzle is some(puzzle) {
         <button
           class="ghost"
-          disabled={workshop.rig.settings == puzzle.start}
+          disabled={shown.rig.settings == puzzle.start}
           on.click={workshop.start_over()}
         >
           <Icon name={icons.rotate_ccw}/>"Start over"
@@ -59,7 +60,7 @@ pub view Bench() {
       }
       <button
         class="ghost"
-        disabled={workshop.best_rig is none or workshop.best_rig?.settings == workshop.rig.settings}
+        disabled={workshop.best_rig is none or workshop.best_rig?.settings == shown.rig.settings}
         on.click={workshop.restore_best_rig()}
       >
         <Icon name={icons.trophy}/>"Best rig"

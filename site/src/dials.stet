@@ -3,10 +3,11 @@ import ./choice
 import ./rules/plan
 import ./rules/rig { Dial }
 import ./rules/solid { Part, column_cm }
+import ./shown
 import ./words
 import ./workshop
 
-live street = workshop.rig.street
+live street = shown.rig.street
 live stall = @street.stalls[choice.stall]
 
 table label(dial: Dial) -> Str {
@@ -27,17 +28,17 @@ fn reading(dial: Dial, value: Int) -> Text {
 }
 
 fn awning_note() -> Text {
-  if plan.obstacle_at_tip(workshop.rig, choice.stall) is some(obstacle) {
+  if plan.obstacle_at_tip(shown.rig, choice.stall) is some(obstacle) {
     return "Would run into {words.name(obstacle, @street)}."
   }
 
-  drip = workshop.drips.first_where(drip => drip.from == Part.awning(choice.stall))
+  drip = shown.drips.first_where(drip => drip.from == Part.awning(choice.stall))
     else return "Would run into the road."
   "Fully open, it drips on {words.name(drip.onto, @street)}."
 }
 
 fn bucket_note() -> Text {
-  feeds = workshop.drips.filter(drip => drip.onto == Part.bucket(choice.stall))
+  feeds = shown.drips.filter(drip => drip.onto == Part.bucket(choice.stall))
   if feeds.is_empty() { return "Nothing drips into it." }
   "Fed by {feeds.map(drip => words.name(drip.from, @street)).join(" and ")}."
 }
@@ -74,7 +75,7 @@ pub view Dials() {
 
 view Slider(dial: Dial) {
   limits = dial.limits(@stall)
-  current = workshop.rig.settings[choice.stall].get(dial)
+  current = shown.rig.settings[choice.stall].get(dial)
 
   <div class="slider">
     <span aria-hidden="true">{label(dial)}</span>

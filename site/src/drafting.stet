@@ -4,6 +4,7 @@ import ./bench { UndoAndRedo }
 import ./choice
 import ./editor
 import ./editor_actions
+import ./editor_drag
 import ./holds { AddButton }
 import ./picking
 import ./rules/additions { Kind }
@@ -20,7 +21,7 @@ pub view Drafting(design: Design) {
   <div class="notes">
     <div class="advice">
       if editor.message.is_empty() {
-        <p>{extent(editor.proposed else design, editor.in_hand)}</p>
+        <p>{extent(editor_drag.design else design, editor_drag.piece)}</p>
       }
       <p role="status">{editor.message}</p>
     </div>
@@ -36,7 +37,7 @@ pub view Drafting(design: Design) {
       }
       <button
         id="remove"
-        class={if holds.is_about_to_remove { "danger" } else { "ghost" }}
+        class={if editor_drag.is_about_to_remove { "danger" } else { "ghost" }}
         on.click={editor_actions.remove()}
       >
         <Icon name={icons.trash_2}/>"Remove"

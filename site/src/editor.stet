@@ -1,10 +1,8 @@
 // Editing a street of the player's making: making each edit, or saying why it's refused.
 import ./choice
 import ./refusals
-import ./rules/additions { Kind }
 import ./rules/design { Design, FixtureDesign, StallDesign }
 import ./rules/edits { Edit, Piece }
-import ./rules/hold { Hold }
 import ./rules/sighting { Sighting }
 import ./workshop
 
@@ -12,26 +10,6 @@ import ./workshop
 data Refusal { reason: Text, design: Design, choice_serial: Int }
 
 var refusal: Refusal? = none
-
-// The edit that a drag would make if it ended now. It only counts while the workshop has a preview,
-// so whatever ends a gesture there also ends this one.
-var proposal: Edit? = none
-
-pub live is_dragging = workshop.preview is not none
-
-// The street as a drag would have it, even if that's refused. Each thing keeps its index.
-pub live proposed = if @is_dragging and @proposal is some(change) {
-  workshop.draft?.sketch().with_edit(change).design
-} else {
-  workshop.design
-}
-
-// That's the chosen thing, unless a new one is being dragged in.
-pub live in_hand = if @is_dragging and @proposed is some(street) {
-  @proposal?.piece_in(street) else choice.piece
-} else {
-  choice.piece
-}
 
 pub live message = if @refusal is some(it)
     and it.design == workshop.design
@@ -64,7 +42,6 @@ pub fn newest_with(seen: Sighting) -> (Design, Piece)? {
 }
 
 pub fn apply(change: Edit) {
-  workshop.end_gesture()
   @refusal = none
 
   // The chosen thing may only be standing in for one that has gone, and it has to stay chosen.
@@ -89,51 +66,4 @@ pub fn change_fixture(seen: Sighting, change: fn(edit FixtureDesign)) {
   var changed = copy design.fixtures[index]
   change(edit changed)
   apply(:set_fixture(index, changed))
-}
-
-// Returns false if the street wasn't as it was shown, since the drag was meant for what showed.
-pub fn pick_up() -> Bool {
-  shown = copy workshop.design
-  workshop.catch_up()
-  if workshop.is_lost or workshop.design != shown { return false }
-  @proposal = none
-  workshop.show_preview(workshop.rig)
-  true
-}
-
-pub fn drag(hold: Hold, right: Int, up: Int) {
-  if workshop.design is some(now) { propose(hold.moved(now, choice.piece, right, up)) }
-}
-
-pub fn drag_in(kind: Kind, middle: Int, top: Int) {
-  if workshop.design is some(now) { propose(kind.at(now, middle, top)) }
-}
-
-// Takes back what the drag has done so far, though it goes on.
-pub fn withdraw() {
-  if not @is_dragging { return }
-  @proposal = none
-  @refusal = none
-  if workshop.draft is some(draft) { workshop.show_preview(draft.rig) }
-}
-
-fn propose(change: Edit) {
-  if not @is_dragging or @proposal == change { return }
-  draft = workshop.draft else return
-  @proposal = change
-  @refusal = none
-  after = draft.edited(change) catch flaw { return refuse(refusals.reason(flaw)) }
-  workshop.show_preview(after.rig)
-}
-
-pub fn put_down() {
-  workshop.catch_up()
-  if not @is_dragging { return }
-  workshop.end_gesture()
-  if @proposal.take() is some(change) { apply(change) }
-}
-
-pub fn cancel_drag() {
-  withdraw()
-  workshop.end_gesture()
 }

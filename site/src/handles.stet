@@ -4,6 +4,7 @@ import ./choice
 import ./picture/frame
 import ./rules/grip { Grip }
 import ./rules/street { columns }
+import ./shown
 import ./workshop
 
 data Press { pointer: Int, x: F64, y: F64 }
@@ -35,16 +36,16 @@ pub view Handles() {
     on.pointerup={if event.id == @press.pointer { workshop.put_down() }}
     on.pointercancel={if event.id == @press.pointer { workshop.cancel_drag() }}
   >
-    for index, stall in workshop.rig.street.stalls key stall.color {
+    for index, stall in shown.rig.street.stalls key stall.color {
       for grip in Grip.all { <Handle index={index} grip={grip}/> }
     }
   </div>
 }
 
 view Handle(index: Int, grip: Grip) {
-  street = workshop.rig.street
+  street = shown.rig.street
   stall = street.stalls[index]
-  spot = grip.spot(workshop.rig.settings[index], stall)
+  spot = grip.spot(shown.rig.settings[index], stall)
 
   // On a made street a tip can be past the end, and its handle waits at the edge.
   column = spot.column.clamp(0, columns - 1)

@@ -2,9 +2,9 @@
 // here, and puts away whatever the last one had out.
 import ./choice
 import ./editor
+import ./gestures
 import ./playback
 import ./typing
-import ./workshop
 
 pub type Mode = rigging | editing | watching
 
@@ -36,6 +36,6 @@ fn switch_to(next: Mode) {
   }
 
   if @is_watching and next != :watching { playback.stop() }
-  workshop.end_gesture()
+  gestures.end()
   @current = next
 }

@@ -1,6 +1,6 @@
 // The picture of the street, with its layers in order from back to front.
 import ./choice
-import ./editor
+import ./editor_drag
 import ./handles { Handles }
 import ./holds { Holds }
 import ./mode
@@ -15,17 +15,18 @@ import ./picture/stalls { Nameplate, StallArt, center_x }
 import ./picture/weather { Cloud, Rainbow, Shadow, Water, front_x }
 import ./playback
 import ./rules/storm { Storm }
+import ./shown
 import ./workshop
 
 // In a narrower window the street scrolls sideways, so that a bucket is big enough to pick up.
 const least_pixels = 860
 
-live storm = playback.moment else Storm(workshop.rig)
+live storm = playback.moment else Storm(shown.rig)
 live street = @storm.rig.street
 live settings = @storm.rig.settings
 
 // Whenever a street can be edited, the picture shows it as it now stands, and not in a storm.
-tested claim if mode.is_editing { @storm.rig == workshop.rig and playback.moment is none }
+tested claim if mode.is_editing { @storm.rig == shown.rig and playback.moment is none }
 
 live interesting_x = find_interest()
 
@@ -50,7 +51,7 @@ task keep_interest_in_view {
   restart on @interesting_x
 
   // The street mustn't slide away under a finger that has just picked something up.
-  if workshop.drag is not none or editor.is_dragging or @is_looking_away { return }
+  if workshop.drag is not none or editor_drag.is_on or @is_looking_away { return }
   scroll_to(@interesting_x)
 }
 
@@ -103,7 +104,7 @@ pub view Stage() {
         <AwningsAndBuckets/>
         <Callouts incidents={playback.incidents} tick={playback.tick} top={frame.top(@street)}/>
       </svg>
-      if mode.is_editing and editor.proposed is some(design) {
+      if mode.is_editing and editor_drag.design is some(design) {
         <Holds design={design}/>
       } else if not mode.is_watching {
         <Handles/>
@@ -148,7 +149,7 @@ view Guides() {
       <PlannedCanvas canvas={@storm.rig.canvas(index, setting.reach)}/>
     </g>
   }
-  for index, drip in workshop.drips key index { <DripLine drip={drip}/> }
+  for index, drip in shown.drips key index { <DripLine drip={drip}/> }
 }
 
 view AwningsAndBuckets() {

@@ -11,6 +11,7 @@ import ./rules/draft { Draft }
 import ./rules/kept { Entry, Holding, room }
 import ./rules/place { Place }
 import ./shelf
+import ./shown
 import ./workshop
 
 pub fn go_to(place: Place) {
@@ -35,9 +36,7 @@ pub fn make() {
     :own(_, entry) => entry.design()
   }
 
-  draft = Draft.of(design, workshop.rig.settings) catch _ {
-    panic("an open street keeps the limits")
-  }
+  draft = Draft.of(design, shown.rig.settings) catch _ { panic("an open street keeps the limits") }
 
   if add(page.uuid(), :made(draft)) { mode.edit_street() }
 }

@@ -2,6 +2,7 @@
 import storage
 import extra/undo
 import ./choice
+import ./gestures
 import ./records
 import ./rules/best { winning_rig }
 import ./rules/draft { Draft }
@@ -9,7 +10,6 @@ import ./rules/edits { Edit }
 import ./rules/grip { Grip }
 import ./rules/markets { Market }
 import ./rules/place { Place }
-import ./rules/plan
 import ./rules/rig { Dial, Rig, Setting }
 import ./rules/saved { read_settings }
 import ./shelf
@@ -30,9 +30,6 @@ pub var drag: Drag? = none
 pub var history = undo.History<Version>.new()
 var slide: Slide? = none
 
-// While a part of the street is being dragged, this is the last version of it that fit.
-pub var preview: Rig? = none
-
 // Each puzzle's settings are saved under its key.
 live saved = storage.slot(
   "rigs",
@@ -48,10 +45,8 @@ pub live puzzle = @place.puzzle()
 pub live draft = @place.draft()
 pub live design = @draft?.design
 
-live settled = find_rig()
-pub live street = @settled.street
-pub live rig = @drag?.draft else @preview else @settled
-pub live drips = plan.drips(@rig)
+pub live rig = find_rig()
+pub live street = @rig.street
 
 // It takes a storm to check a best rig, so this mustn't follow the present rig, as `draft` does.
 live drafts_best = @draft?.best
@@ -83,16 +78,13 @@ pub fn hear_of_change(key: Str) {
 
 fn forget_history() {
   @history.clear()
-  end_gesture()
+  gestures.end()
 }
 
 pub fn end_gesture() {
   @drag = none
   @slide = none
-  @preview = none
 }
-
-pub fn show_preview(rig: Rig) { @preview = rig }
 
 pub fn catch_up() {
   @saved.read_again()
@@ -111,11 +103,11 @@ fn newest() -> Rig? {
   colors = @street.stalls.map(stall => stall.color)
   catch_up()
   if @is_lost or @street.stalls.map(stall => stall.color) != colors { return none }
-  @settled
+  @rig
 }
 
 fn version() -> Version {
-  if @draft is some(draft) { :drafted(draft) } else { :rigged(@settled) }
+  if @draft is some(draft) { :drafted(draft) } else { :rigged(@rig) }
 }
 
 fn save(rig: Rig) {
@@ -126,7 +118,7 @@ fn save(rig: Rig) {
     shelf.change_draft(name, it => it.set_rig(rig))
   }
 
-  end_gesture()
+  gestures.end()
 }
 
 fn restore(version: Version) {
@@ -134,7 +126,7 @@ fn restore(version: Version) {
     :rigged(rig) => save(rig)
     :drafted(draft) => {
       shelf.change_draft(@key, it => it.restore(draft))
-      end_gesture()
+      gestures.end()
     }
   }
 }
@@ -142,13 +134,14 @@ fn restore(version: Version) {
 // Makes a change that can be undone.
 fn settle(rig: Rig) {
   before = newest() else return
-  if rig.street != before.street { return end_gesture() }
+  if rig.street != before.street { return gestures.end() }
   if rig != before { @history.record(version()) }
   save(rig)
 }
 
 // Edits the street as one step to undo, or fails with the Flaw that it would have.
 pub fn revise(change: Edit) {
+  gestures.end()
   before = @draft else return
   after = before.edited(change)
   if after.design == before.design { return }
@@ -175,7 +168,7 @@ pub fn turn(dial: Dial, wanted: Int) {
 // slide began, so that the far side of an obstacle is always the same side.
 fn slide_to(held: Slide, wanted: Int) {
   turned = held.start.turned(held.stall, held.dial, wanted) else return
-  if turned == @settled { return }
+  if turned == @rig { return }
   if held.has_moved { save(turned) } else { settle(turned) }
   @slide = Slide { ..held, has_moved: true }
 }
@@ -224,9 +217,8 @@ pub fn pick_up(stall: Int, grip: Grip) {
 // Where the grip won't fit, it waits at the last place that it did.
 pub fn drag_by(right: Int, up: Int) {
   held = @drag else return
-  setting =
-    held.grip.dragged(@settled.settings[held.stall], @settled.street.stalls[held.stall], right, up)
-  if @settled.with_setting(held.stall, setting) is some(draft) { @drag = Drag { ..held, draft } }
+  setting = held.grip.dragged(@rig.settings[held.stall], @rig.street.stalls[held.stall], right, up)
+  if @rig.with_setting(held.stall, setting) is some(draft) { @drag = Drag { ..held, draft } }
 }
 
 pub fn put_down() {

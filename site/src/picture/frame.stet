@@ -16,6 +16,11 @@ pub fn top(street: Street) -> Int {
 
 pub fn height(street: Street) -> Int { bottom - top(street) }
 
+// A distance on the screen, to the nearest unit, when the picture is `picture_pixels` wide.
+pub fn from_pixels(pixels: F64, picture_pixels: F64, unit_cm: Int = 1) -> Int {
+  (pixels * F64(width / unit_cm) / picture_pixels).round().to_int_clamped(-width, width)
+}
+
 // The line across the street, from which the buckets hang.
 pub const line_y = -462
 

@@ -1,0 +1,9 @@
+// A slide or a drag is meant for the street as it was when the pointer took hold. So they all end
+// when the street is saved, swapped or changed by another tab, and when the mode changes.
+import ./editor_drag
+import ./workshop
+
+pub fn end() {
+  workshop.end_gesture()
+  editor_drag.end()
+}
