@@ -2,6 +2,8 @@
 import icons { Icon }
 import ./choice
 import ./dials { Dials, StallPicker }
+import ./history
+import ./rigging
 import ./rules/markets { Market }
 import ./shown
 import ./words
@@ -14,7 +16,7 @@ pub view Bench() {
     restart if running
 
     trader = shown.rig.street.stalls[choice.stall].trader
-    @message = if workshop.take_hint(market) {
+    @message = if rigging.take_hint(market) {
       "That’s how {trader} would rig this stall. The neighbors have to match it."
     } else {
       "Another stall’s bucket or roll is in {trader}’s way. Move it, and ask again."
@@ -53,7 +55,7 @@ pub view Bench() {
         <button
           class="ghost"
           disabled={shown.rig.settings == puzzle.start}
-          on.click={workshop.start_over()}
+          on.click={rigging.start_over()}
         >
           <Icon name={icons.rotate_ccw}/>"Start over"
         </button>
@@ -61,7 +63,7 @@ pub view Bench() {
       <button
         class="ghost"
         disabled={workshop.best_rig is none or workshop.best_rig?.settings == shown.rig.settings}
-        on.click={workshop.restore_best_rig()}
+        on.click={rigging.restore_best_rig()}
       >
         <Icon name={icons.trophy}/>"Best rig"
       </button>
@@ -75,8 +77,8 @@ pub view UndoAndRedo() {
     class="ghost icon"
     aria-label="Undo"
     data-tip="Undo"
-    disabled={not workshop.history.can_undo()}
-    on.click={workshop.step_back()}
+    disabled={not history.can_undo}
+    on.click={history.step_back()}
   >
     <Icon name={icons.undo_2}/>
   </button>
@@ -84,8 +86,8 @@ pub view UndoAndRedo() {
     class="ghost icon"
     aria-label="Redo"
     data-tip="Redo"
-    disabled={not workshop.history.can_redo()}
-    on.click={workshop.step_forward()}
+    disabled={not history.can_redo}
+    on.click={history.step_forward()}
   >
     <Icon name={icons.redo_2}/>
   </button>

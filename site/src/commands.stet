@@ -1,8 +1,8 @@
 // What the keyboard can do.
 import widgets/shortcuts { Command }
+import ./history
 import ./mode
 import ./playback
-import ./workshop
 
 // An action that doesn't repeat acts once for each press, however long its key is held.
 pub table Action | repeats: Bool {
@@ -40,8 +40,8 @@ pub live available = always + if mode.is_watching { while_watching } else { whil
 pub fn run(action: Action) {
   match action {
     :switch_mode => if mode.is_watching { mode.rig() } else { mode.watch_new_storm() }
-    :undo => workshop.step_back()
-    :redo => workshop.step_forward()
+    :undo => history.step_back()
+    :redo => history.step_forward()
     :play_or_pause => playback.toggle()
     :earlier => playback.pause_at(playback.tick - 1)
     :later => playback.pause_at(playback.tick + 1)

@@ -1,5 +1,6 @@
 // The sliders for one stall's awning and bucket.
 import ./choice
+import ./rigging
 import ./rules/plan
 import ./rules/rig { Dial }
 import ./rules/solid { Part, column_cm }
@@ -88,10 +89,10 @@ view Slider(dial: Dial) {
       max={limits.most}
       step={dial.step}
       value={current}
-      on.pointerdown={workshop.begin_slide(dial)}
-      on.input={workshop.turn(dial, value)}
-      on.pointerup={workshop.end_slide()}
-      on.pointercancel={workshop.end_slide()}
+      on.pointerdown={rigging.begin_slide(dial)}
+      on.input={rigging.turn(dial, value)}
+      on.pointerup={rigging.end_slide()}
+      on.pointercancel={rigging.end_slide()}
     />
   </div>
 }

@@ -1,5 +1,6 @@
 // Editing a street of the player's making: making each edit, or saying why it's refused.
 import ./choice
+import ./history
 import ./refusals
 import ./rules/design { Design, FixtureDesign, StallDesign }
 import ./rules/edits { Edit, Piece }
@@ -46,7 +47,7 @@ pub fn apply(change: Edit) {
 
   // The chosen thing may only be standing in for one that has gone, and it has to stay chosen.
   choice.choose(choice.piece)
-  workshop.revise(change) catch flaw { return refuse(refusals.reason(flaw)) }
+  history.edit_street(change) catch flaw { return refuse(refusals.reason(flaw)) }
   choice.follow_edit(change)
 }
 

@@ -1,10 +1,10 @@
 // The player's own streets, as they're kept in the browser. A tab that was asleep may have missed
 // another's saves, so every change reads them again first.
 import storage
+import ./history
 import ./rules/draft { Draft }
 import ./rules/kept { Entry, Holding, Shelf }
 import ./rules/place { Place }
-import ./workshop
 
 const prefix = "street/"
 
@@ -47,7 +47,7 @@ pub fn read_again() {
   @shelf.catch_up(texts)
   for key in changed {
     _ = @unsaved.swap_remove(key)
-    workshop.hear_of_change(key)
+    history.hear_of_own_street(key)
   }
 }
 

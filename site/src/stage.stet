@@ -14,6 +14,7 @@ import ./picture/rigging { AwningArt, BucketArt, PostAndCord }
 import ./picture/stalls { Nameplate, StallArt, center_x }
 import ./picture/weather { Cloud, Rainbow, Shadow, Water, front_x }
 import ./playback
+import ./rigging_drag
 import ./rules/storm { Storm }
 import ./shown
 import ./workshop
@@ -51,7 +52,7 @@ task keep_interest_in_view {
   restart on @interesting_x
 
   // The street mustn't slide away under a finger that has just picked something up.
-  if workshop.drag is not none or editor_drag.is_on or @is_looking_away { return }
+  if rigging_drag.current is not none or editor_drag.is_on or @is_looking_away { return }
   scroll_to(@interesting_x)
 }
 
@@ -140,7 +141,7 @@ view Stalls() {
 }
 
 view Guides() {
-  if workshop.drag is some(drag) and drag.grip == :bucket {
+  if rigging_drag.current is some(drag) and drag.grip == :bucket {
     stall = @street.stalls[drag.stall]
     <g class="stall-{stall.color}"><CordRange stall={stall}/></g>
   }

@@ -2,6 +2,7 @@
 import page
 import widgets/dialog
 import ./choice
+import ./history
 import ./mode
 import ./notice
 import ./playback
@@ -20,6 +21,7 @@ pub fn go_to(place: Place) {
   playback.forget()
   workshop.open(place)
   choice.choose(:stall(0))
+  history.forget()
 }
 
 // For when the button that was pressed goes with its street, so that the focus needs a new place.
