@@ -3,15 +3,15 @@ import widgets/dialog
 import widgets/shortcuts
 import widgets/tabs
 import widgets/tooltips
-import ./bench { Bench }
 import ./commands
-import ./drafting { Drafting }
+import ./editor_panel { EditorPanel }
 import ./help { Help }
 import ./lists { Markets, OwnStreets }
 import ./mode
 import ./notice { Notice }
 import ./playback
 import ./report { Report }
+import ./rigging_panel { RiggingPanel }
 import ./rules/markets { Market }
 import ./sharing { ShareDialog }
 import ./shelf
@@ -52,9 +52,9 @@ view Page() {
         if mode.is_watching {
           <Transport/>
         } else if mode.is_editing and workshop.draft is some(draft) {
-          <Drafting design={draft.design} key={workshop.key}/>
+          <EditorPanel design={draft.design} key={workshop.key}/>
         } else {
-          <Bench key={workshop.key}/>
+          <RiggingPanel key={workshop.key}/>
         }
       </div>
       if playback.replay is some(replay) and not playback.is_first_showing {

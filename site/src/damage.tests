@@ -3,8 +3,8 @@ import json
 import test_tabs { BrowserTab, css, open_blank_tab }
 import ./rules/markets { Market }
 import ./rules/rig { Dial, Setting }
-import ./words
 import ./steps { stars_on_tabs }
+import ./words
 
 with test_tabs
 

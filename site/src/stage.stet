@@ -1,8 +1,7 @@
 // The picture of the street, with its layers in order from back to front.
 import ./choice
 import ./editor_drag
-import ./handles { Handles }
-import ./holds { Holds }
+import ./editor_handles { EditorHandles }
 import ./mode
 import ./overview { Overview }
 import ./picture/backdrop { Backdrop, Bunting }
@@ -15,6 +14,7 @@ import ./picture/stalls { Nameplate, StallArt, center_x }
 import ./picture/weather { Cloud, Rainbow, Shadow, Water, front_x }
 import ./playback
 import ./rigging_drag
+import ./rigging_handles { RiggingHandles }
 import ./rules/storm { Storm }
 import ./shown
 import ./workshop
@@ -106,9 +106,9 @@ pub view Stage() {
         <Callouts incidents={playback.incidents} tick={playback.tick} top={frame.top(@street)}/>
       </svg>
       if mode.is_editing and editor_drag.design is some(design) {
-        <Holds design={design}/>
+        <EditorHandles design={design}/>
       } else if not mode.is_watching {
-        <Handles/>
+        <RiggingHandles/>
       }
     </div>
   </div>

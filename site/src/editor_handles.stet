@@ -36,7 +36,7 @@ pub view AddButton(kind: Kind, children: view()) {
   </button>
 }
 
-pub view Holds(design: Design) {
+pub view EditorHandles(design: Design) {
   <div
     class="holds"
     class.refused={editor_drag.is_on and not editor.message.is_empty()}

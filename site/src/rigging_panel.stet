@@ -9,7 +9,7 @@ import ./shown
 import ./words
 import ./workshop
 
-pub view Bench() {
+pub view RiggingPanel() {
   var message = ""
 
   action hint(market: Market) {

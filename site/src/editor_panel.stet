@@ -1,12 +1,12 @@
 // The panel for editing: which thing is chosen, its fields, and the tools that add and remove.
 import icons { Icon }
-import ./bench { UndoAndRedo }
 import ./choice
 import ./editor
 import ./editor_actions
 import ./editor_drag
-import ./holds { AddButton }
+import ./editor_handles { AddButton }
 import ./picking
+import ./rigging_panel { UndoAndRedo }
 import ./rules/additions { Kind }
 import ./rules/design { Design, FixtureDesign, StallDesign }
 import ./rules/edits { Piece }
@@ -17,7 +17,7 @@ import ./typing { Field, Quantity }
 import ./words
 import ./workshop
 
-pub view Drafting(design: Design) {
+pub view EditorPanel(design: Design) {
   <div class="notes">
     <div class="advice">
       if editor.message.is_empty() {

@@ -8,7 +8,7 @@ import ./rules/grip { Grip }
 import ./rules/street { columns }
 import ./shown
 
-pub view Handles() {
+pub view RiggingHandles() {
   <div
     class="handles"
     on.pointermove={rigging_drag.follow(event)}
