@@ -1,19 +1,7 @@
 .holds { position: absolute; inset: 0; overflow: clip }
 .add { text-transform: capitalize; touch-action: none }
 
-.holds button {
-  position: absolute;
-  min-width: 0;
-  min-height: 0;
-  padding: 0;
-  translate: -50% -50%;
-  touch-action: none;
-}
-
-.holds button:focus-visible { outline: 3px solid var(--ink) }
-
 .holds .hold-whole {
-  left: var(--x);
   width: calc(var(--width) + 4px);
   height: max(var(--height) + 8px, 26px);
   border: 2px dashed rgb(255 255 255 / 0.85);

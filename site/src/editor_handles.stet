@@ -1,9 +1,10 @@
-// The handles for moving and resizing things while a street is edited. Like the rigging's, they're
-// buttons that lie over the picture.
+// The handles for moving and resizing things while a street is edited, and the buttons that new
+// things are dragged in from.
 import ./choice
 import ./editor
 import ./editor_actions
 import ./editor_drag
+import ./handle { Handle }
 import ./picking
 import ./picture/frame
 import ./rules/additions { Kind }
@@ -46,12 +47,12 @@ pub view EditorHandles(design: Design) {
   >
     for index in 0..design.stalls.size {
       for hold in holds(:stall(index)) {
-        <Handle design={design} piece={:stall(index)} hold={hold}/>
+        <HoldHandle design={design} piece={:stall(index)} hold={hold}/>
       }
     }
     for index in 0..design.fixtures.size {
       for hold in holds(:fixture(index)) {
-        <Handle design={design} piece={:fixture(index)} hold={hold}/>
+        <HoldHandle design={design} piece={:fixture(index)} hold={hold}/>
       }
     }
   </div>
@@ -97,13 +98,10 @@ fn area(design: Design, piece: Piece, hold: Hold) -> Area {
   }
 }
 
-fn percent(part: Int, whole: Int) -> F64 { 100.0 * F64(part) / F64(whole) }
-
-view Handle(design: Design, piece: Piece, hold: Hold) {
+view HoldHandle(design: Design, piece: Piece, hold: Hold) {
   var has_focus = false
 
   place = area(design, piece, hold)
-  street = workshop.street
   is_chosen = piece == editor_drag.piece
 
   // A thing that passes its neighbor leaves this handle to the neighbor, and takes the focus along.
@@ -113,18 +111,13 @@ view Handle(design: Design, piece: Piece, hold: Hold) {
     Window.focus(chosen_id(hold))
   }
 
-  action keep_in_hand() {
-    restart if running
-
-    await next_draw()
-    Window.focus(chosen_id(hold))
-    Window.scroll_into_view(chosen_id(hold))
+  fn pick_up(event: PointerEvent) {
+    if choice.sight(piece) is some(seen) { editor_drag.pick_up(event, :part(seen, hold)) }
   }
 
   fn nudge(right: Int, up: Int) {
     choice.choose(piece)
     if not editor_drag.is_on { editor_actions.nudge(hold, right, up) }
-    keep_in_hand()
   }
 
   fn remove(event: KeyEvent) {
@@ -134,34 +127,29 @@ view Handle(design: Design, piece: Piece, hold: Hold) {
     Window.focus(chosen_id(:whole))
   }
 
-  <button
+  <Handle
     id={if is_chosen { chosen_id(hold) }}
-    class="plain hold-{hold.name}"
+    class="hold-{hold.name}"
     class.chosen={is_chosen}
     class.falls={place.fall > 0}
     class.rises={place.fall < 0}
     aria-label="{words.piece(design, piece)}, {hold.label}"
-    style.--x="{percent(place.x, frame.width)}%"
-    style.top="{percent(place.y - frame.top(street), frame.height(street))}%"
-    style.--width="{percent(place.width, frame.width)}%"
-    style.--height="{percent(place.height, frame.height(street))}%"
-    on.pointerdown={
-      if choice.sight(piece) is some(seen) { editor_drag.pick_up(event, :part(seen, hold)) }
-    }
+    x={place.x}
+    y={place.y}
+    style.--width="{frame.percent_of_width(place.width)}%"
+    style.--height="{frame.percent_of_height(place.height, workshop.street)}%"
+    shows={chosen_id(hold)}
+    passes_focus
+    on.pointerdown={pick_up(event)}
     on.mousedown={picking.press(piece)}
-    on.pointermove={}
     on.focus={
       @has_focus = true
       choice.choose(piece)
     }
     on.blur={@has_focus = false}
     on.click={if not editor_drag.has_moved { picking.click(event, piece) }}
-    on.keyup={if event.key == "Tab" { keep_in_hand() }}
-    on.keydown.left.prevent={nudge(-1, 0)}
-    on.keydown.right.prevent={nudge(1, 0)}
-    on.keydown.up.prevent={nudge(0, 1)}
-    on.keydown.down.prevent={nudge(0, -1)}
+    on.nudge={nudge(value.0, value.1)}
     on.keydown.escape={editor_drag.cancel()}
     on.keydown={if event.key is "Delete" | "Backspace" { remove(event) }}
-  ></button>
+  />
 }

@@ -1,21 +1,14 @@
 .handles { position: absolute; inset: 0; overflow: clip }
 
 button {
-  position: absolute;
   width: max(3%, 30px);
-  min-width: 0;
-  min-height: 0;
   aspect-ratio: 1;
-  padding: 0;
   border-radius: 50%;
-  translate: -50% -50%;
   cursor: grab;
-  touch-action: none;
 }
 
 button:active { cursor: grabbing }
 button:hover { background: rgb(255 255 255 / 0.25) }
-button:focus-visible { outline: 3px solid var(--ink) }
 .chosen { z-index: 1; box-shadow: 0 0 0 2px white, 0 0 10px 2px var(--stall) }
 
 .grip-bucket { width: max(3.6%, 30px) }

@@ -16,6 +16,12 @@ pub fn top(street: Street) -> Int {
 
 pub fn height(street: Street) -> Int { bottom - top(street) }
 
+pub fn percent_of_width(centimeters: Int) -> F64 { 100.0 * F64(centimeters) / F64(width) }
+
+pub fn percent_of_height(centimeters: Int, street: Street) -> F64 {
+  100.0 * F64(centimeters) / F64(height(street))
+}
+
 // A distance on the screen, to the nearest unit, when the picture is `picture_pixels` wide.
 pub fn from_pixels(pixels: F64, picture_pixels: F64, unit_cm: Int = 1) -> Int {
   (pixels * F64(width / unit_cm) / picture_pixels).round().to_int_clamped(-width, width)
