@@ -4,11 +4,10 @@ import ./rules/best
 import ./rules/draft { only_labels_differ }
 import ./rules/markets { Market, Puzzle }
 import ./rules/place { Place }
-import ./rules/rig { Rig, Setting }
+import ./rules/rig { Setting }
 import ./rules/saved { read_settings }
 import ./rules/score { Records }
 import ./rules/storm { Storm }
-import ./rules/street { Street }
 import ./shelf
 
 const between_checks = 200ms
@@ -33,8 +32,11 @@ pub fn first_unwon() -> Market {
   Market.all.first_where(it => stars(it.name, it.puzzle()) == 0) else Market.all[0]
 }
 
-// This runs a whole storm, so keep its answer in a live value.
-pub fn best_rig(key: Str, street: Street) -> Rig? { best.rig(@best_rigs.value, key, street) }
+// A made street's best rig is in its own text, and any other's is with those of the six. It may
+// have been damaged, so it only counts once it has been checked.
+pub fn saved_best(place: Place) -> List<Setting>? {
+  if place.draft() is some(draft) { draft.best } else { @best_rigs.value.get(place.key()) }
+}
 
 pub fn read_best_rigs_again() { @best_rigs.read_again() }
 

@@ -1,6 +1,6 @@
 // The street that's open, and its rig as it stands.
 import ./records
-import ./rules/best { winning_rig }
+import ./rules/best { checked_rig }
 import ./rules/draft { Draft }
 import ./rules/place { Place }
 import ./rules/rig { Rig }
@@ -19,14 +19,9 @@ pub live design = @draft?.design
 pub live rig = find_rig()
 pub live street = @rig.street
 
-// It takes a storm to check a best rig, so this mustn't follow the present rig, as `draft` does.
-live drafts_best = @draft?.best
-
-pub live best_rig = if @drafts_best is some(best) {
-  winning_rig(@street, best)
-} else {
-  records.best_rig(@key, @street)
-}
+// It takes a storm to check a best rig, so that mustn't follow the present rig, as `place` does.
+live saved_best = records.saved_best(@place)
+pub live best_rig = checked_rig(@street, @saved_best)
 
 // Saved settings that don't fit the street are passed over.
 fn find_rig() -> Rig {

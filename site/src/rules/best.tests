@@ -27,6 +27,10 @@ fn Attempt.settings(self) -> List<Setting> {
   lean
 }
 
+fn best_of(market: Market, saved: Map<Text, List<Setting>>) -> Rig? {
+  checked_rig(market.puzzle().street, saved.get(market.name))
+}
+
 test "of any three rigs, the best is the earliest dry one with the least canvas" {
   attempts = [each(Attempt.all), each(Attempt.all), each(Attempt.all)]
   var saved = Map<Text, List<Setting>>()
@@ -35,25 +39,25 @@ test "of any three rigs, the best is the earliest dry one with the least canvas"
   }
 
   ranked = attempts.filter(it => it.is_dry).sorted_by(it => it.canvas)
-  expect rig(saved, sani.name, sani.puzzle().street)?.settings == ranked.first()?.settings()
+  expect best_of(sani, saved)?.settings == ranked.first()?.settings()
 }
 
 test "a saved rig that lets the rain in counts as none, and any dry one replaces it" {
   var saved = Map<Text, List<Setting>>()
   saved[sani.name] = Attempt.shorter.settings()
-  expect rig(saved, sani.name, sani.puzzle().street) is none
+  expect best_of(sani, saved) is none
   offer(edit saved, sani.name, sani.puzzle().street, Attempt.hinted.settings())
-  expect rig(saved, sani.name, sani.puzzle().street)?.total_reach() == 80
+  expect best_of(sani, saved)?.total_reach() == 80
 }
 
 test "every street keeps a best rig of its own" {
   var saved = Map<Text, List<Setting>>()
   for market in Market.all {
-    expect rig(saved, market.name, market.puzzle().street) is none
+    expect best_of(market, saved) is none
     offer(edit saved, market.name, market.puzzle().street, market.puzzle().answer)
   }
 
   for market in Market.all {
-    expect rig(saved, market.name, market.puzzle().street)?.settings == market.puzzle().answer
+    expect best_of(market, saved)?.settings == market.puzzle().answer
   }
 }

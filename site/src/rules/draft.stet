@@ -1,5 +1,5 @@
 // A street of the player's own, with its present rig and its best.
-import ./best { canvas, keeps_dry, winning_rig }
+import ./best { canvas, checked_rig, is_new_best, keeps_dry, winning_rig }
 import ./design { Design, FixtureDesign, StallDesign, keeps_limits }
 import ./edits { Edit, Sketch }
 import ./rig { Rig, Setting }
@@ -28,7 +28,7 @@ pub fn Draft.sketch(self) -> Sketch { Sketch { design: @design, settings: @rig.s
 pub fn Draft.best_rig(self) -> Rig? {
   claim if result is some(best) { best.street == @design.street() and keeps_dry(best) }
 
-  winning_rig(@rig.street, try @best)
+  checked_rig(@rig.street, @best)
 }
 
 pub fn Draft.offer(edit self, settings: List<Setting>) {
@@ -43,9 +43,7 @@ pub fn Draft.offer(edit self, settings: List<Setting>) {
     @best == old @best
   }
 
-  offered = winning_rig(@rig.street, settings) else return
-  if @best_rig() is some(best) and best.total_reach() <= offered.total_reach() { return }
-  @best = settings
+  if is_new_best(@rig.street, settings, @best) { @best = settings }
 }
 
 // A rig for any other street is passed over.
