@@ -22,7 +22,7 @@ pub view Markets() {
     view label(item) {
       market = item else return
       {market.title}
-      <Stars count={records.stars(market.name, market.puzzle())}/>
+      <Stars count={records.stars(:market(market))}/>
     }
   </tabs.Tabs>
 }
@@ -48,9 +48,9 @@ pub view OwnStreets() {
         >
           <span class="name">{entry.design().name}</span>
           <small>
-            if place.puzzle() is some(puzzle) {
+            if place.puzzle() is not none {
               "No. {entry.number}, received"
-              <Stars count={records.stars(key, puzzle)}/>
+              <Stars count={records.stars(place)}/>
             } else {
               "No. {entry.number}, made here"
             }

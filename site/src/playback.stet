@@ -1,8 +1,8 @@
 // The latest storm, and the moment of it that's being watched. mode.stet starts and stops it.
-import ./records
 import ./rules/incidents { incidents_of }
 import ./rules/replay { Replay }
 import ./rules/storm { Storm, ticks_per_second }
+import ./wins
 import ./workshop
 
 pub table Speed | label: Str | factor: F64 {
@@ -55,7 +55,7 @@ pub fn stop() {
 }
 
 fn give_away_the_ending() {
-  if @is_first_showing and @replay is some(replay) { records.note(workshop.place, replay.end) }
+  if @is_first_showing and @replay is some(replay) { wins.note(workshop.place, replay.end) }
   @is_first_showing = false
 }
 

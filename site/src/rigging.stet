@@ -1,11 +1,10 @@
 // What the rigging's sliders, keys and buttons do.
 import ./choice
 import ./history
-import ./records
 import ./rules/grip { Grip }
 import ./rules/markets { Market }
 import ./rules/rig { Dial, Rig }
-import ./shelf
+import ./saves
 import ./workshop
 
 // A slider that a pointer is holding, and the rig when it took hold.
@@ -47,8 +46,7 @@ pub fn start_over() {
 }
 
 pub fn restore_best_rig() {
-  records.read_best_rigs_again()
-  shelf.read_again()
+  saves.read_again([:best_rigs, :own_streets])
   if workshop.best_rig is some(best) { history.set_rig(best) }
 }
 

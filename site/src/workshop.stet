@@ -43,11 +43,8 @@ pub fn save_rig(rig: Rig) {
 
 pub fn forget_rig(key: Str) { saves.rigs.change(it => _ = it.swap_remove(key)) }
 
-// A tab that was asleep may have missed another's saves, so every change starts with this.
-pub fn catch_up() {
-  saves.rigs.read_again()
-  shelf.read_again()
-}
+// Every change starts with this, so that it's made to what other tabs have left.
+pub fn catch_up() { saves.read_again([:rigs, :own_streets]) }
 
 // It's none if the street isn't a made one, or another tab has deleted it.
 pub fn newest_draft() -> Draft? {
