@@ -34,7 +34,7 @@ fn awning_note() -> Text {
   }
 
   drip = shown.drips.first_where(drip => drip.from == Part.awning(choice.stall))
-    else return "Would run into the road."
+    else panic("an awning whose tip is clear drips on something")
   "Fully open, it drips on {words.name(drip.onto, @street)}."
 }
 

@@ -1,5 +1,7 @@
 import ./rig { Setting }
-import ./samples { first_setting, first_stall, pair, rig_of, second_setting, second_stall }
+import ./samples {
+  any_street, first_setting, first_stall, pair, rig_of, second_setting, second_stall,
+}
 import ./solid { Side }
 import ./street { Fixture, Stall, Street }
 
@@ -58,4 +60,16 @@ test "a tip that rises into a sign is warned of either way round, and still drip
   ])
   expect obstacle_at_tip(rig, 0) == Part.fixture(0)
   expect drips(rig)[0] == Drip { from: :awning(0), onto: :road, column: post, top: 294, bottom: 0 }
+}
+
+// The note under the sliders relies on this.
+test "however an awning is set, it drips on something or its tip is warned of" (seed: u64) {
+  set_time_limit(120s)
+  (_, start) = any_street(seed)
+  stall = Int(seed % u64(start.settings.size))
+  for slope in -5..=5 {
+    rig = start.turned(stall, :slope, slope) else panic("a roll fits at any slope")
+    expect obstacle_at_tip(rig, stall) is not none
+      or drips(rig).any(drip => drip.from == Part.awning(stall))
+  }
 }
