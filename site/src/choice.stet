@@ -34,7 +34,8 @@ pub live serial = @current.serial
 // The thing at this position, in a form that can be found again after an edit.
 pub fn sight(piece: Piece) -> Sighting? { Sighting { design: try workshop.design, piece } }
 
-fn find(seen: Sighting) -> Piece? { seen.find_in(try workshop.design) }
+// Where the thing is now, or none if it has gone.
+pub fn find(seen: Sighting) -> Piece? { seen.find_in(try workshop.design) }
 
 pub fn choose(piece: Piece) {
   if piece != @piece { @current.serial += 1 }

@@ -132,11 +132,12 @@ pub fn put_down(event: PointerEvent) -> Hold? {
   drag = copy try @latest
   if not drag.press.owns(event) { return none }
 
-  // This ends the drag if another tab has changed the street.
+  // If another tab has changed the street, this ends the drag, and may choose another thing.
+  dragged = try choice.sight(choice.piece)
   workshop.catch_up()
   if @is_on and drag.proposal is :change(change) { editor.apply(change) }
   end()
-  if drag.proposal == :removal { editor_actions.remove() }
+  if drag.proposal == :removal and choice.find(dragged) is not none { editor_actions.remove() }
 
   :part(_, hold) = drag.carried else return none
   if drag.has_moved { hold } else { none }

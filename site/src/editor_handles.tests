@@ -1,7 +1,7 @@
 import test_tabs { BrowserTab, css, role }
 import ./steps {
   advice, all_saved, best_canvas, editing, editing_won_street, enter, grab, open_own, open_phone,
-  picture, refusal, sleep_through, things,
+  pick, picture, refusal, sleep_through, things,
 }
 
 with test_tabs
@@ -189,4 +189,21 @@ test "Escape takes back a gutter that's being dragged in" {
   tab.pointer_up()
   expect things(tab) == ["Fatmata", "Sorie", "Isatu", "Gutter"]
   expect all_saved(tab) == before and tab.is_disabled("Undo")
+}
+
+test "a drop on Remove takes what was dragged or nothing, if the tab slept through a removal" {
+  (dragged, removed) = (each("Fatmata", "Gutter"), each("Fatmata", "Sorie", "Gutter"))
+  tab = editing()
+  grab(tab, if dragged == "Gutter" { "Gutter, position" } else { "Fatmata’s stall, position" })
+  tab.hover("Remove")
+  sleep_through(tab, other => {
+    open_own(other, 1)
+    other.click("Edit")
+    pick(other, removed)
+    other.click("Remove")
+  })
+
+  before = things(tab)
+  tab.pointer_up()
+  expect things(tab) == before.filter(it => it != removed and it != dragged)
 }
