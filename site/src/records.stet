@@ -1,5 +1,5 @@
 // Each street's stars and best rig. A made street has no stars, and its best rig is in its own
-// text. Only this module has to know that.
+// text.
 import ./rules/best
 import ./rules/markets { Market }
 import ./rules/place { Place }
