@@ -45,17 +45,18 @@ pub view EditorHandles(design: Design) {
     on.pointerup={put_down(event)}
     on.pointercancel={editor_drag.lose_pointer(event)}
   >
-    for index in 0..design.stalls.size {
-      for hold in holds(:stall(index)) {
-        <HoldHandle design={design} piece={:stall(index)} hold={hold}/>
-      }
-    }
-    for index in 0..design.fixtures.size {
-      for hold in holds(:fixture(index)) {
-        <HoldHandle design={design} piece={:fixture(index)} hold={hold}/>
-      }
-    }
+    for index in 0..design.stalls.size { <PieceHandles design={design} piece={:stall(index)}/> }
+    for index in 0..design.fixtures.size { <PieceHandles design={design} piece={:fixture(index)}/> }
   </div>
+}
+
+// Each handle is given only its own part of the design, so that a drag doesn't redraw the others.
+view PieceHandles(design: Design, piece: Piece) {
+  name = words.piece(design, piece)
+
+  for hold in holds(piece) {
+    <HoldHandle piece={piece} hold={hold} name={name} place={area(design, piece, hold)}/>
+  }
 }
 
 // A handle's middle and its size, in the picture's centimeters. A gutter's slopes with it, so that
@@ -98,10 +99,9 @@ fn area(design: Design, piece: Piece, hold: Hold) -> Area {
   }
 }
 
-view HoldHandle(design: Design, piece: Piece, hold: Hold) {
+view HoldHandle(piece: Piece, hold: Hold, name: Text, place: Area) {
   var has_focus = false
 
-  place = area(design, piece, hold)
   is_chosen = piece == editor_drag.piece
 
   // A thing that passes its neighbor leaves this handle to the neighbor, and takes the focus along.
@@ -133,7 +133,7 @@ view HoldHandle(design: Design, piece: Piece, hold: Hold) {
     class.chosen={is_chosen}
     class.falls={place.fall > 0}
     class.rises={place.fall < 0}
-    aria-label="{words.piece(design, piece)}, {hold.label}"
+    aria-label="{name}, {hold.label}"
     x={place.x}
     y={place.y}
     style.--width="{frame.percent_of_width(place.width)}%"
